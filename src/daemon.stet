@@ -1,0 +1,140 @@
+// The event loop. It owns the story and every connection, and carries out one command at a time.
+import conns { Conns }
+import net
+import sockets
+import streams
+import tasks
+import ./folder
+import ./minutes
+import ./protocol
+
+const max_terminals = 64
+const goodbye_timeout = 2s
+
+const limits = conns.Limits {
+  max_unsent_bytes: 4 << 20,
+  // The spare one is for telling a newcomer that there's no room.
+  max_connections: max_terminals + 1,
+  idle_timeout: forever,  // A player may only listen, all evening.
+  write_timeout: forever,
+}
+
+type TerminalId = Int
+
+type Terminal {
+  lines: streams.LineReader = streams.LineReader.new(protocol.max_line_bytes),
+  unread: List<u8> = [],
+  // While this is set, the connection is paused, so a terminal can't fill the daemon's memory.
+  has_input: Bool = false,
+  has_finished: Bool = false,
+}
+
+type Daemon {
+  connections: Conns<TerminalId> = Conns<TerminalId>.new(limits),
+  terminals: Map<TerminalId, Terminal> = Map(),
+  next_id: TerminalId = 0,
+}
+
+// Keeps the campaign's time until a signal arrives.
+pub fn run(campaign_folder: Path, signals: sockets.SignalQueue) {
+  _lock = folder.occupy(campaign_folder)
+  players = folder.listen_for_players(campaign_folder)
+  Log.line("ready")
+
+  var daemon = Daemon {}
+  loop {
+    patience = if daemon.terminals.any((_, terminal) => terminal.has_input) { 0s } else { forever }
+    (_, signal) = tasks.race(
+      () => daemon.connections.wait_and_accept([players.id()]),
+      () => signals.next(patience),
+    )
+    if signal is not none { break }
+    while daemon.connections.next() is some(event) { daemon.handle(event) }
+
+    // Each terminal gets one command in a round, so one that floods can't starve the others.
+    for id in daemon.terminals.keys() { daemon.take_turn(id) }
+  }
+
+  daemon.say_goodbye()
+  folder.remove_sockets(campaign_folder)
+}
+
+fn Daemon.handle(edit self, take event: conns.Event<TerminalId>) {
+  match take event {
+    :accepted(connection, _) => @admit(connection)
+    :data(id, bytes) => if edit @terminals.get(id) is some(terminal) {
+      terminal.unread.append(bytes)
+      terminal.has_input = true
+      @connections.pause(id, true)
+    }
+    :read_closed(id) => if edit @terminals.get(id) is some(terminal) {
+      terminal.has_finished = true
+      terminal.has_input = true
+    }
+    :closed(id, _) => @forget(id)
+    :writable(_) => {}
+  }
+}
+
+fn Daemon.admit(edit self, take connection: net.Conn) {
+  id = @next_id
+  @next_id += 1
+  if not @connections.add(id, connection) { panic("a connection is accepted only if it fits") }
+  if @terminals.size >= max_terminals {
+    @send(id, protocol.refusal("too many terminals are connected"))
+    return @connections.close(id)
+  }
+
+  @terminals[id] = Terminal {}
+}
+
+fn Daemon.forget(edit self, id: TerminalId) { @terminals.retain((other, _) => other != id) }
+
+fn Daemon.take_turn(edit self, id: TerminalId) {
+  edit terminal = @terminals.get(id) else return
+  if not terminal.has_input { return }
+
+  // A last line with no ending is never carried out, since it may have been cut short.
+  has_line = terminal.lines.next_from_buffer(edit terminal.unread, ended: false) catch _ {
+    return @send(id, protocol.refusal("that line is too long"))
+  }
+
+  if has_line { return @carry_out(id, copy terminal.lines.line()) }
+  terminal.has_input = false
+  @connections.pause(id, false)
+  if terminal.has_finished {
+    @connections.close(id)
+    @forget(id)
+  }
+}
+
+fn Daemon.carry_out(edit self, id: TerminalId, line: [u8]) {
+  if line != "status" {
+    return @send(id, protocol.refusal("there's no such command"))
+  }
+
+  @send(id, protocol.reply(["party is at {minutes.minute_text(0)}"]))
+}
+
+// A terminal that has stopped reading is cut off, and the others play on.
+fn Daemon.send(edit self, id: TerminalId, text: Str) {
+  if @connections.send(id, text) is :full {
+    @connections.abort(id)
+    @forget(id)
+  }
+}
+
+fn Daemon.say_goodbye(edit self) {
+  for id in @terminals.keys() {
+    @send(id, protocol.news(["The session is over."]))
+    @connections.pause(id, false)
+    @connections.close(id)
+  }
+
+  tasks.limit_waits(goodbye_timeout, () => {
+    while not @connections.is_empty() and not tasks.is_canceled() {
+      @connections.wait()
+      while @connections.next() is not none {}
+    }
+  })
+}

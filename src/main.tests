@@ -1,0 +1,74 @@
+// These tests run the real main on a simulated machine.
+import net
+import server/scenarios {
+  CommandResult, HostProcess, becomes_true, main_host, run_command, start_command,
+}
+
+fn start_daemon() -> HostProcess {
+  process = start_command("serve camp")
+  expect becomes_true(5s, () => process.stderr().contains("ready"))
+  process
+}
+
+fn with_daemon(scene: fn(HostProcess)) {
+  scenarios.run(main, autostart: false, () => scene(start_daemon()))
+}
+
+fn connect() -> net.Conn {
+  main_host().run_function(() => net.connect_at("camp/players.sock") catch e { panic("{e}") })
+}
+
+fn read_to_end(connection: net.Conn) -> Text {
+  var received = List<u8>()
+  while (connection.next() catch e { panic("{e}") }) is some(chunk) { received.append(chunk) }
+  received.utf8_lossy()
+}
+
+// Sends the bytes straight to the players' socket, and returns all that comes back.
+fn exchange(bytes: [u8]) -> Text {
+  connection = connect()
+  connection.add(bytes) catch e { panic("{e}") }
+  Net.shutdown(connection)
+  read_to_end(connection)
+}
+
+test "each line is answered in turn, and one that was cut short is ignored" with scenarios {
+  with_daemon(_ => {
+    expect exchange("dance\r\n{"x".repeat(5000)}\ndance\nstatus") == """
+      refused: there's no such command
+      refused: that line is too long
+      refused: there's no such command
+
+      """
+  })
+}
+
+test "a second daemon refuses to start, and leaves the first one's socket alone" with scenarios {
+  with_daemon(_ => {
+    expect run_command("serve camp") == CommandResult {
+      exit_code: 1,
+      stderr: "timekeeper: another daemon is keeping this campaign's time\n",
+    }
+
+    expect exchange("status\n").ends_with("ok\n")
+  })
+}
+
+test "a signal ends the session, and the terminals are told" with scenarios {
+  with_daemon(process => {
+    listener = connect()
+    scenarios.wait(1s)
+    process.signal(each(:term, :int, :hup))
+    expect read_to_end(listener) == "* The session is over.\n"
+    expect process.wait_for_exit(5s) == 0
+  })
+}
+
+test "a socket that a killed daemon left behind is replaced" with scenarios {
+  with_daemon(process => {
+    process.signal(:kill)
+    _ = process.wait_for_exit(5s)
+    _ = start_daemon()
+    expect exchange("status\n").ends_with("ok\n")
+  })
+}
