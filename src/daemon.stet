@@ -126,7 +126,7 @@ fn Daemon.send(edit self, id: TerminalId, text: Str) {
 
 fn Daemon.say_goodbye(edit self) {
   for id in @terminals.keys() {
-    @send(id, protocol.news(["The session is over."]))
+    @send(id, protocol.news([protocol.goodbye]))
     @connections.pause(id, false)
     @connections.close(id)
   }

@@ -1,11 +1,13 @@
 import cli
 import io
 import sockets
+import ./client
 import ./daemon
 
 // Keeps story time for a tabletop party that has split up.
 type Timekeeper =
-  | serve(folder: cli.File)  // run the daemon for the campaign in FOLDER
+  | serve(folder: cli.File)                      // run the daemon for the campaign in FOLDER
+  | play(folder: cli.File, command: List<Text>)  // send a player's command, or each line of input
 
 Timekeeper is cli.Cli
 
@@ -20,9 +22,24 @@ fn serve(campaign_folder: Path) -> u8 {
   0
 }
 
+fn talk(campaign_folder: Path, command: [Text]) -> u8 {
+  var link = client.Link.open(campaign_folder) catch e {
+    return io.report(3, "timekeeper: can't reach the daemon: {e}")
+  }
+
+  {
+    if command.is_empty() { link.converse() } else { link.ask(command.join(" ")) }
+  } catch e {
+    return io.report(3, "timekeeper: {e}")
+  }
+
+  if link.was_refused { 1 } else { 0 }
+}
+
 fn main() -> u8 {
   mode = cli.read<Timekeeper>("timekeeper") catch e { return cli.report(e) }
   match mode {
     :serve(campaign) => serve(campaign.path())
+    :play(campaign, command) => talk(campaign.path(), command)
   }
 }

@@ -72,3 +72,35 @@ test "a socket that a killed daemon left behind is replaced" with scenarios {
     expect exchange("status\n").ends_with("ok\n")
   })
 }
+
+test "the client's exit code says whether its commands were accepted" with scenarios {
+  with_daemon(_ => {
+    expect run_command("play camp status").exit_code == 0
+    expect run_command("play camp dance")
+      == CommandResult { exit_code: 1, stdout: "refused: there's no such command\n" }
+    expect run_command("play camp", input: "status\nstatus").exit_code == 0
+    expect run_command("play camp", input: "dance\nstatus\n").exit_code == 1
+    expect run_command("play elsewhere status").exit_code == 3
+  })
+}
+
+test "an open client ends quietly with the session, and says so if the daemon dies" with scenarios {
+  with_daemon(process => {
+    player = start_command("play camp")
+    scenarios.wait(1s)
+    is_killed = each(false, true)
+    process.signal(if is_killed { :kill } else { :term })
+    expect player.wait_for_exit(5s) == if is_killed { 3 } else { 0 }
+    expect player.stderr() == if is_killed { "timekeeper: the daemon hung up\n" } else { "" }
+  })
+}
+
+test "one terminal too many is told so, until another leaves" with scenarios {
+  with_daemon(_ => {
+    var crowd = List.filled_by(64, _ => connect())
+    expect run_command("play camp status").stdout == "refused: too many terminals are connected\n"
+    _ = crowd.pop()
+    scenarios.wait(1s)
+    expect run_command("play camp status").exit_code == 0
+  })
+}

@@ -9,6 +9,9 @@ pub const refusal_prefix = "refused: "
 // This marks a line that isn't part of a reply, such as what another terminal did.
 pub const news_prefix = "* "
 
+// The last news of a session that ends properly.
+pub const goodbye = "The session is over."
+
 pub fn reply(lines: [Text]) -> Text { lines.map(line => "{line}\n").join("") + "{accepted}\n" }
 pub fn refusal(reason: Str) -> Text { "{refusal_prefix}{reason}\n" }
 pub fn news(lines: [Text]) -> Text { lines.map(line => "{news_prefix}{line}\n").join("") }

@@ -24,6 +24,7 @@ start_daemon() {
 umask 022
 start_daemon
 expect_same "$(stat -c %a camp camp/players.sock camp/private | xargs)" "750 666 700"
+expect_same "$(echo status | "$PROGRAM" play camp)" "party is at 0:00"
 
 kill -TERM "$daemon"
 wait "$daemon"
