@@ -1,12 +1,13 @@
-// The event loop. It owns the story and every connection, and carries out one command at a time.
+// The event loop. It owns the session and every connection, and carries out one command at a time.
 import conns { Conns }
 import net
 import sockets
 import streams
 import tasks
 import ./folder
-import ./minutes
 import ./protocol
+import ./session { Session }
+import ./words
 
 const max_terminals = 64
 const goodbye_timeout = 2s
@@ -30,6 +31,7 @@ type Terminal {
 }
 
 type Daemon {
+  session: Session,
   connections: Conns<TerminalId> = Conns<TerminalId>.new(limits),
   terminals: Map<TerminalId, Terminal> = Map(),
   next_id: TerminalId = 0,
@@ -41,7 +43,7 @@ pub fn run(campaign_folder: Path, signals: sockets.SignalQueue) {
   players = folder.listen_for_players(campaign_folder)
   Log.line("ready")
 
-  var daemon = Daemon {}
+  var daemon = Daemon { session: Session.new() }
   loop {
     patience = if daemon.terminals.any((_, terminal) => terminal.has_input) { 0s } else { forever }
     (_, signal) = tasks.race(
@@ -109,11 +111,14 @@ fn Daemon.take_turn(edit self, id: TerminalId) {
 }
 
 fn Daemon.carry_out(edit self, id: TerminalId, line: [u8]) {
-  if line != "status" {
-    return @send(id, protocol.refusal("there's no such command"))
+  match @session.carry_out(line) {
+    :refused(reason) => @send(id, protocol.refusal(reason))
+    :answered(lines) => @send(id, protocol.reply(lines))
+    :changed(news) => for other in @terminals.keys() {
+      lines = words.tell(news)
+      @send(other, if other == id { protocol.reply(lines) } else { protocol.news(lines) })
+    }
   }
-
-  @send(id, protocol.reply(["party is at {minutes.minute_text(0)}"]))
 }
 
 // A terminal that has stopped reading is cut off, and the others play on.

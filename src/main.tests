@@ -1,5 +1,6 @@
 // These tests run the real main on a simulated machine.
 import net
+import tasks
 import server/scenarios {
   CommandResult, HostProcess, becomes_true, main_host, run_command, start_command,
 }
@@ -35,9 +36,9 @@ fn exchange(bytes: [u8]) -> Text {
 test "each line is answered in turn, and one that was cut short is ignored" with scenarios {
   with_daemon(_ => {
     expect exchange("dance\r\n{"x".repeat(5000)}\ndance\nstatus") == """
-      refused: there's no such command
+      refused: there's no such command. Try help
       refused: that line is too long
-      refused: there's no such command
+      refused: there's no such command. Try help
 
       """
   })
@@ -77,7 +78,7 @@ test "the client's exit code says whether its commands were accepted" with scena
   with_daemon(_ => {
     expect run_command("play camp status").exit_code == 0
     expect run_command("play camp dance")
-      == CommandResult { exit_code: 1, stdout: "refused: there's no such command\n" }
+      == CommandResult { exit_code: 1, stdout: "refused: there's no such command. Try help\n" }
     expect run_command("play camp", input: "status\nstatus").exit_code == 0
     expect run_command("play camp", input: "dance\nstatus\n").exit_code == 1
     expect run_command("play elsewhere status").exit_code == 3
@@ -102,5 +103,22 @@ test "one terminal too many is told so, until another leaves" with scenarios {
     _ = crowd.pop()
     scenarios.wait(1s)
     expect run_command("play camp status").exit_code == 0
+  })
+}
+
+test "an action moves the clock, and the other terminals hear of it" with scenarios {
+  with_daemon(_ => {
+    listener = start_command("play camp")
+    scenarios.wait(1s)
+    line = "party spends 1h30m on \"search the crypt\", and is at 1:30.\n"
+    expect run_command("play camp do party 90m search the crypt").stdout.starts_with(line)
+    expect becomes_true(1s, () => listener.stdout().starts_with("* {line}"))
+  })
+}
+
+test "terminals that act at the same time lose no minutes" with scenarios {
+  with_daemon(_ => {
+    _ = simulate(only: [], () => tasks.map_index(3, _ => exchange("do party 1m dig\n".repeat(4))))
+    expect run_command("play camp status").stdout.starts_with("party is at 0:12")
   })
 }

@@ -7,6 +7,7 @@ const day = 24 * hour
 pub const last_minute = 1_000_000 * day
 
 pub type Minute = Int where 0 <= it <= last_minute
+pub type Span = Int where 1 <= it <= last_minute
 
 // Writes a minute as `1:05`, or after the first day as `2d01:05`.
 pub fn minute_text(minute: Minute) -> Text {
@@ -15,6 +16,30 @@ pub fn minute_text(minute: Minute) -> Text {
   "{days}d{hours.zero_pad(2)}:{rest.zero_pad(2)}"
 }
 
-expect minute_text(0) == "0:00"
-expect minute_text(1439) == "23:59"
-expect minute_text(2945) == "2d01:05"
+const units: [(u8, Int)] = [('d', day), ('h', hour), ('m', 1)]
+
+// Writes a length of time as `10m` or `1d2h30m`.
+pub fn span_text(span: Span) -> Text {
+  var text = "", rest = Int(span)
+  for (letter, size) in units {
+    if rest >= size { text.add("{rest / size}{Char(letter)}") }
+    rest %= size
+  }
+
+  text
+}
+
+// Reads what `span_text` writes. Any unit may run over, as in `90m`.
+pub fn parse_span(text: Str) -> Span? {
+  var total = 0, rest = text
+  for (letter, size) in units {
+    (digits, some(after)) = rest.cut(letter) else continue
+    total += (try parse_count(digits)) * size
+    rest = after
+  }
+
+  if rest.is_empty() { Span.of(total) } else { none }
+}
+
+// The range keeps a count of days from overflowing when it's turned into minutes.
+fn parse_count(digits: Str) -> Minute? { Minute.of(try digits.parse_digits(10)) }

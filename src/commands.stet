@@ -1,0 +1,54 @@
+// Reads a line from a terminal as a command.
+import unicode
+import ./minutes { Span }
+import ./story { GroupName }
+
+pub table Verb | operands: Str       | purpose: Str {
+  status       | ""                  | "show where everyone is in time"
+  do           | "GROUP TIME ACTION" | "spend time, as in: do party 10m search the crypt"
+  help         | ""                  | "show this list"
+}
+
+pub type Command = nothing | help | status | change(Change)
+
+pub type Change = act(group: GroupName, span: Span, action: Text)
+
+pub type Mistake = unprintable | unknown_verb | wrong_operands(Verb) | bad_name | bad_span
+
+pub fn Verb.usage(self) -> Text { "{@name} {@operands}".trim_end() }
+
+pub fn parse(line: [u8]) -> Command {
+  words = (line.utf8() else fail Mistake.unprintable).words().list()
+
+  // What one person types is shown on everyone's terminal, where a control code could do harm.
+  if words.any(word => word.char_list().any(char => char.is_unsafe_to_print())) {
+    fail Mistake.unprintable
+  }
+
+  first = words.first() else return :nothing
+  verb = Verb.from_name(first.lower_ascii()) else fail Mistake.unknown_verb
+  parse_operands(verb, words[1..])
+}
+
+fn parse_operands(verb: Verb, operands: [Str]) -> Command {
+  match (verb, operands) {
+    (:status, []) => :status
+    (:help, []) => :help
+    (:do, [group, span, _, ..]) =>
+      :change(:act(parse_name(group), parse_span(span), operands[2..].join(" ")))
+    else => fail Mistake.wrong_operands(verb)
+  }
+}
+
+// Names are kept in lower case, so that nobody has to remember how one was typed. They have no
+// punctuation that could make a line pass for the end of a reply.
+fn parse_name(word: Str) -> Text {
+  is_valid = word.char_list()
+    .all(char => Int(char) > 127 or char is 'a'..='z' | 'A'..='Z' | '0'..='9' | '-' | '_' | '\'')
+  if not is_valid { fail Mistake.bad_name }
+  unicode.name_key(word)
+}
+
+fn parse_span(word: Str) -> Span {
+  minutes.parse_span(word.lower_ascii()) else fail Mistake.bad_span
+}
