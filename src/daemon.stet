@@ -40,10 +40,10 @@ type Daemon {
 // Keeps the campaign's time until a signal arrives.
 pub fn run(campaign_folder: Path, signals: sockets.SignalQueue) {
   _lock = folder.occupy(campaign_folder)
+  var daemon = Daemon { session: Session.open(folder.story_file(campaign_folder)) }
   players = folder.listen_for_players(campaign_folder)
   Log.line("ready")
 
-  var daemon = Daemon { session: Session.new() }
   loop {
     patience = if daemon.terminals.any((_, terminal) => terminal.has_input) { 0s } else { forever }
     (_, signal) = tasks.race(
@@ -58,6 +58,7 @@ pub fn run(campaign_folder: Path, signals: sockets.SignalQueue) {
   }
 
   daemon.say_goodbye()
+  daemon.session.finish()
   folder.remove_sockets(campaign_folder)
 }
 

@@ -5,6 +5,7 @@ import io
 import net
 
 pub fn players_socket(folder: Path) -> Path { "{folder}/players.sock" }
+pub fn story_file(folder: Path) -> Path { "{private_folder(folder)}/story.json" }
 
 fn private_folder(folder: Path) -> Path { "{folder}/private" }
 

@@ -122,3 +122,48 @@ test "terminals that act at the same time lose no minutes" with scenarios {
     expect run_command("play camp status").stdout.starts_with("party is at 0:12")
   })
 }
+
+fn first_line_of_status() -> Text { run_command("play camp status").stdout.cut('\n').0 }
+
+test "an accepted action outlasts a power cut" with scenarios {
+  with_daemon(_ => {
+    expect run_command("play camp do party 10m dig").exit_code == 0
+    scenarios.power_loss()
+    _ = start_daemon()
+    expect first_line_of_status() == "party is at 0:10"
+  })
+}
+
+test "whatever fails, an action is kept whole or not at all, and kept if accepted" with scenarios {
+  with_daemon(process => {
+    expect run_command("play camp do party 10m dig").exit_code == 0
+    answer = simulate(() => run_command("play camp do party 5m dig"))
+    if process.exit_code() is none { scenarios.power_loss() }
+    _ = start_daemon()
+    if answer.exit_code == 0 { expect first_line_of_status() == "party is at 0:15" }
+    expect first_line_of_status() is "party is at 0:10" | "party is at 0:15"
+  })
+}
+
+test "an action that can't be saved is refused, and play goes on" with scenarios {
+  with_daemon(_ => {
+    scenarios.set_disk_fault(each(:full, :error))
+    expect run_command("play camp do party 10m dig").stdout
+      == "refused: that couldn't be saved, so nothing has changed\n"
+    scenarios.set_disk_fault(:ok)
+    expect run_command("play camp do party 5m dig").exit_code == 0
+    expect first_line_of_status() == "party is at 0:05"
+  })
+}
+
+test "a damaged file stops the daemon, and is left as it was" with scenarios {
+  with_daemon(process => {
+    process.signal(:term)
+    expect process.wait_for_exit(5s) == 0
+    damaged = each("", `{"groups":{"party":`, `{"groups":{}}`, `{"groups":{"party":{"now":-1}}}`)
+    scenarios.write_file("camp/private/story.json", damaged)
+    answer = run_command("serve camp")
+    expect answer.exit_code == 1 and answer.stderr.contains("is damaged")
+    expect scenarios.read_file("camp/private/story.json") == damaged
+  })
+}

@@ -1,21 +1,31 @@
 // An evening's play. Every command, from any terminal, is carried out here.
+import io
 import ./commands { Change, Mistake }
 import ./play { News }
+import ./save
 import ./story { Refusal, Story }
 import ./words
 
-pub type Session { pub readonly story: Story }
+pub type Session { file: Path, pub readonly story: Story }
 
 // A refusal or an answer is for the terminal that asked, and news is for all of them.
 pub type Outcome = refused(Text) | answered(List<Text>) | changed(List<News>)
 
-pub fn Session.new() -> Session { Session { story: Story.new() } }
+pub fn Session.open(file: Path) -> Session { Session { file, story: save.load(file) } }
+
+// Each change is saved as it's made. But a save that failed may still have reached the disk, and
+// this one replaces it.
+pub fn Session.finish(self) { save.write(@file, @story) }
 
 pub fn Session.carry_out(edit self, line: [u8]) -> Outcome {
   @try_command(line) catch failure {
     :refused(match failure {
       Mistake(mistake) => words.explain_mistake(mistake)
       Refusal(refusal) => words.explain_refusal(refusal)
+      io.Error(cause) => {
+        Log.line("a change couldn't be saved: {cause}")
+        "that couldn't be saved, so nothing has changed"
+      }
     })
   }
 }
@@ -31,9 +41,11 @@ fn Session.try_command(edit self, line: [u8]) -> Outcome {
 
 fn Session.change(edit self, change: Change) -> List<News> {
   claim if fails { identical(self, old self) }
+  claim if succeeds { save.write(@file, @story) returned _ }
 
   var draft = copy @story
   news = play.apply(edit draft, change)
+  save.write(@file, draft)
   @story = draft
   news
 }

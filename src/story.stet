@@ -1,5 +1,6 @@
 // The state of the story, and the rules for changing it. Nothing here reads, writes or words
 // anything.
+import json { Json }
 import ./minutes { Minute, Span }
 
 pub type GroupName = Text
@@ -8,6 +9,8 @@ pub data Group { now: Minute }
 
 pub type Story { pub readonly groups: Map<GroupName, Group> }
   claim @groups.size > 0
+
+pub Story is Json { is_saved = true }
 
 pub type Refusal = no_such_group(GroupName) | past_the_last_minute
 
