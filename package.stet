@@ -5,3 +5,4 @@ limits src/main.stet
   may edit $1
   may listen on $1
   may connect to $1
+  only src/daemon may use src/viewer.Viewer.master

@@ -15,8 +15,14 @@ pub type Link {
   session_is_over: Bool = false,
 }
 
-pub fn Link.open(campaign_folder: Path) -> Link {
+pub fn Link.as_player(campaign_folder: Path) -> Link {
   Link { connection: net.connect_at(folder.players_socket(campaign_folder)) }
+}
+
+pub fn Link.as_master(campaign_folder: Path) -> Link {
+  connection = net.connect_at(folder.master_socket(campaign_folder))
+  error.check(folder.peer_is_this_user(connection), "another user is listening there")
+  Link { connection }
 }
 
 // Sends one command, and prints what arrives until its reply has ended.

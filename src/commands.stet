@@ -2,22 +2,34 @@
 import unicode
 import ./minutes { Span }
 import ./story { GroupName }
+import ./viewer { Viewer }
 
-pub table Verb | operands: Str       | purpose: Str {
-  status       | ""                  | "show where everyone is in time"
-  do           | "GROUP TIME ACTION" | "spend time, as in: do party 10m search the crypt"
-  help         | ""                  | "show this list"
+pub type Users = anyone | master
+
+pub table Verb | users: Users | operands: Str       | purpose: Str {
+  status       | :anyone      | ""                  | "show where everyone is in time"
+  do           | :anyone      | "GROUP TIME ACTION" | "spend time: do party 10m search the crypt"
+  help         | :anyone      | ""                  | "show this list"
+  close        | :master      | ""                  | "save, and end this week's session"
 }
 
-pub type Command = nothing | help | status | change(Change)
+pub type Command = nothing | help | status | close | change(Change)
 
 pub type Change = act(group: GroupName, span: Span, action: Text)
 
-pub type Mistake = unprintable | unknown_verb | wrong_operands(Verb) | bad_name | bad_span
+pub type Mistake =
+  | unprintable
+  | unknown_verb
+  | masters_only
+  | wrong_operands(Verb)
+  | bad_name
+  | bad_span
 
 pub fn Verb.usage(self) -> Text { "{@name} {@operands}".trim_end() }
 
-pub fn parse(line: [u8]) -> Command {
+pub fn Verb.is_open_to(self, viewer: Viewer) -> Bool { @users is :anyone or viewer.is_master }
+
+pub fn parse(viewer: Viewer, line: [u8]) -> Command {
   words = (line.utf8() else fail Mistake.unprintable).words().list()
 
   // What one person types is shown on everyone's terminal, where a control code could do harm.
@@ -27,6 +39,7 @@ pub fn parse(line: [u8]) -> Command {
 
   first = words.first() else return :nothing
   verb = Verb.from_name(first.lower_ascii()) else fail Mistake.unknown_verb
+  if not verb.is_open_to(viewer) { fail Mistake.masters_only }
   parse_operands(verb, words[1..])
 }
 
@@ -34,6 +47,7 @@ fn parse_operands(verb: Verb, operands: [Str]) -> Command {
   match (verb, operands) {
     (:status, []) => :status
     (:help, []) => :help
+    (:close, []) => :close
     (:do, [group, span, _, ..]) =>
       :change(:act(parse_name(group), parse_span(span), operands[2..].join(" ")))
     else => fail Mistake.wrong_operands(verb)

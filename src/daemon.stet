@@ -7,15 +7,16 @@ import tasks
 import ./folder
 import ./protocol
 import ./session { Session }
+import ./viewer { Viewer }
 import ./words
 
-const max_terminals = 64
+const max_terminals = 64  // on each socket
 const goodbye_timeout = 2s
 
 const limits = conns.Limits {
   max_unsent_bytes: 4 << 20,
   // The spare one is for telling a newcomer that there's no room.
-  max_connections: max_terminals + 1,
+  max_connections: 2 * max_terminals + 1,
   idle_timeout: forever,  // A player may only listen, all evening.
   write_timeout: forever,
 }
@@ -23,6 +24,7 @@ const limits = conns.Limits {
 type TerminalId = Int
 
 type Terminal {
+  viewer: Viewer,
   lines: streams.LineReader = streams.LineReader.new(protocol.max_line_bytes),
   unread: List<u8> = [],
   // While this is set, the connection is paused, so a terminal can't fill the daemon's memory.
@@ -35,23 +37,25 @@ type Daemon {
   connections: Conns<TerminalId> = Conns<TerminalId>.new(limits),
   terminals: Map<TerminalId, Terminal> = Map(),
   next_id: TerminalId = 0,
+  is_closing: Bool = false,
 }
 
-// Keeps the campaign's time until a signal arrives.
+// Keeps the campaign's time until the game master closes the session, or a signal arrives.
 pub fn run(campaign_folder: Path, signals: sockets.SignalQueue) {
   _lock = folder.occupy(campaign_folder)
   var daemon = Daemon { session: Session.open(folder.story_file(campaign_folder)) }
   players = folder.listen_for_players(campaign_folder)
+  master = folder.listen_for_master(campaign_folder)
   Log.line("ready")
 
-  loop {
+  while not daemon.is_closing {
     patience = if daemon.terminals.any((_, terminal) => terminal.has_input) { 0s } else { forever }
     (_, signal) = tasks.race(
-      () => daemon.connections.wait_and_accept([players.id()]),
+      () => daemon.connections.wait_and_accept([master.id(), players.id()]),
       () => signals.next(patience),
     )
     if signal is not none { break }
-    while daemon.connections.next() is some(event) { daemon.handle(event) }
+    while daemon.connections.next() is some(event) { daemon.handle(event, master.id()) }
 
     // Each terminal gets one command in a round, so one that floods can't starve the others.
     for id in daemon.terminals.keys() { daemon.take_turn(id) }
@@ -62,9 +66,9 @@ pub fn run(campaign_folder: Path, signals: sockets.SignalQueue) {
   folder.remove_sockets(campaign_folder)
 }
 
-fn Daemon.handle(edit self, take event: conns.Event<TerminalId>) {
+fn Daemon.handle(edit self, take event: conns.Event<TerminalId>, master_listener: net.ConnId) {
   match take event {
-    :accepted(connection, _) => @admit(connection)
+    :accepted(connection, listener) => @admit(connection, listener == master_listener)
     :data(id, bytes) => if edit @terminals.get(id) is some(terminal) {
       terminal.unread.append(bytes)
       terminal.has_input = true
@@ -74,28 +78,32 @@ fn Daemon.handle(edit self, take event: conns.Event<TerminalId>) {
       terminal.has_finished = true
       terminal.has_input = true
     }
-    :closed(id, _) => @forget(id)
+    :closed(id, _) => @terminals.retain((other, _) => other != id)
     :writable(_) => {}
   }
 }
 
-fn Daemon.admit(edit self, take connection: net.Conn) {
+fn Daemon.admit(edit self, take connection: net.Conn, is_master: Bool) {
+  is_stranger = is_master and not folder.peer_is_this_user(connection)
   id = @next_id
   @next_id += 1
   if not @connections.add(id, connection) { panic("a connection is accepted only if it fits") }
-  if @terminals.size >= max_terminals {
-    @send(id, protocol.refusal("too many terminals are connected"))
-    return @connections.close(id)
+  if is_stranger { return @turn_away(id, "this socket is the game master's") }
+  if @terminals.count((_, other) => other.viewer.is_master == is_master) >= max_terminals {
+    return @turn_away(id, "too many terminals are connected")
   }
 
-  @terminals[id] = Terminal {}
+  @terminals[id] = Terminal { viewer: if is_master { Viewer.master() } else { Viewer.player() } }
 }
 
-fn Daemon.forget(edit self, id: TerminalId) { @terminals.retain((other, _) => other != id) }
+fn Daemon.turn_away(edit self, id: TerminalId, reason: Str) {
+  @send(id, protocol.refusal(reason))
+  @connections.close(id)
+}
 
 fn Daemon.take_turn(edit self, id: TerminalId) {
   edit terminal = @terminals.get(id) else return
-  if not terminal.has_input { return }
+  if @is_closing or not terminal.has_input { return }
 
   // A last line with no ending is never carried out, since it may have been cut short.
   has_line = terminal.lines.next_from_buffer(edit terminal.unread, ended: false) catch _ {
@@ -105,29 +113,27 @@ fn Daemon.take_turn(edit self, id: TerminalId) {
   if has_line { return @carry_out(id, copy terminal.lines.line()) }
   terminal.has_input = false
   @connections.pause(id, false)
-  if terminal.has_finished {
-    @connections.close(id)
-    @forget(id)
-  }
+  if terminal.has_finished { @connections.close(id) }
 }
 
 fn Daemon.carry_out(edit self, id: TerminalId, line: [u8]) {
-  match @session.carry_out(line) {
+  match @session.carry_out(@terminals[id].viewer, line) {
     :refused(reason) => @send(id, protocol.refusal(reason))
     :answered(lines) => @send(id, protocol.reply(lines))
     :changed(news) => for other in @terminals.keys() {
       lines = words.tell(news)
       @send(other, if other == id { protocol.reply(lines) } else { protocol.news(lines) })
     }
+    :closed => {
+      @send(id, protocol.reply([]))
+      @is_closing = true
+    }
   }
 }
 
 // A terminal that has stopped reading is cut off, and the others play on.
 fn Daemon.send(edit self, id: TerminalId, text: Str) {
-  if @connections.send(id, text) is :full {
-    @connections.abort(id)
-    @forget(id)
-  }
+  if @connections.send(id, text) is :full { @connections.abort(id) }
 }
 
 fn Daemon.say_goodbye(edit self) {

@@ -3,8 +3,10 @@ import error
 import file_details
 import io
 import net
+import unix
 
 pub fn players_socket(folder: Path) -> Path { "{folder}/players.sock" }
+pub fn master_socket(folder: Path) -> Path { "{private_folder(folder)}/master.sock" }
 pub fn story_file(folder: Path) -> Path { "{private_folder(folder)}/story.json" }
 
 fn private_folder(folder: Path) -> Path { "{folder}/private" }
@@ -26,4 +28,14 @@ pub fn listen_for_players(folder: Path) -> net.Conn {
   listener
 }
 
-pub fn remove_sockets(folder: Path) { io.remove(players_socket(folder)) }
+pub fn listen_for_master(folder: Path) -> net.Conn { net.listen_at(master_socket(folder)) }
+
+// Both ends of the master's socket ask this, in case someone has opened up the private folder.
+pub fn peer_is_this_user(connection: net.Conn) -> Bool {
+  Sockets.peer_credentials(connection) is :known(peer) and peer.user == Process.user()
+}
+
+pub fn remove_sockets(folder: Path) {
+  io.remove(players_socket(folder))
+  io.remove(master_socket(folder))
+}

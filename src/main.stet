@@ -1,13 +1,15 @@
 import cli
+import error
 import io
 import sockets
-import ./client
+import ./client { Link }
 import ./daemon
 
 // Keeps story time for a tabletop party that has split up.
 type Timekeeper =
-  | serve(folder: cli.File)                      // run the daemon for the campaign in FOLDER
-  | play(folder: cli.File, command: List<Text>)  // send a player's command, or each line of input
+  | serve(folder: cli.File)                        // run the daemon for the campaign in FOLDER
+  | play(folder: cli.File, command: List<Text>)    // send a player's command, or each line of input
+  | master(folder: cli.File, command: List<Text>)  // the same, for the game master
 
 Timekeeper is cli.Cli
 
@@ -22,8 +24,8 @@ fn serve(campaign_folder: Path) -> u8 {
   0
 }
 
-fn talk(campaign_folder: Path, command: [Text]) -> u8 {
-  var link = client.Link.open(campaign_folder) catch e {
+fn talk(connect: fn() -> Link fails error.Error, command: [Text]) -> u8 {
+  var link = connect() catch e {
     return io.report(3, "timekeeper: can't reach the daemon: {e}")
   }
 
@@ -40,6 +42,7 @@ fn main() -> u8 {
   mode = cli.read<Timekeeper>("timekeeper") catch e { return cli.report(e) }
   match mode {
     :serve(campaign) => serve(campaign.path())
-    :play(campaign, command) => talk(campaign.path(), command)
+    :play(campaign, command) => talk(() => Link.as_player(campaign.path()), command)
+    :master(campaign, command) => talk(() => Link.as_master(campaign.path()), command)
   }
 }

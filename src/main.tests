@@ -15,8 +15,8 @@ fn with_daemon(scene: fn(HostProcess)) {
   scenarios.run(main, autostart: false, () => scene(start_daemon()))
 }
 
-fn connect() -> net.Conn {
-  main_host().run_function(() => net.connect_at("camp/players.sock") catch e { panic("{e}") })
+fn connect(socket: Path = "camp/players.sock") -> net.Conn {
+  main_host().run_function(() => net.connect_at(socket) catch e { panic("{e}") })
 }
 
 fn read_to_end(connection: net.Conn) -> Text {
@@ -25,9 +25,9 @@ fn read_to_end(connection: net.Conn) -> Text {
   received.utf8_lossy()
 }
 
-// Sends the bytes straight to the players' socket, and returns all that comes back.
-fn exchange(bytes: [u8]) -> Text {
-  connection = connect()
+// Sends the bytes straight to a socket, and returns all that comes back.
+fn exchange(bytes: [u8], socket: Path = "camp/players.sock") -> Text {
+  connection = connect(socket)
   connection.add(bytes) catch e { panic("{e}") }
   Net.shutdown(connection)
   read_to_end(connection)
@@ -100,6 +100,7 @@ test "one terminal too many is told so, until another leaves" with scenarios {
   with_daemon(_ => {
     var crowd = List.filled_by(64, _ => connect())
     expect run_command("play camp status").stdout == "refused: too many terminals are connected\n"
+    expect run_command("master camp status").exit_code == 0
     _ = crowd.pop()
     scenarios.wait(1s)
     expect run_command("play camp status").exit_code == 0
@@ -165,5 +166,25 @@ test "a damaged file stops the daemon, and is left as it was" with scenarios {
     answer = run_command("serve camp")
     expect answer.exit_code == 1 and answer.stderr.contains("is damaged")
     expect scenarios.read_file("camp/private/story.json") == damaged
+  })
+}
+
+test "only the game master can close the session, and it goes on next week" with scenarios {
+  with_daemon(process => {
+    expect run_command("play camp", input: "do party 10m dig\nclose\n").exit_code == 1
+    expect run_command("master camp close") == CommandResult {}
+    expect process.wait_for_exit(5s) == 0
+    scenarios.wait(scenarios.day * 7)
+    _ = start_daemon()
+    expect first_line_of_status() == "party is at 0:10"
+  })
+}
+
+test "another user is turned away from the master's socket" with scenarios {
+  with_daemon(_ => {
+    stranger = sockets.Credentials { process: 7, user: 4321, group: 4321 }
+    Sockets.peer_credentials.answer_next(each(:known(stranger), :unknown))
+    expect exchange("status\n", "camp/private/master.sock")
+      == "refused: this socket is the game master's\n"
   })
 }

@@ -4,12 +4,13 @@ import ./commands { Change, Mistake }
 import ./play { News }
 import ./save
 import ./story { Refusal, Story }
+import ./viewer { Viewer }
 import ./words
 
 pub type Session { file: Path, pub readonly story: Story }
 
 // A refusal or an answer is for the terminal that asked, and news is for all of them.
-pub type Outcome = refused(Text) | answered(List<Text>) | changed(List<News>)
+pub type Outcome = refused(Text) | answered(List<Text>) | changed(List<News>) | closed
 
 pub fn Session.open(file: Path) -> Session { Session { file, story: save.load(file) } }
 
@@ -17,8 +18,8 @@ pub fn Session.open(file: Path) -> Session { Session { file, story: save.load(fi
 // this one replaces it.
 pub fn Session.finish(self) { save.write(@file, @story) }
 
-pub fn Session.carry_out(edit self, line: [u8]) -> Outcome {
-  @try_command(line) catch failure {
+pub fn Session.carry_out(edit self, viewer: Viewer, line: [u8]) -> Outcome {
+  @try_command(viewer, line) catch failure {
     :refused(match failure {
       Mistake(mistake) => words.explain_mistake(mistake)
       Refusal(refusal) => words.explain_refusal(refusal)
@@ -30,11 +31,12 @@ pub fn Session.carry_out(edit self, line: [u8]) -> Outcome {
   }
 }
 
-fn Session.try_command(edit self, line: [u8]) -> Outcome {
-  match commands.parse(line) {
+fn Session.try_command(edit self, viewer: Viewer, line: [u8]) -> Outcome {
+  match commands.parse(viewer, line) {
     :nothing => :answered([])
-    :help => :answered(words.help())
+    :help => :answered(words.help(viewer))
     :status => :answered(words.status(@story))
+    :close => :closed
     :change(change) => :changed(@change(change))
   }
 }

@@ -3,9 +3,11 @@ import ./commands { Mistake, Verb }
 import ./minutes { minute_text, span_text }
 import ./play { News }
 import ./story { Refusal, Story }
+import ./viewer { Viewer }
 
-pub fn help() -> List<Text> {
-  Verb.all.map(verb => "{verb.usage().pad_end(30)} {verb.purpose}")
+pub fn help(viewer: Viewer) -> List<Text> {
+  verbs = Verb.all.filter(verb => verb.is_open_to(viewer))
+  verbs.map(verb => "{verb.usage().pad_end(30)} {verb.purpose}")
     + ["A TIME is written as 10m, 1h30m or 2d."]
 }
 
@@ -26,6 +28,7 @@ pub fn explain_mistake(mistake: Mistake) -> Text {
   match mistake {
     :unprintable => "a command has to be UTF-8 text, with no control characters"
     :unknown_verb => "there's no such command. Try help"
+    :masters_only => "only the game master can do that"
     :wrong_operands(verb) => "write it as: {verb.usage()}"
     :bad_name => "a name is one word of letters, digits, hyphens, underscores and apostrophes"
     :bad_span => "write a length of time as 10m, 1h30m or 2d"

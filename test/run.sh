@@ -24,7 +24,8 @@ start_daemon() {
 umask 022
 start_daemon
 expect_same "$(stat -c %a camp camp/players.sock camp/private | xargs)" "750 666 700"
-expect_same "$(echo status | "$PROGRAM" play camp)" "party is at 0:00"
+expect_same "$(echo status | "$PROGRAM" play camp | head -n 1)" "party is at 0:00"
+expect_same "$("$PROGRAM" master camp status | head -n 1)" "party is at 0:00"
 
 kill -TERM "$daemon"
 wait "$daemon"
