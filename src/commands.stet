@@ -1,21 +1,31 @@
 // Reads a line from a terminal as a command.
 import unicode
 import ./minutes { Span }
-import ./story { GroupName }
+import ./story { CharacterName, GroupName }
 import ./viewer { Viewer }
 
 pub type Users = anyone | master
 
-pub table Verb | users: Users | operands: Str       | purpose: Str {
-  status       | :anyone      | ""                  | "show where everyone is in time"
-  do           | :anyone      | "GROUP TIME ACTION" | "spend time: do party 10m search the crypt"
-  help         | :anyone      | ""                  | "show this list"
-  close        | :master      | ""                  | "save, and end this week's session"
+pub table Verb | users: Users | operands: Str            | purpose: Str {
+  status       | :anyone      | ""                       | "show where everyone is in time"
+  next         | :anyone      | ""                       | "say which group should play next"
+  do           | :anyone      | "GROUP TIME ACTION"      | "spend time: do party 10m search the crypt"
+  split        | :anyone      | "NEW-GROUP CHARACTER..." | "leave the others: split scouts ann bo"
+  join         | :anyone      | "GROUP OTHER-GROUP"      | "reunite, at the same minute: join scouts party"
+  help         | :anyone      | ""                       | "show this list"
+  add          | :master      | "GROUP CHARACTER..."     | "bring characters in: add party ann bo cy"
+  remove       | :master      | "CHARACTER"              | "take a character out of the story"
+  close        | :master      | ""                       | "save, and end this week's session"
 }
 
-pub type Command = nothing | help | status | close | change(Change)
+pub type Command = nothing | help | status | next | close | change(Change)
 
-pub type Change = act(group: GroupName, span: Span, action: Text)
+pub type Change =
+  | act(group: GroupName, span: Span, action: Text)
+  | split(group: GroupName, leavers: List<CharacterName>)
+  | join(guests: GroupName, hosts: GroupName)
+  | add(group: GroupName, newcomers: List<CharacterName>)
+  | remove(CharacterName)
 
 pub type Mistake =
   | unprintable
@@ -40,19 +50,29 @@ pub fn parse(viewer: Viewer, line: [u8]) -> Command {
   first = words.first() else return :nothing
   verb = Verb.from_name(first.lower_ascii()) else fail Mistake.unknown_verb
   if not verb.is_open_to(viewer) { fail Mistake.masters_only }
-  parse_operands(verb, words[1..])
-}
-
-fn parse_operands(verb: Verb, operands: [Str]) -> Command {
+  operands = words[1..]
   match (verb, operands) {
     (:status, []) => :status
+    (:next, []) => :next
     (:help, []) => :help
     (:close, []) => :close
+    else => :change(parse_change(verb, operands))
+  }
+}
+
+fn parse_change(verb: Verb, operands: [Str]) -> Change {
+  match (verb, operands) {
     (:do, [group, span, _, ..]) =>
-      :change(:act(parse_name(group), parse_span(span), operands[2..].join(" ")))
+      :act(parse_name(group), parse_span(span), operands[2..].join(" "))
+    (:split, [group, _, ..]) => :split(parse_name(group), parse_names(operands[1..]))
+    (:join, [guests, hosts]) => :join(parse_name(guests), parse_name(hosts))
+    (:add, [group, _, ..]) => :add(parse_name(group), parse_names(operands[1..]))
+    (:remove, [character]) => :remove(parse_name(character))
     else => fail Mistake.wrong_operands(verb)
   }
 }
+
+fn parse_names(words: [Str]) -> List<Text> { Set.of(words.map(word => parse_name(word))).keys() }
 
 // Names are kept in lower case, so that nobody has to remember how one was typed. They have no
 // punctuation that could make a line pass for the end of a reply.

@@ -36,6 +36,7 @@ fn Session.try_command(edit self, viewer: Viewer, line: [u8]) -> Outcome {
     :nothing => :answered([])
     :help => :answered(words.help(viewer))
     :status => :answered(words.status(@story))
+    :next => :answered([words.whose_turn(@story)])
     :close => :closed
     :change(change) => :changed(@change(change))
   }

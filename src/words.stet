@@ -12,15 +12,33 @@ pub fn help(viewer: Viewer) -> List<Text> {
 }
 
 pub fn status(tale: Story) -> List<Text> {
-  tale.groups.map((name, group) => "{name} is at {minute_text(group.now)}")
+  var lines = List<Text>()
+  for name, group in tale.groups {
+    lines.push("{name} is at {minute_text(group.now)}")
+    for member in tale.members(name) { lines.push("  {member}") }
+  }
+
+  lines + [whose_turn(tale)]
 }
 
-pub fn tell(news: [News]) -> List<Text> { news.map(item => news_line(item)) }
+pub fn whose_turn(tale: Story) -> Text {
+  name = tale.next_to_play()
+  "Next to play is {name}, at {minute_text(tale.groups[name].now)}."
+}
+
+// `tale` is the story after the news.
+pub fn tell(news: [News], tale: Story) -> List<Text> {
+  news.map(item => news_line(item)) + [whose_turn(tale)]
+}
 
 fn news_line(news: News) -> Text {
   match news {
     :acted(group, span, action, now) =>
       "{group} spends {span_text(span)} on \"{action}\", and is at {minute_text(now)}."
+    :split(group, leavers, now) => "{group} splits off at {minute_text(now)}: {leavers.join(", ")}."
+    :joined(guests, hosts, now) => "{guests} joins {hosts} at {minute_text(now)}."
+    :added(group, newcomers) => "{group} gains {newcomers.join(", ")}."
+    :removed(character) => "{character} leaves the story."
   }
 }
 
@@ -38,6 +56,13 @@ pub fn explain_mistake(mistake: Mistake) -> Text {
 pub fn explain_refusal(refusal: Refusal) -> Text {
   match refusal {
     :no_such_group(name) => "there's no group called {name}"
+    :no_such_character(name) => "there's no character called {name}"
+    :name_is_taken(name) => "the name {name} is taken"
+    :not_together(one, other) => "{one} and {other} are in different groups"
+    :nobody_stays(group) => "someone has to stay in {group}"
+    :joins_itself => "a group can't join itself"
+    :different_minutes(behind, ahead, gap) =>
+      "{behind} is {span_text(gap)} behind {ahead}, and groups reunite only at the same minute"
     :past_the_last_minute => "the story can't run for more than a million days"
   }
 }
