@@ -1,7 +1,7 @@
 // Reads a line from a terminal as a command.
 import unicode
-import ./minutes { Span }
-import ./story { CharacterName, GroupName }
+import ./minutes { Minute, Span }
+import ./story { Action, CharacterName, GroupName }
 import ./viewer { Viewer }
 
 pub type Users = anyone | master
@@ -10,22 +10,32 @@ pub table Verb | users: Users | operands: Str            | purpose: Str {
   status       | :anyone      | ""                       | "show where everyone is in time"
   next         | :anyone      | ""                       | "say which group should play next"
   do           | :anyone      | "GROUP TIME ACTION"      | "spend time: do party 10m search the crypt"
+  resume       | :anyone      | "GROUP"                  | "go on with an action that an event held"
+  drop         | :anyone      | "GROUP"                  | "give up the rest of that action"
   split        | :anyone      | "NEW-GROUP CHARACTER..." | "leave the others: split scouts ann bo"
   join         | :anyone      | "GROUP OTHER-GROUP"      | "reunite, at the same minute: join scouts party"
+  event        | :anyone      | "WHEN EVENT"             | "set a shared event: event scouts+5m the keg explodes"
   help         | :anyone      | ""                       | "show this list"
   add          | :master      | "GROUP CHARACTER..."     | "bring characters in: add party ann bo cy"
   remove       | :master      | "CHARACTER"              | "take a character out of the story"
+  cancel       | :master      | "EVENT"                  | "call off a shared event"
   close        | :master      | ""                       | "save, and end this week's session"
 }
 
 pub type Command = nothing | help | status | next | close | change(Change)
 
 pub type Change =
-  | act(group: GroupName, span: Span, action: Text)
+  | act(group: GroupName, action: Action)
+  | resume(GroupName)
+  | drop(GroupName)
+  | schedule(time: When, event: Text)
+  | cancel(event: Text)
   | split(group: GroupName, leavers: List<CharacterName>)
   | join(guests: GroupName, hosts: GroupName)
   | add(group: GroupName, newcomers: List<CharacterName>)
   | remove(CharacterName)
+
+pub type When = at(Minute) | after(GroupName, Span)
 
 pub type Mistake =
   | unprintable
@@ -34,6 +44,7 @@ pub type Mistake =
   | wrong_operands(Verb)
   | bad_name
   | bad_span
+  | bad_time
 
 pub fn Verb.usage(self) -> Text { "{@name} {@operands}".trim_end() }
 
@@ -63,7 +74,11 @@ pub fn parse(viewer: Viewer, line: [u8]) -> Command {
 fn parse_change(verb: Verb, operands: [Str]) -> Change {
   match (verb, operands) {
     (:do, [group, span, _, ..]) =>
-      :act(parse_name(group), parse_span(span), operands[2..].join(" "))
+      :act(parse_name(group), Action { name: operands[2..].join(" "), left: parse_span(span) })
+    (:resume, [group]) => :resume(parse_name(group))
+    (:drop, [group]) => :drop(parse_name(group))
+    (:event, [time, _, ..]) => :schedule(parse_when(time), operands[1..].join(" "))
+    (:cancel, [_, ..]) => :cancel(operands.join(" "))
     (:split, [group, _, ..]) => :split(parse_name(group), parse_names(operands[1..]))
     (:join, [guests, hosts]) => :join(parse_name(guests), parse_name(hosts))
     (:add, [group, _, ..]) => :add(parse_name(group), parse_names(operands[1..]))
@@ -85,4 +100,12 @@ fn parse_name(word: Str) -> Text {
 
 fn parse_span(word: Str) -> Span {
   minutes.parse_span(word.lower_ascii()) else fail Mistake.bad_span
+}
+
+fn parse_when(word: Str) -> When {
+  if word.cut('+') is (group, some(span)) and not group.is_empty() {
+    return :after(parse_name(group), parse_span(span))
+  }
+
+  :at(minutes.parse_minute(word.lower_ascii()) else fail Mistake.bad_time)
 }

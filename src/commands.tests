@@ -3,7 +3,7 @@ const player = Viewer.player()
 expect parse(player, "  ") == :nothing
 
 expect parse(player, "Do  Éclaireurs 1H5m\tpick the  Lock")
-  == :change(:act("éclaireurs", 65, "pick the Lock"))
+  == :change(:act("éclaireurs", Action { name: "pick the Lock", left: 65 }))
 
 expect parse(player, "do party 10m") fails Mistake.wrong_operands(:do)
 expect parse(player, "do party 10 search") fails Mistake.bad_span
@@ -16,3 +16,4 @@ test "a line that could take over a terminal is refused" {
 
 expect parse(player, "close") fails Mistake.masters_only
 expect parse(Viewer.master(), "close") == :close
+expect parse(player, "event +5m boom") fails Mistake.bad_time

@@ -16,6 +16,15 @@ pub fn minute_text(minute: Minute) -> Text {
   "{days}d{hours.zero_pad(2)}:{rest.zero_pad(2)}"
 }
 
+// Reads what `minute_text` writes. The hours may run over, as in `26:00`.
+pub fn parse_minute(text: Str) -> Minute? {
+  (days, time) = if text.cut('d') is (before, some(after)) { (before, after) } else { ("0", text) }
+  (hours, some(digits)) = time.cut(':') else return none
+  rest = try parse_count(digits)
+  if digits.size != 2 or rest >= hour { return none }
+  Minute.of((try parse_count(days)) * day + (try parse_count(hours)) * hour + rest)
+}
+
 const units: [(u8, Int)] = [('d', day), ('h', hour), ('m', 1)]
 
 // Writes a length of time as `10m` or `1d2h30m`.

@@ -1,6 +1,14 @@
 expect minute_text(0) == "0:00"
 expect minute_text(1439) == "23:59"
 expect minute_text(2945) == "2d01:05"
+expect parse_minute("26:00") == 1560
+
+test "a minute reads back" (minute: Minute) { expect parse_minute(minute_text(minute)) == minute }
+
+test "a minute is written as on a clock" {
+  expect parse_minute(each("", "90", "1:5", "1:60", ":30", "d1:00", "-1:00", "1000000d00:01"))
+    is none
+}
 
 expect span_text(1590) == "1d2h30m"
 expect span_text(60) == "1h"

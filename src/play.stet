@@ -1,21 +1,53 @@
 // Applies a command to the story, and lists what came of it.
-import ./commands { Change }
-import ./minutes { Minute, Span }
-import ./story { CharacterName, GroupName, Story }
+import ./commands { Change, When }
+import ./minutes { Minute }
+import ./story { Action, CharacterName, Ending, Event, Group, GroupName, Story }
 
 pub type News =
-  | acted(group: GroupName, span: Span, action: Text, now: Minute)
+  | acted(group: GroupName, action: Action, outcome: Group)
+  | dropped(GroupName, Action)
+  | released(GroupName, Action)
+  | scheduled(Event)
+  | canceled(Event)
+  | ended(Ending)
   | split(group: GroupName, leavers: List<CharacterName>, now: Minute)
   | joined(guests: GroupName, hosts: GroupName, now: Minute)
   | added(group: GroupName, newcomers: List<CharacterName>)
   | removed(CharacterName)
 
 pub fn apply(edit tale: Story, change: Change) -> List<News> {
+  already_free = free_to_resume(tale)
+  var news = make(edit tale, change)
+  for (name, group) in free_to_resume(tale) {
+    if not already_free.has((name, group)) { news.push(:released(name, tale.held_action(name))) }
+  }
+
+  news
+}
+
+fn free_to_resume(tale: Story) -> List<(GroupName, Group)> {
+  tale.groups
+    .filter((_, group) => group.held is not none and not tale.is_waiting(group))
+    .map((name, group) => (copy name, copy group))
+}
+
+fn make(edit tale: Story, change: Change) -> List<News> {
   match change {
-    :act(group, span, action) => {
-      tale.act(group, span)
-      [:acted(group, span, action, tale.groups[group].now)]
+    :act(group, action) => {
+      endings = tale.act(group, action)
+      followed_by(:acted(group, action, tale.groups[group]), endings)
     }
+    :resume(group) => {
+      action = tale.held_action(group)
+      endings = tale.resume(group)
+      followed_by(:acted(group, action, tale.groups[group]), endings)
+    }
+    :drop(group) => [:dropped(group, tale.drop_action(group))]
+    :schedule(time, name) => {
+      event = Event { name, at: minute_of(tale, time) }
+      followed_by(:scheduled(event), tale.schedule(event))
+    }
+    :cancel(name) => [:canceled(tale.cancel(name))]
     :split(group, leavers) => {
       tale.split(group, leavers)
       [:split(group, leavers, tale.groups[group].now)]
@@ -28,9 +60,17 @@ pub fn apply(edit tale: Story, change: Change) -> List<News> {
       for newcomer in newcomers { tale.add_character(newcomer, group) }
       [:added(group, newcomers)]
     }
-    :remove(character) => {
-      tale.remove_character(character)
-      [:removed(character)]
-    }
+    :remove(character) => followed_by(:removed(character), tale.remove_character(character))
+  }
+}
+
+fn followed_by(take cause: News, endings: [Ending]) -> List<News> {
+  [cause] + endings.map(ending => News.ended(ending))
+}
+
+fn minute_of(tale: Story, time: When) -> Minute {
+  match time {
+    :at(minute) => minute
+    :after(group, span) => story.after(tale.group(group).now, span)
   }
 }

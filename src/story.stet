@@ -1,19 +1,47 @@
 // The state of the story, and the rules for changing it. Nothing here reads, writes or words
 // anything.
 import json { Json }
-import ./minutes { Minute, Span }
+import ./minutes { Minute, Span, last_minute }
 
 pub type GroupName = Text
 pub type CharacterName = Text
 
-pub data Group { now: Minute }
+// `left` is how long the action has yet to run.
+pub data Action { name: Text, left: Span }
+
+// `held` is the rest of an action that an event stopped.
+pub data Group { now: Minute, held: Action? = none }
+
+// Something that's going to happen to everyone.
+pub data Event { name: Text, at: Minute }
+
+// A timer that has just run out.
+pub type Ending = happened(Event)
 
 pub type Story {
   pub readonly groups: Map<GroupName, Group>,
   pub readonly characters: Map<CharacterName, GroupName> = Map(),
+  pub readonly events: List<Event> = [],
 }
   claim @groups.size > 0
   claim every _, group in @characters { @groups.has(group) }
+
+  // No group is past an event that has yet to happen.
+  // allow(slow-guard): a party has few groups, and only the daemon writes its file.
+  claim every event in @events {
+    every _, group in @groups { group.now <= event.at }
+  }
+
+  // An event happens as soon as every group has reached it, and no sooner.
+  // allow(slow-guard): as above.
+  claim every event in @events {
+    any _, group in @groups { group.now < event.at }
+  }
+  claim every method except [cancel] {
+    every event in old @events {
+      @events.has(event) or every _, group in @groups { group.now == event.at }
+    }
+  }
 
 pub Story is Json { is_saved = true }
 
@@ -25,6 +53,11 @@ pub type Refusal =
   | nobody_stays(GroupName)
   | joins_itself
   | different_minutes(behind: GroupName, ahead: GroupName, gap: Span)
+  | has_held_action(GroupName)
+  | nothing_is_held(GroupName)
+  | still_waiting(GroupName)
+  | already_passed(leader: GroupName, now: Minute)
+  | no_such_event
   | past_the_last_minute
 
 pub fn Story.new() -> Story {
@@ -52,10 +85,14 @@ spec fn Story.clock_of(self, character: Str) -> Minute? {
   @groups.get(try @characters.get(character))?.now
 }
 
+// Returns true if the group is at an event that another has yet to reach.
+pub fn Story.is_waiting(self, group: Group) -> Bool { @events.any(event => event.at == group.now) }
+
 // Returns the group that should play next. Of several that tie, it's the oldest.
 pub fn Story.next_to_play(self) -> GroupName {
   claim @groups.has(result)
   claim every _, group in @groups { @groups[result].now <= group.now }
+  claim not @is_waiting(@groups[result])
 
   @groups.keys().min_by(name => @groups[name].now) else panic("a story always has a group")
 }
@@ -65,8 +102,79 @@ pub fn after(start: Minute, span: Span) -> Minute {
   Minute.of(start + span) else fail Refusal.past_the_last_minute
 }
 
-pub fn Story.act(edit self, name: Str, span: Span) {
-  @groups[name].now = after(@group(name).now, span)
+pub fn Story.act(edit self, name: Str, action: Action) -> List<Ending> {
+  claim succeeds
+    == old (@groups.get(name) is some(group)
+      and group.held is none
+      and group.now + action.left <= last_minute)
+  claim if succeeds { has_advanced(old self, self, name, action) }
+
+  if @group(name).held is not none { fail Refusal.has_held_action(name) }
+  @advance(name, action)
+}
+
+// A held action never goes on by itself, since the event may have changed the group's mind.
+pub fn Story.resume(edit self, name: Str) -> List<Ending> {
+  claim if succeeds {
+    (old @groups)[name].held is some(action) and has_advanced(old self, self, name, action)
+  }
+
+  action = copy @held_action(name)
+  if @is_waiting(@group(name)) { fail Refusal.still_waiting(name) }
+  @advance(name, action)
+}
+
+pub fn Story.held_action(self, name: Str) -> Action {
+  @group(name).held else fail Refusal.nothing_is_held(name)
+}
+
+pub fn Story.drop_action(edit self, name: Str) -> Action {
+  action = copy @held_action(name)
+  @groups[name].held = none
+  action
+}
+
+// The group has spent part of the action and holds the rest. Only an event stops it short, and no
+// other group has moved.
+spec fn has_advanced(was: Story, is_now: Story, name: Str, action: Action) -> Bool {
+  start = was.groups.get(name) else return false
+  end = is_now.groups.get(name) else return false
+  end.now + (end.held?.left else 0) == start.now + action.left
+    and start.now <= end.now
+    and (end.held is none or any event in was.events { event.at == end.now })
+    and every other, group in was.groups { other == name or is_now.groups.get(other) == group }
+}
+
+fn Story.advance(edit self, name: Str, action: Action) -> List<Ending> {
+  goal = after(@group(name).now, action.left)
+  stop = min(goal, @events.map(event => event.at).min() else goal)
+  held: Action? = if stop < goal { Action { name: action.name, left: goal - stop } } else { none }
+  @groups[name] = Group { now: stop, held }
+  take_reached(edit @events, @groups)
+}
+
+// Removes the events that every group has reached.
+fn take_reached(edit events: List<Event>, groups: Map<GroupName, Group>) -> List<Ending> {
+  reached = events.filter(event => groups.all((_, group) => group.now >= event.at))
+  events.retain(event => groups.any((_, group) => group.now < event.at))
+  reached.map(event => :happened(event))
+}
+
+pub fn Story.schedule(edit self, event: Event) -> List<Ending> {
+  claim succeeds == every _, group in old @groups { group.now <= event.at }
+  claim if succeeds {
+    @events.has(event) or every _, group in @groups { group.now == event.at }
+  }
+
+  leader = @groups.keys().max_by(name => @groups[name].now) else panic("a story always has a group")
+  if @groups[leader].now > event.at { fail Refusal.already_passed(leader, @groups[leader].now) }
+  @events.push(event)
+  take_reached(edit @events, @groups)
+}
+
+// Of several events with this name, it cancels the one that was scheduled first.
+pub fn Story.cancel(edit self, name: Str) -> Event {
+  @events.remove(@events.find_where(event => event.name == name) else fail Refusal.no_such_event)
 }
 
 pub fn Story.add_character(edit self, character: Str, group: Str) {
@@ -76,12 +184,14 @@ pub fn Story.add_character(edit self, character: Str, group: Str) {
 }
 
 // A group ends with its last member, unless it's the only one. It could never catch up otherwise.
-pub fn Story.remove_character(edit self, character: Str) {
+pub fn Story.remove_character(edit self, character: Str) -> List<Ending> {
   group = copy @group_of(character)
   @characters.retain((other, _) => other != character)
   if @groups.size > 1 and @characters.all((_, other) => other != group) {
     @groups.retain((other, _) => other != group)
   }
+
+  take_reached(edit @events, @groups)
 }
 
 // Starts a group with some of the members of another, at that one's minute.
@@ -113,6 +223,7 @@ pub fn Story.join(edit self, guests: Str, hosts: Str) {
   if guests == hosts { fail Refusal.joins_itself }
   if lead < 0 { fail Refusal.different_minutes(guests, hosts, -lead) }
   if lead > 0 { fail Refusal.different_minutes(hosts, guests, lead) }
+  if @groups[guests].held is not none { fail Refusal.has_held_action(guests) }
   regroup(edit @characters, @members(guests), hosts)
   @groups.retain((other, _) => other != guests)
 }

@@ -18,6 +18,7 @@ fn reply(edit evening: Session, viewer: Viewer, command: Str) -> List<Text> {
 
 // Plays the transcript with ann, bo and cy in the party, once the game master has given `setup`.
 fn replay(setup: [Str], transcript: Str) {
+  Fs.files.clear()
   var evening = Session.open("story.json") catch e { panic("{e}") }
   _ = reply(edit evening, Viewer.master(), "add party ann bo cy")
   for command in setup {
@@ -94,5 +95,104 @@ test "a group ends with its last member, unless it's the only one" {
     GM> remove cy
     cy leaves the story.
     Next to play is party, at 1:00.
+    """)
+}
+
+test "an action is held at an event, which happens when the last group gets there" {
+  replay(["split scouts ann"], """
+    > event scouts+20m the keg explodes
+    Coming at 0:20: the keg explodes
+    Next to play is party, at 0:00.
+    > do party 8h sleep
+    party is held at 0:20, with 7h40m of "sleep" to go.
+    Next to play is scouts, at 0:00.
+    > resume party
+    refused: party has to wait for the other groups to catch up
+    > do party 1m peek
+    refused: party has to resume or drop its held action first
+    > status
+    party is at 0:20, waiting for the others, with 7h40m of "sleep" to go
+      bo
+      cy
+    scouts is at 0:00
+      ann
+    Coming at 0:20: the keg explodes
+    Next to play is scouts, at 0:00.
+    > do scouts 25m run
+    scouts is held at 0:20, with 5m of "run" to go.
+    Every group has reached 0:20: the keg explodes
+    party may now resume or drop the last 7h40m of "sleep".
+    scouts may now resume or drop the last 5m of "run".
+    Next to play is party, at 0:20.
+    > join party scouts
+    refused: party has to resume or drop its held action first
+    > drop party
+    party drops the last 7h40m of "sleep".
+    Next to play is party, at 0:20.
+    > resume scouts
+    scouts spends 5m on "run", and is at 0:25.
+    Next to play is party, at 0:20.
+    > resume scouts
+    refused: scouts has no held action
+    """)
+}
+
+test "a long action stops at each event in turn, and those that tie happen together" {
+  replay(["event 2:00 dawn", "event 1:00 a bell", "event 1:00 a scream"], """
+    > do party 3h march
+    party is held at 1:00, with 2h of "march" to go.
+    Every group has reached 1:00: a bell
+    Every group has reached 1:00: a scream
+    party may now resume or drop the last 2h of "march".
+    Next to play is party, at 1:00.
+    > resume party
+    party is held at 2:00, with 1h of "march" to go.
+    Every group has reached 2:00: dawn
+    party may now resume or drop the last 1h of "march".
+    Next to play is party, at 2:00.
+    > event 2:00 a crow calls
+    Coming at 2:00: a crow calls
+    Every group has reached 2:00: a crow calls
+    Next to play is party, at 2:00.
+    """)
+}
+
+test "an event can't be put in any group's past" {
+  replay(["split scouts ann", "do scouts 30m climb"], """
+    > event party+29m the roof falls
+    refused: scouts has already reached 0:30, so an event can't come before that
+    > event party+30m the roof falls
+    Coming at 0:30: the roof falls
+    Next to play is party, at 0:00.
+    > do scouts 1m jump
+    scouts is held at 0:30, with 1m of "jump" to go.
+    Next to play is party, at 0:00.
+    > do party 1000000d wait
+    party is held at 0:30, with 999999d23h30m of "wait" to go.
+    Every group has reached 0:30: the roof falls
+    party may now resume or drop the last 999999d23h30m of "wait".
+    scouts may now resume or drop the last 1m of "jump".
+    Next to play is party, at 0:30.
+    > event party+1000000d doomsday
+    refused: the story can't run for more than a million days
+    """)
+}
+
+test "a wait also ends if the event is called off, or the group that's behind is lost" {
+  setup: [Str] = ["split scouts ann", "event 0:10 flood", "do party 15m swim"]
+  replay(setup, """
+    > cancel flood
+    refused: only the game master can do that
+    GM> cancel flood
+    Called off for 0:10: flood
+    party may now resume or drop the last 5m of "swim".
+    Next to play is scouts, at 0:00.
+    """)
+  replay(setup, """
+    GM> remove ann
+    ann leaves the story.
+    Every group has reached 0:10: flood
+    party may now resume or drop the last 5m of "swim".
+    Next to play is party, at 0:10.
     """)
 }

@@ -2,24 +2,36 @@
 import ./commands { Mistake, Verb }
 import ./minutes { minute_text, span_text }
 import ./play { News }
-import ./story { Refusal, Story }
+import ./story { Action, Group, Refusal, Story }
 import ./viewer { Viewer }
 
 pub fn help(viewer: Viewer) -> List<Text> {
   verbs = Verb.all.filter(verb => verb.is_open_to(viewer))
   verbs.map(verb => "{verb.usage().pad_end(30)} {verb.purpose}")
-    + ["A TIME is written as 10m, 1h30m or 2d."]
+    + ["A TIME is written as 10m, 1h30m or 2d, and WHEN as 1:30, 2d01:30 or GROUP+TIME."]
 }
 
 pub fn status(tale: Story) -> List<Text> {
   var lines = List<Text>()
   for name, group in tale.groups {
-    lines.push("{name} is at {minute_text(group.now)}")
+    lines.push("{name} is at {minute_text(group.now)}{held_note(tale, group)}")
     for member in tale.members(name) { lines.push("  {member}") }
+  }
+
+  for event in tale.events.sorted_by(event => event.at) {
+    lines.push("Coming at {minute_text(event.at)}: {event.name}")
   }
 
   lines + [whose_turn(tale)]
 }
+
+fn held_note(tale: Story, group: Group) -> Text {
+  action = group.held else return ""
+  state = if tale.is_waiting(group) { "waiting for the others" } else { "free to resume" }
+  ", {state}, with {rest_of(action)} to go"
+}
+
+fn rest_of(action: Action) -> Text { "{span_text(action.left)} of \"{action.name}\"" }
 
 pub fn whose_turn(tale: Story) -> Text {
   name = tale.next_to_play()
@@ -33,13 +45,25 @@ pub fn tell(news: [News], tale: Story) -> List<Text> {
 
 fn news_line(news: News) -> Text {
   match news {
-    :acted(group, span, action, now) =>
-      "{group} spends {span_text(span)} on \"{action}\", and is at {minute_text(now)}."
+    :acted(group, action, outcome) => action_line(group, action, outcome)
+    :dropped(group, action) => "{group} drops the last {rest_of(action)}."
+    :released(group, action) => "{group} may now resume or drop the last {rest_of(action)}."
+    :scheduled(event) => "Coming at {minute_text(event.at)}: {event.name}"
+    :canceled(event) => "Called off for {minute_text(event.at)}: {event.name}"
+    :ended(:happened(event)) => "Every group has reached {minute_text(event.at)}: {event.name}"
     :split(group, leavers, now) => "{group} splits off at {minute_text(now)}: {leavers.join(", ")}."
     :joined(guests, hosts, now) => "{guests} joins {hosts} at {minute_text(now)}."
     :added(group, newcomers) => "{group} gains {newcomers.join(", ")}."
     :removed(character) => "{character} leaves the story."
   }
+}
+
+fn action_line(group: Str, action: Action, outcome: Group) -> Text {
+  now = minute_text(outcome.now)
+  rest = outcome.held
+    else return "{group} spends {span_text(action.left)} on \"{action.name}\", and is at {now}."
+
+  "{group} is held at {now}, with {rest_of(rest)} to go."
 }
 
 pub fn explain_mistake(mistake: Mistake) -> Text {
@@ -50,6 +74,7 @@ pub fn explain_mistake(mistake: Mistake) -> Text {
     :wrong_operands(verb) => "write it as: {verb.usage()}"
     :bad_name => "a name is one word of letters, digits, hyphens, underscores and apostrophes"
     :bad_span => "write a length of time as 10m, 1h30m or 2d"
+    :bad_time => "write a time as 1:30, 2d01:30 or party+20m"
   }
 }
 
@@ -63,6 +88,12 @@ pub fn explain_refusal(refusal: Refusal) -> Text {
     :joins_itself => "a group can't join itself"
     :different_minutes(behind, ahead, gap) =>
       "{behind} is {span_text(gap)} behind {ahead}, and groups reunite only at the same minute"
+    :has_held_action(group) => "{group} has to resume or drop its held action first"
+    :nothing_is_held(group) => "{group} has no held action"
+    :still_waiting(group) => "{group} has to wait for the other groups to catch up"
+    :already_passed(leader, now) =>
+      "{leader} has already reached {minute_text(now)}, so an event can't come before that"
+    :no_such_event => "no such event is coming"
     :past_the_last_minute => "the story can't run for more than a million days"
   }
 }
