@@ -14,6 +14,9 @@ pub table Verb | users: Users | operands: Str            | purpose: Str {
   drop         | :anyone      | "GROUP"                  | "give up the rest of that action"
   split        | :anyone      | "NEW-GROUP CHARACTER..." | "leave the others: split scouts ann bo"
   join         | :anyone      | "GROUP OTHER-GROUP"      | "reunite, at the same minute: join scouts party"
+  start        | :anyone      | "CHARACTER TIME EFFECT"  | "start a torch or a spell: start ann 1h torch"
+  stop         | :anyone      | "CHARACTER EFFECT"       | "end one early"
+  give         | :anyone      | "GIVER RECEIVER EFFECT"  | "hand one over: give ann bo torch"
   event        | :anyone      | "WHEN EVENT"             | "set a shared event: event scouts+5m the keg explodes"
   help         | :anyone      | ""                       | "show this list"
   add          | :master      | "GROUP CHARACTER..."     | "bring characters in: add party ann bo cy"
@@ -28,6 +31,9 @@ pub type Change =
   | act(group: GroupName, action: Action)
   | resume(GroupName)
   | drop(GroupName)
+  | start(carrier: CharacterName, span: Span, effect: Text)
+  | stop(carrier: CharacterName, effect: Text)
+  | give(giver: CharacterName, receiver: CharacterName, effect: Text)
   | schedule(time: When, event: Text)
   | cancel(event: Text)
   | split(group: GroupName, leavers: List<CharacterName>)
@@ -77,6 +83,11 @@ fn parse_change(verb: Verb, operands: [Str]) -> Change {
       :act(parse_name(group), Action { name: operands[2..].join(" "), left: parse_span(span) })
     (:resume, [group]) => :resume(parse_name(group))
     (:drop, [group]) => :drop(parse_name(group))
+    (:start, [carrier, span, _, ..]) =>
+      :start(parse_name(carrier), parse_span(span), operands[2..].join(" "))
+    (:stop, [carrier, _, ..]) => :stop(parse_name(carrier), operands[1..].join(" "))
+    (:give, [giver, receiver, _, ..]) =>
+      :give(parse_name(giver), parse_name(receiver), operands[2..].join(" "))
     (:event, [time, _, ..]) => :schedule(parse_when(time), operands[1..].join(" "))
     (:cancel, [_, ..]) => :cancel(operands.join(" "))
     (:split, [group, _, ..]) => :split(parse_name(group), parse_names(operands[1..]))

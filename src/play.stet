@@ -1,12 +1,15 @@
 // Applies a command to the story, and lists what came of it.
 import ./commands { Change, When }
 import ./minutes { Minute }
-import ./story { Action, CharacterName, Ending, Event, Group, GroupName, Story }
+import ./story { Action, CharacterName, Effect, Ending, Event, Group, GroupName, Story }
 
 pub type News =
   | acted(group: GroupName, action: Action, outcome: Group)
   | dropped(GroupName, Action)
   | released(GroupName, Action)
+  | started(Effect)
+  | stopped(Effect)
+  | given(giver: CharacterName, effect: Effect)
   | scheduled(Event)
   | canceled(Event)
   | ended(Ending)
@@ -43,6 +46,9 @@ fn make(edit tale: Story, change: Change) -> List<News> {
       followed_by(:acted(group, action, tale.groups[group]), endings)
     }
     :drop(group) => [:dropped(group, tale.drop_action(group))]
+    :start(carrier, span, name) => [:started(tale.start_effect(carrier, name, span))]
+    :stop(carrier, name) => [:stopped(tale.stop_effect(carrier, name))]
+    :give(giver, receiver, name) => [:given(giver, tale.give_effect(giver, receiver, name))]
     :schedule(time, name) => {
       event = Event { name, at: minute_of(tale, time) }
       followed_by(:scheduled(event), tale.schedule(event))

@@ -15,13 +15,17 @@ pub data Group { now: Minute, held: Action? = none }
 // Something that's going to happen to everyone.
 pub data Event { name: Text, at: Minute }
 
+// A torch or a spell. It runs on its carrier's clock, and `ends` is never changed.
+pub data Effect { name: Text, carrier: CharacterName, ends: Minute }
+
 // A timer that has just run out.
-pub type Ending = happened(Event)
+pub type Ending = happened(Event) | expired(Effect)
 
 pub type Story {
   pub readonly groups: Map<GroupName, Group>,
   pub readonly characters: Map<CharacterName, GroupName> = Map(),
   pub readonly events: List<Event> = [],
+  pub readonly effects: List<Effect> = [],
 }
   claim @groups.size > 0
   claim every _, group in @characters { @groups.has(group) }
@@ -43,6 +47,14 @@ pub type Story {
     }
   }
 
+  // No effect outlasts its time, and none runs out early.
+  claim every effect in @effects { has_time_left(effect, @characters, @groups) }
+  claim every method except [stop_effect, give_effect, remove_character] {
+    every effect in old @effects {
+      @effects.has(effect) or @clock_of(effect.carrier) is some(now) and now >= effect.ends
+    }
+  }
+
 pub Story is Json { is_saved = true }
 
 pub type Refusal =
@@ -58,6 +70,7 @@ pub type Refusal =
   | still_waiting(GroupName)
   | already_passed(leader: GroupName, now: Minute)
   | no_such_event
+  | no_such_effect(CharacterName)
   | past_the_last_minute
 
 pub fn Story.new() -> Story {
@@ -83,6 +96,28 @@ pub fn Story.members(self, group: Str) -> List<CharacterName> {
 // The minute that a character has reached.
 spec fn Story.clock_of(self, character: Str) -> Minute? {
   @groups.get(try @characters.get(character))?.now
+}
+
+// The minutes that an effect has left, by its carrier's clock.
+spec fn Story.minutes_left(self, effect: Effect) -> Int? {
+  effect.ends - try @clock_of(effect.carrier)
+}
+
+fn has_time_left(
+  effect: Effect,
+  characters: Map<CharacterName, GroupName>,
+  groups: Map<GroupName, Group>,
+) -> Bool {
+  characters.get(effect.carrier) is some(name)
+    and groups.get(name) is some(group)
+    and group.now < effect.ends
+}
+
+pub fn Story.time_left(self, effect: Effect) -> Span {
+  proved require @effects.has(effect)
+  claim result == @minutes_left(effect)
+
+  effect.ends - @groups[@characters[effect.carrier]].now
 }
 
 // Returns true if the group is at an event that another has yet to reach.
@@ -150,7 +185,11 @@ fn Story.advance(edit self, name: Str, action: Action) -> List<Ending> {
   stop = min(goal, @events.map(event => event.at).min() else goal)
   held: Action? = if stop < goal { Action { name: action.name, left: goal - stop } } else { none }
   @groups[name] = Group { now: stop, held }
-  take_reached(edit @events, @groups)
+
+  expired = @effects.filter(effect => not has_time_left(effect, @characters, @groups))
+  @effects.retain(effect => has_time_left(effect, @characters, @groups))
+  expired.sorted_by(effect => effect.ends).map(effect => Ending.expired(effect))
+    + take_reached(edit @events, @groups)
 }
 
 // Removes the events that every group has reached.
@@ -177,6 +216,40 @@ pub fn Story.cancel(edit self, name: Str) -> Event {
   @events.remove(@events.find_where(event => event.name == name) else fail Refusal.no_such_event)
 }
 
+pub fn Story.start_effect(edit self, carrier: Str, name: Str, span: Span) -> Effect {
+  claim if succeeds {
+    @effects == old @effects + [result] and @minutes_left(result) == span
+  }
+
+  effect = Effect { name, carrier, ends: after(@groups[@group_of(carrier)].now, span) }
+  @effects.push(effect)
+  effect
+}
+
+pub fn Story.stop_effect(edit self, carrier: Str, name: Str) -> Effect {
+  @effects.remove(@find_effect(carrier, name))
+}
+
+// Returns the effect as it is in the receiver's hands.
+pub fn Story.give_effect(edit self, giver: Str, receiver: Str, name: Str) -> Effect {
+  claim @effects.size == old @effects.size
+  claim every at, effect in @effects {
+    @minutes_left(effect) == (old self).minutes_left((old @effects)[at])
+  }
+
+  at = @find_effect(giver, name)
+  if @group_of(giver) != @group_of(receiver) { fail Refusal.not_together(giver, receiver) }
+  @effects[at].carrier = receiver
+  @effects[at]
+}
+
+// Of several with this name, it finds the one that was started first.
+fn Story.find_effect(self, carrier: Str, name: Str) -> Size {
+  if not @characters.has(carrier) { fail Refusal.no_such_character(carrier) }
+  @effects.find_where(effect => effect.carrier == carrier and effect.name == name)
+    else fail Refusal.no_such_effect(carrier)
+}
+
 pub fn Story.add_character(edit self, character: Str, group: Str) {
   if not @groups.has(group) { fail Refusal.no_such_group(group) }
   if @characters.has(character) { fail Refusal.name_is_taken(character) }
@@ -186,8 +259,11 @@ pub fn Story.add_character(edit self, character: Str, group: Str) {
 // A group ends with its last member, unless it's the only one. It could never catch up otherwise.
 pub fn Story.remove_character(edit self, character: Str) -> List<Ending> {
   group = copy @group_of(character)
+  @effects.retain(effect => effect.carrier != character)
   @characters.retain((other, _) => other != character)
+  prove every effect in @effects { has_time_left(effect, @characters, @groups) }
   if @groups.size > 1 and @characters.all((_, other) => other != group) {
+    prove every effect in @effects { @characters.get(effect.carrier) != group }
     @groups.retain((other, _) => other != group)
   }
 
@@ -200,6 +276,8 @@ pub fn Story.split(edit self, name: Str, leavers: [CharacterName]) {
   claim every character, _ in old @characters {
     @clock_of(character) == (old self).clock_of(character)
   }
+
+  claim @effects == old @effects
 
   if @groups.has(name) { fail Refusal.name_is_taken(name) }
   parent = copy @group_of(leavers[0])
@@ -218,6 +296,8 @@ pub fn Story.join(edit self, guests: Str, hosts: Str) {
   claim every character, _ in old @characters {
     @clock_of(character) == (old self).clock_of(character)
   }
+
+  claim @effects == old @effects
 
   lead = @group(guests).now - @group(hosts).now
   if guests == hosts { fail Refusal.joins_itself }

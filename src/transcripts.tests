@@ -196,3 +196,55 @@ test "a wait also ends if the event is called off, or the group that's behind is
     Next to play is party, at 0:10.
     """)
 }
+
+test "an effect runs on its carrier's clock, and keeps its time through a split and a reunion" {
+  replay(["start ann 1h torch", "start bo 1h torch", "do party 15m walk", "split scouts ann"], """
+    > do scouts 20m sneak
+    scouts spends 20m on "sneak", and is at 0:35.
+    Next to play is party, at 0:15.
+    > status
+    party is at 0:15
+      bo: torch (45m left)
+      cy
+    scouts is at 0:35
+      ann: torch (25m left)
+    Next to play is party, at 0:15.
+    > give ann cy torch
+    refused: ann and cy are in different groups
+    > do party 20m wait
+    party spends 20m on "wait", and is at 0:35.
+    Next to play is party, at 0:35.
+    > join scouts party
+    scouts joins party at 0:35.
+    Next to play is party, at 0:35.
+    > give ann cy torch
+    ann's torch passes to cy.
+    Next to play is party, at 0:35.
+    > status
+    party is at 0:35
+      ann
+      bo: torch (25m left)
+      cy: torch (25m left)
+    Next to play is party, at 0:35.
+    """)
+}
+
+test "effects run out in order, at their exact minutes, and not in time that's held" {
+  replay(["event 0:30 a gong", "start ann 30m torch", "start bo 31m light"], """
+    > start cy 10m mage armor
+    cy's mage armor lasts until 0:10.
+    Next to play is party, at 0:00.
+    > do party 1h search
+    party is held at 0:30, with 30m of "search" to go.
+    cy's mage armor runs out at 0:10.
+    ann's torch runs out at 0:30.
+    Every group has reached 0:30: a gong
+    party may now resume or drop the last 30m of "search".
+    Next to play is party, at 0:30.
+    > stop ann torch
+    refused: ann carries nothing by that name
+    > stop bo light
+    bo's light ends early.
+    Next to play is party, at 0:30.
+    """)
+}

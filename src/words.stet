@@ -15,7 +15,7 @@ pub fn status(tale: Story) -> List<Text> {
   var lines = List<Text>()
   for name, group in tale.groups {
     lines.push("{name} is at {minute_text(group.now)}{held_note(tale, group)}")
-    for member in tale.members(name) { lines.push("  {member}") }
+    for member in tale.members(name) { lines.push(character_line(tale, member)) }
   }
 
   for event in tale.events.sorted_by(event => event.at) {
@@ -23,6 +23,16 @@ pub fn status(tale: Story) -> List<Text> {
   }
 
   lines + [whose_turn(tale)]
+}
+
+fn character_line(tale: Story, character: Str) -> Text {
+  var carried = List<Text>()
+  for effect in tale.effects {
+    if effect.carrier != character { continue }
+    carried.push("{effect.name} ({span_text(tale.time_left(effect))} left)")
+  }
+
+  if carried.is_empty() { "  {character}" } else { "  {character}: {carried.join(", ")}" }
 }
 
 fn held_note(tale: Story, group: Group) -> Text {
@@ -48,6 +58,11 @@ fn news_line(news: News) -> Text {
     :acted(group, action, outcome) => action_line(group, action, outcome)
     :dropped(group, action) => "{group} drops the last {rest_of(action)}."
     :released(group, action) => "{group} may now resume or drop the last {rest_of(action)}."
+    :started(effect) => "{effect.carrier}'s {effect.name} lasts until {minute_text(effect.ends)}."
+    :stopped(effect) => "{effect.carrier}'s {effect.name} ends early."
+    :given(giver, effect) => "{giver}'s {effect.name} passes to {effect.carrier}."
+    :ended(:expired(effect)) =>
+      "{effect.carrier}'s {effect.name} runs out at {minute_text(effect.ends)}."
     :scheduled(event) => "Coming at {minute_text(event.at)}: {event.name}"
     :canceled(event) => "Called off for {minute_text(event.at)}: {event.name}"
     :ended(:happened(event)) => "Every group has reached {minute_text(event.at)}: {event.name}"
@@ -94,6 +109,7 @@ pub fn explain_refusal(refusal: Refusal) -> Text {
     :already_passed(leader, now) =>
       "{leader} has already reached {minute_text(now)}, so an event can't come before that"
     :no_such_event => "no such event is coming"
+    :no_such_effect(carrier) => "{carrier} carries nothing by that name"
     :past_the_last_minute => "the story can't run for more than a million days"
   }
 }
