@@ -6,3 +6,6 @@ limits src/main.stet
   may listen on $1
   may connect to $1
   only src/daemon may use src/viewer.Viewer.master
+  // A timer's JSON has its name in it, even if that is secret.
+  only src/save may use json.encode, json.encode_to, json.encode_raw, json.any_encode
+  only src/save may use json.encode_deep, json.encode_deep_to, json.Writer.put

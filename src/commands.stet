@@ -1,28 +1,31 @@
 // Reads a line from a terminal as a command.
 import unicode
+import ./label { Label }
 import ./minutes { Minute, Span }
 import ./story { Action, CharacterName, GroupName }
 import ./viewer { Viewer }
 
 pub type Users = anyone | master
 
-pub table Verb | users: Users | operands: Str            | purpose: Str {
-  status       | :anyone      | ""                       | "show where everyone is in time"
-  next         | :anyone      | ""                       | "say which group should play next"
-  do           | :anyone      | "GROUP TIME ACTION"      | "spend time: do party 10m search the crypt"
-  resume       | :anyone      | "GROUP"                  | "go on with an action that an event held"
-  drop         | :anyone      | "GROUP"                  | "give up the rest of that action"
-  split        | :anyone      | "NEW-GROUP CHARACTER..." | "leave the others: split scouts ann bo"
-  join         | :anyone      | "GROUP OTHER-GROUP"      | "reunite, at the same minute: join scouts party"
-  start        | :anyone      | "CHARACTER TIME EFFECT"  | "start a torch or a spell: start ann 1h torch"
-  stop         | :anyone      | "CHARACTER EFFECT"       | "end one early"
-  give         | :anyone      | "GIVER RECEIVER EFFECT"  | "hand one over: give ann bo torch"
-  event        | :anyone      | "WHEN EVENT"             | "set a shared event: event scouts+5m the keg explodes"
-  help         | :anyone      | ""                       | "show this list"
-  add          | :master      | "GROUP CHARACTER..."     | "bring characters in: add party ann bo cy"
-  remove       | :master      | "CHARACTER"              | "take a character out of the story"
-  cancel       | :master      | "EVENT"                  | "call off a shared event"
-  close        | :master      | ""                       | "save, and end this week's session"
+pub table Verb | users: Users | operands: Str                      | purpose: Str {
+  status       | :anyone      | ""                                 | "show where everyone is in time"
+  next         | :anyone      | ""                                 | "say which group should play next"
+  do           | :anyone      | "GROUP TIME ACTION"                | "spend time: do party 10m search the crypt"
+  resume       | :anyone      | "GROUP"                            | "go on with an action that an event held"
+  drop         | :anyone      | "GROUP"                            | "give up the rest of that action"
+  split        | :anyone      | "NEW-GROUP CHARACTER..."           | "leave the others: split scouts ann bo"
+  join         | :anyone      | "GROUP OTHER-GROUP"                | "reunite, at the same minute: join scouts party"
+  start        | :anyone      | "CHARACTER TIME EFFECT"            | "start a torch or a spell: start ann 1h torch"
+  stop         | :anyone      | "CHARACTER EFFECT"                 | "end one early"
+  give         | :anyone      | "GIVER RECEIVER EFFECT"            | "hand one over: give ann bo torch"
+  event        | :anyone      | "WHEN EVENT"                       | "set a shared event: event scouts+5m the keg explodes"
+  help         | :anyone      | ""                                 | "show this list"
+  add          | :master      | "GROUP CHARACTER..."               | "bring characters in: add party ann bo cy"
+  remove       | :master      | "CHARACTER"                        | "take a character out of the story"
+  cancel       | :master      | "EVENT"                            | "call off a shared event"
+  secret       | :master      | "start|stop|give|event|cancel ..." | "the same, for a secret timer"
+  dismiss      | :master      | ""                                 | "clear the secret timers that have run out"
+  close        | :master      | ""                                 | "save, and end this week's session"
 }
 
 pub type Command = nothing | help | status | next | close | change(Change)
@@ -31,15 +34,16 @@ pub type Change =
   | act(group: GroupName, action: Action)
   | resume(GroupName)
   | drop(GroupName)
-  | start(carrier: CharacterName, span: Span, effect: Text)
-  | stop(carrier: CharacterName, effect: Text)
-  | give(giver: CharacterName, receiver: CharacterName, effect: Text)
-  | schedule(time: When, event: Text)
-  | cancel(event: Text)
+  | start(carrier: CharacterName, span: Span, effect: Label)
+  | stop(carrier: CharacterName, effect: Label)
+  | give(giver: CharacterName, receiver: CharacterName, effect: Label)
+  | schedule(time: When, event: Label)
+  | cancel(event: Label)
   | split(group: GroupName, leavers: List<CharacterName>)
   | join(guests: GroupName, hosts: GroupName)
   | add(group: GroupName, newcomers: List<CharacterName>)
   | remove(CharacterName)
+  | dismiss
 
 pub type When = at(Minute) | after(GroupName, Span)
 
@@ -47,6 +51,7 @@ pub type Mistake =
   | unprintable
   | unknown_verb
   | masters_only
+  | misplaced_secret
   | wrong_operands(Verb)
   | bad_name
   | bad_span
@@ -73,30 +78,45 @@ pub fn parse(viewer: Viewer, line: [u8]) -> Command {
     (:next, []) => :next
     (:help, []) => :help
     (:close, []) => :close
-    else => :change(parse_change(verb, operands))
+    (:secret, [inner, ..]) => {
+      timer_verb = Verb.from_name(inner.lower_ascii()) else fail Mistake.wrong_operands(:secret)
+      if timer_verb is not :start | :stop | :give | :event | :cancel {
+        fail Mistake.wrong_operands(:secret)
+      }
+
+      :change(parse_change(timer_verb, operands[1..], is_secret: true))
+    }
+
+    // Announcing "secret ambush" to the table couldn't be taken back.
+    (:event, [_, name, ..]) | (:start, [_, _, name, ..])
+      if viewer.is_master and name.equals_no_case_ascii("secret") => fail Mistake.misplaced_secret
+    else => :change(parse_change(verb, operands, is_secret: false))
   }
 }
 
-fn parse_change(verb: Verb, operands: [Str]) -> Change {
+fn parse_change(verb: Verb, operands: [Str], is_secret: Bool) -> Change {
   match (verb, operands) {
     (:do, [group, span, _, ..]) =>
       :act(parse_name(group), Action { name: operands[2..].join(" "), left: parse_span(span) })
     (:resume, [group]) => :resume(parse_name(group))
     (:drop, [group]) => :drop(parse_name(group))
     (:start, [carrier, span, _, ..]) =>
-      :start(parse_name(carrier), parse_span(span), operands[2..].join(" "))
-    (:stop, [carrier, _, ..]) => :stop(parse_name(carrier), operands[1..].join(" "))
+      :start(parse_name(carrier), parse_span(span), label_of(operands[2..], is_secret))
+    (:stop, [carrier, _, ..]) => :stop(parse_name(carrier), label_of(operands[1..], is_secret))
     (:give, [giver, receiver, _, ..]) =>
-      :give(parse_name(giver), parse_name(receiver), operands[2..].join(" "))
-    (:event, [time, _, ..]) => :schedule(parse_when(time), operands[1..].join(" "))
-    (:cancel, [_, ..]) => :cancel(operands.join(" "))
+      :give(parse_name(giver), parse_name(receiver), label_of(operands[2..], is_secret))
+    (:event, [time, _, ..]) => :schedule(parse_when(time), label_of(operands[1..], is_secret))
+    (:cancel, [_, ..]) => :cancel(label_of(operands, is_secret))
     (:split, [group, _, ..]) => :split(parse_name(group), parse_names(operands[1..]))
     (:join, [guests, hosts]) => :join(parse_name(guests), parse_name(hosts))
     (:add, [group, _, ..]) => :add(parse_name(group), parse_names(operands[1..]))
     (:remove, [character]) => :remove(parse_name(character))
+    (:dismiss, []) => :dismiss
     else => fail Mistake.wrong_operands(verb)
   }
 }
+
+fn label_of(words: [Str], is_secret: Bool) -> Label { Label.new(words.join(" "), is_secret) }
 
 fn parse_names(words: [Str]) -> List<Text> { Set.of(words.map(word => parse_name(word))).keys() }
 

@@ -17,3 +17,11 @@ test "a line that could take over a terminal is refused" {
 expect parse(player, "close") fails Mistake.masters_only
 expect parse(Viewer.master(), "close") == :close
 expect parse(player, "event +5m boom") fails Mistake.bad_time
+expect parse(player, "secret stop ann poison") fails Mistake.masters_only
+
+test "a slip of the game master's doesn't make a secret public" {
+  master = Viewer.master()
+  expect parse(master, "secret do party 5m plot") fails Mistake.wrong_operands(:secret)
+  expect parse(master, "event 0:30 secret ambush") fails Mistake.misplaced_secret
+  expect parse(master, "start ann 5m Secret poison") fails Mistake.misplaced_secret
+}

@@ -121,7 +121,7 @@ fn Daemon.carry_out(edit self, id: TerminalId, line: [u8]) {
     :refused(reason) => @send(id, protocol.refusal(reason))
     :answered(lines) => @send(id, protocol.reply(lines))
     :changed(news) => for other in @terminals.keys() {
-      lines = words.tell(news, @session.story)
+      lines = words.tell(news, @session.story, @terminals[other].viewer)
       @send(other, if other == id { protocol.reply(lines) } else { protocol.news(lines) })
     }
     :closed => {

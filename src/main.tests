@@ -188,3 +188,23 @@ test "another user is turned away from the master's socket" with scenarios {
       == "refused: this socket is the game master's\n"
   })
 }
+
+test "a secret reaches the master's terminals, and neither a player's nor the log" with scenarios {
+  with_daemon(process => {
+    (player, master) = (start_command("play camp"), start_command("master camp"))
+    scenarios.wait(1s)
+    setup = "add party ann\nsecret start ann 5m poison\nsecret event 1:00 ambush\ndismiss\n"
+    expect run_command("master camp", input: setup).exit_code == 0
+    player.type_text("do party 10m walk\n")
+    scenarios.wait(1s)
+    expect player.stdout() == """
+      * party gains ann.
+      * Next to play is party, at 0:00.
+      party spends 10m on "walk", and is at 0:10.
+      Next to play is party, at 0:10.
+
+      """
+    expect master.stdout().contains("* ann's poison [secret] runs out at 0:05.\n")
+    expect process.stderr() == "ready\n"
+  })
+}

@@ -17,10 +17,15 @@ pub type News =
   | joined(guests: GroupName, hosts: GroupName, now: Minute)
   | added(group: GroupName, newcomers: List<CharacterName>)
   | removed(CharacterName)
+  | dismissed
 
 pub fn apply(edit tale: Story, change: Change) -> List<News> {
   already_free = free_to_resume(tale)
   var news = make(edit tale, change)
+  for item in news {
+    if item is :ended(ending) and ending.is_secret() { tale.add_reminder(ending) }
+  }
+
   for (name, group) in free_to_resume(tale) {
     if not already_free.has((name, group)) { news.push(:released(name, tale.held_action(name))) }
   }
@@ -46,14 +51,14 @@ fn make(edit tale: Story, change: Change) -> List<News> {
       followed_by(:acted(group, action, tale.groups[group]), endings)
     }
     :drop(group) => [:dropped(group, tale.drop_action(group))]
-    :start(carrier, span, name) => [:started(tale.start_effect(carrier, name, span))]
-    :stop(carrier, name) => [:stopped(tale.stop_effect(carrier, name))]
-    :give(giver, receiver, name) => [:given(giver, tale.give_effect(giver, receiver, name))]
-    :schedule(time, name) => {
-      event = Event { name, at: minute_of(tale, time) }
+    :start(carrier, span, label) => [:started(tale.start_effect(carrier, label, span))]
+    :stop(carrier, label) => [:stopped(tale.stop_effect(carrier, label))]
+    :give(giver, receiver, label) => [:given(giver, tale.give_effect(giver, receiver, label))]
+    :schedule(time, label) => {
+      event = Event { label, at: minute_of(tale, time) }
       followed_by(:scheduled(event), tale.schedule(event))
     }
-    :cancel(name) => [:canceled(tale.cancel(name))]
+    :cancel(label) => [:canceled(tale.cancel(label))]
     :split(group, leavers) => {
       tale.split(group, leavers)
       [:split(group, leavers, tale.groups[group].now)]
@@ -67,6 +72,10 @@ fn make(edit tale: Story, change: Change) -> List<News> {
       [:added(group, newcomers)]
     }
     :remove(character) => followed_by(:removed(character), tale.remove_character(character))
+    :dismiss => {
+      tale.dismiss_reminders()
+      [:dismissed]
+    }
   }
 }
 

@@ -35,7 +35,7 @@ fn Session.try_command(edit self, viewer: Viewer, line: [u8]) -> Outcome {
   match commands.parse(viewer, line) {
     :nothing => :answered([])
     :help => :answered(words.help(viewer))
-    :status => :answered(words.status(@story))
+    :status => :answered(words.status(@story, viewer))
     :next => :answered([words.whose_turn(@story)])
     :close => :closed
     :change(change) => :changed(@change(change))

@@ -1,6 +1,7 @@
 // The state of the story, and the rules for changing it. Nothing here reads, writes or words
 // anything.
 import json { Json }
+import ./label { Label }
 import ./minutes { Minute, Span, last_minute }
 
 pub type GroupName = Text
@@ -13,19 +14,28 @@ pub data Action { name: Text, left: Span }
 pub data Group { now: Minute, held: Action? = none }
 
 // Something that's going to happen to everyone.
-pub data Event { name: Text, at: Minute }
+pub data Event { label: Label, at: Minute }
 
 // A torch or a spell. It runs on its carrier's clock, and `ends` is never changed.
-pub data Effect { name: Text, carrier: CharacterName, ends: Minute }
+pub data Effect { label: Label, carrier: CharacterName, ends: Minute }
 
 // A timer that has just run out.
 pub type Ending = happened(Event) | expired(Effect)
+
+pub fn Ending.is_secret(self) -> Bool {
+  match self {
+    :happened(event) => event.label.is_secret
+    :expired(effect) => effect.label.is_secret
+  }
+}
 
 pub type Story {
   pub readonly groups: Map<GroupName, Group>,
   pub readonly characters: Map<CharacterName, GroupName> = Map(),
   pub readonly events: List<Event> = [],
   pub readonly effects: List<Effect> = [],
+  // Secret timers that have run out, perhaps while the game master had no terminal open.
+  pub readonly reminders: List<Ending> = [],
 }
   claim @groups.size > 0
   claim every _, group in @characters { @groups.has(group) }
@@ -212,43 +222,48 @@ pub fn Story.schedule(edit self, event: Event) -> List<Ending> {
 }
 
 // Of several events with this name, it cancels the one that was scheduled first.
-pub fn Story.cancel(edit self, name: Str) -> Event {
-  @events.remove(@events.find_where(event => event.name == name) else fail Refusal.no_such_event)
+pub fn Story.cancel(edit self, label: Label) -> Event {
+  @events.remove(
+    @events.find_where(event => event.label.matches(label)) else fail Refusal.no_such_event
+  )
 }
 
-pub fn Story.start_effect(edit self, carrier: Str, name: Str, span: Span) -> Effect {
+pub fn Story.start_effect(edit self, carrier: Str, label: Label, span: Span) -> Effect {
   claim if succeeds {
     @effects == old @effects + [result] and @minutes_left(result) == span
   }
 
-  effect = Effect { name, carrier, ends: after(@groups[@group_of(carrier)].now, span) }
+  effect = Effect { label, carrier, ends: after(@groups[@group_of(carrier)].now, span) }
   @effects.push(effect)
   effect
 }
 
-pub fn Story.stop_effect(edit self, carrier: Str, name: Str) -> Effect {
-  @effects.remove(@find_effect(carrier, name))
+pub fn Story.stop_effect(edit self, carrier: Str, label: Label) -> Effect {
+  @effects.remove(@find_effect(carrier, label))
 }
 
 // Returns the effect as it is in the receiver's hands.
-pub fn Story.give_effect(edit self, giver: Str, receiver: Str, name: Str) -> Effect {
+pub fn Story.give_effect(edit self, giver: Str, receiver: Str, label: Label) -> Effect {
   claim @effects.size == old @effects.size
   claim every at, effect in @effects {
     @minutes_left(effect) == (old self).minutes_left((old @effects)[at])
   }
 
-  at = @find_effect(giver, name)
+  at = @find_effect(giver, label)
   if @group_of(giver) != @group_of(receiver) { fail Refusal.not_together(giver, receiver) }
   @effects[at].carrier = receiver
   @effects[at]
 }
 
 // Of several with this name, it finds the one that was started first.
-fn Story.find_effect(self, carrier: Str, name: Str) -> Size {
+fn Story.find_effect(self, carrier: Str, label: Label) -> Size {
   if not @characters.has(carrier) { fail Refusal.no_such_character(carrier) }
-  @effects.find_where(effect => effect.carrier == carrier and effect.name == name)
+  @effects.find_where(effect => effect.carrier == carrier and effect.label.matches(label))
     else fail Refusal.no_such_effect(carrier)
 }
+
+pub fn Story.add_reminder(edit self, ending: Ending) { @reminders.push(ending) }
+pub fn Story.dismiss_reminders(edit self) { @reminders.clear() }
 
 pub fn Story.add_character(edit self, character: Str, group: Str) {
   if not @groups.has(group) { fail Refusal.no_such_group(group) }

@@ -11,7 +11,7 @@ fn reply(edit evening: Session, viewer: Viewer, command: Str) -> List<Text> {
   match evening.carry_out(viewer, command) {
     :refused(reason) => ["refused: {reason}"]
     :answered(lines) => lines
-    :changed(news) => words.tell(news, evening.story)
+    :changed(news) => words.tell(news, evening.story, viewer)
     :closed => []
   }
 }
@@ -246,5 +246,52 @@ test "effects run out in order, at their exact minutes, and not in time that's h
     > stop bo light
     bo's light ends early.
     Next to play is party, at 0:30.
+    """)
+}
+
+test "secret timers work as others do, and only the game master sees them" {
+  replay(["secret start ann 10m poison", "start ann 1h torch"], """
+    GM> secret event party+20m ambush
+    Coming at 0:20: ambush [secret]
+    Next to play is party, at 0:00.
+    GM> status
+    party is at 0:00
+      ann: poison [secret] (10m left), torch (1h left)
+      bo
+      cy
+    Coming at 0:20: ambush [secret]
+    Next to play is party, at 0:00.
+    > status
+    party is at 0:00
+      ann: torch (1h left)
+      bo
+      cy
+    Next to play is party, at 0:00.
+    > stop ann poison
+    refused: ann carries nothing by that name
+    > do party 8h sleep
+    party is held at 0:20, with 7h40m of "sleep" to go.
+    party may now resume or drop the last 7h40m of "sleep".
+    Next to play is party, at 0:20.
+    > stop ann Torch
+    ann's torch ends early.
+    Next to play is party, at 0:20.
+    GM> status
+    party is at 0:20, free to resume, with 7h40m of "sleep" to go
+      ann
+      bo
+      cy
+    Reminder: ann's poison [secret] runs out at 0:10.
+    Reminder: Every group has reached 0:20: ambush [secret]
+    Next to play is party, at 0:20.
+    GM> dismiss
+    The reminders are cleared.
+    Next to play is party, at 0:20.
+    GM> status
+    party is at 0:20, free to resume, with 7h40m of "sleep" to go
+      ann
+      bo
+      cy
+    Next to play is party, at 0:20.
     """)
 }

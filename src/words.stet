@@ -1,35 +1,35 @@
-// Everything that the daemon says about the story.
+// Everything that the daemon says about the story. Each line is worded for one viewer, and a line
+// about a timer that they may not see is left out whole.
 import ./commands { Mistake, Verb }
 import ./minutes { minute_text, span_text }
 import ./play { News }
-import ./story { Action, Group, Refusal, Story }
+import ./story { Action, Effect, Ending, Event, Group, Refusal, Story }
 import ./viewer { Viewer }
 
 pub fn help(viewer: Viewer) -> List<Text> {
   verbs = Verb.all.filter(verb => verb.is_open_to(viewer))
-  verbs.map(verb => "{verb.usage().pad_end(30)} {verb.purpose}")
+  verbs.map(verb => "{verb.usage().pad_end(40)} {verb.purpose}")
     + ["A TIME is written as 10m, 1h30m or 2d, and WHEN as 1:30, 2d01:30 or GROUP+TIME."]
 }
 
-pub fn status(tale: Story) -> List<Text> {
+pub fn status(tale: Story, viewer: Viewer) -> List<Text> {
   var lines = List<Text>()
   for name, group in tale.groups {
     lines.push("{name} is at {minute_text(group.now)}{held_note(tale, group)}")
-    for member in tale.members(name) { lines.push(character_line(tale, member)) }
+    for member in tale.members(name) { lines.push(character_line(tale, member, viewer)) }
   }
 
-  for event in tale.events.sorted_by(event => event.at) {
-    lines.push("Coming at {minute_text(event.at)}: {event.name}")
-  }
-
+  lines += tale.events.sorted_by(event => event.at).filter_map(event => coming_line(event, viewer))
+  lines += tale.reminders.filter_map(ending => "Reminder: {try ending_line(ending, viewer)}")
   lines + [whose_turn(tale)]
 }
 
-fn character_line(tale: Story, character: Str) -> Text {
+fn character_line(tale: Story, character: Str, viewer: Viewer) -> Text {
   var carried = List<Text>()
   for effect in tale.effects {
     if effect.carrier != character { continue }
-    carried.push("{effect.name} ({span_text(tale.time_left(effect))} left)")
+    name = effect.label.shown_to(viewer) else continue
+    carried.push("{name} ({span_text(tale.time_left(effect))} left)")
   }
 
   if carried.is_empty() { "  {character}" } else { "  {character}: {carried.join(", ")}" }
@@ -48,28 +48,59 @@ pub fn whose_turn(tale: Story) -> Text {
   "Next to play is {name}, at {minute_text(tale.groups[name].now)}."
 }
 
-// `tale` is the story after the news.
-pub fn tell(news: [News], tale: Story) -> List<Text> {
-  news.map(item => news_line(item)) + [whose_turn(tale)]
+// `tale` is the story after the news. If all of it is secret, a player isn't told a thing.
+pub fn tell(news: [News], tale: Story, viewer: Viewer) -> List<Text> {
+  lines = news.filter_map(item => news_line(item, viewer))
+  if lines.is_empty() { [] } else { lines + [whose_turn(tale)] }
 }
 
-fn news_line(news: News) -> Text {
+fn news_line(news: News, viewer: Viewer) -> Text? {
+  claim if is_secret(news) and not viewer.is_master { result is none }
+  claim if viewer.is_master or not is_secret(news) { result is not none }
+
   match news {
     :acted(group, action, outcome) => action_line(group, action, outcome)
     :dropped(group, action) => "{group} drops the last {rest_of(action)}."
     :released(group, action) => "{group} may now resume or drop the last {rest_of(action)}."
-    :started(effect) => "{effect.carrier}'s {effect.name} lasts until {minute_text(effect.ends)}."
-    :stopped(effect) => "{effect.carrier}'s {effect.name} ends early."
-    :given(giver, effect) => "{giver}'s {effect.name} passes to {effect.carrier}."
-    :ended(:expired(effect)) =>
-      "{effect.carrier}'s {effect.name} runs out at {minute_text(effect.ends)}."
-    :scheduled(event) => "Coming at {minute_text(event.at)}: {event.name}"
-    :canceled(event) => "Called off for {minute_text(event.at)}: {event.name}"
-    :ended(:happened(event)) => "Every group has reached {minute_text(event.at)}: {event.name}"
+    :started(effect) => "{try effect_name(effect, viewer)} lasts until {minute_text(effect.ends)}."
+    :stopped(effect) => "{try effect_name(effect, viewer)} ends early."
+    :given(giver, effect) =>
+      "{giver}'s {try effect.label.shown_to(viewer)} passes to {effect.carrier}."
+    :scheduled(event) => coming_line(event, viewer)
+    :canceled(event) => "Called off for {minute_text(event.at)}: {try event.label.shown_to(viewer)}"
+    :ended(ending) => ending_line(ending, viewer)
     :split(group, leavers, now) => "{group} splits off at {minute_text(now)}: {leavers.join(", ")}."
     :joined(guests, hosts, now) => "{guests} joins {hosts} at {minute_text(now)}."
     :added(group, newcomers) => "{group} gains {newcomers.join(", ")}."
     :removed(character) => "{character} leaves the story."
+    :dismissed => if viewer.is_master { "The reminders are cleared." } else { none }
+  }
+}
+
+spec fn is_secret(news: News) -> Bool {
+  match news {
+    :started(effect) | :stopped(effect) | :given(_, effect) | :ended(:expired(effect)) =>
+      effect.label.is_secret
+    :scheduled(event) | :canceled(event) | :ended(:happened(event)) => event.label.is_secret
+    :dismissed => true
+    :acted(_, _, _) | :dropped(_, _) | :released(_, _) => false
+    :split(_, _, _) | :joined(_, _, _) | :added(_, _) | :removed(_) => false
+  }
+}
+
+fn effect_name(effect: Effect, viewer: Viewer) -> Text? {
+  "{effect.carrier}'s {try effect.label.shown_to(viewer)}"
+}
+
+fn coming_line(event: Event, viewer: Viewer) -> Text? {
+  "Coming at {minute_text(event.at)}: {try event.label.shown_to(viewer)}"
+}
+
+fn ending_line(ending: Ending, viewer: Viewer) -> Text? {
+  match ending {
+    :expired(effect) => "{try effect_name(effect, viewer)} runs out at {minute_text(effect.ends)}."
+    :happened(event) =>
+      "Every group has reached {minute_text(event.at)}: {try event.label.shown_to(viewer)}"
   }
 }
 
@@ -86,6 +117,7 @@ pub fn explain_mistake(mistake: Mistake) -> Text {
     :unprintable => "a command has to be UTF-8 text, with no control characters"
     :unknown_verb => "there's no such command. Try help"
     :masters_only => "only the game master can do that"
+    :misplaced_secret => "to keep a timer secret, begin the command with secret"
     :wrong_operands(verb) => "write it as: {verb.usage()}"
     :bad_name => "a name is one word of letters, digits, hyphens, underscores and apostrophes"
     :bad_span => "write a length of time as 10m, 1h30m or 2d"

@@ -1,0 +1,25 @@
+// A timer's name. Its text is private to this module, which hands it out only for a viewer who may
+// see it. The one other way to the text is its JSON, and package.stet keeps that to the save file.
+import json { Json }
+import unicode
+import ./viewer { Viewer }
+
+pub type Label { text: Text, pub readonly is_secret: Bool }
+
+pub Label is Json
+
+pub fn Label.new(text: Str, is_secret: Bool) -> Label { Label { text, is_secret } }
+
+pub fn Label.shown_to(self, viewer: Viewer) -> Text? {
+  claim (result is none) == (@is_secret and not viewer.is_master)
+
+  if not @is_secret { return @text }
+  if viewer.is_master { "{@text} [secret]" } else { none }
+}
+
+// A public name never matches a secret one, so a player can't find a secret by guessing.
+pub fn Label.matches(self, other: Label) -> Bool {
+  claim if result { @is_secret == other.is_secret }
+
+  @is_secret == other.is_secret and unicode.name_key(@text) == unicode.name_key(other.text)
+}
