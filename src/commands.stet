@@ -25,10 +25,11 @@ pub table Verb | users: Users | operands: Str                      | purpose: St
   cancel       | :master      | "EVENT"                            | "call off a shared event"
   secret       | :master      | "start|stop|give|event|cancel ..." | "the same, for a secret timer"
   dismiss      | :master      | ""                                 | "clear the secret timers that have run out"
+  undo         | :master      | ""                                 | "take back this session's latest change"
   close        | :master      | ""                                 | "save, and end this week's session"
 }
 
-pub type Command = nothing | help | status | next | close | change(Change)
+pub type Command = nothing | help | status | next | undo | close | change(Change)
 
 pub type Change =
   | act(group: GroupName, action: Action)
@@ -77,6 +78,7 @@ pub fn parse(viewer: Viewer, line: [u8]) -> Command {
     (:status, []) => :status
     (:next, []) => :next
     (:help, []) => :help
+    (:undo, []) => :undo
     (:close, []) => :close
     (:secret, [inner, ..]) => {
       timer_verb = Verb.from_name(inner.lower_ascii()) else fail Mistake.wrong_operands(:secret)

@@ -7,6 +7,7 @@ import tasks
 import ./folder
 import ./protocol
 import ./session { Session }
+import ./story { Story }
 import ./viewer { Viewer }
 import ./words
 
@@ -120,14 +121,20 @@ fn Daemon.carry_out(edit self, id: TerminalId, line: [u8]) {
   match @session.carry_out(@terminals[id].viewer, line) {
     :refused(reason) => @send(id, protocol.refusal(reason))
     :answered(lines) => @send(id, protocol.reply(lines))
-    :changed(news) => for other in @terminals.keys() {
-      lines = words.tell(news, @session.story, @terminals[other].viewer)
-      @send(other, if other == id { protocol.reply(lines) } else { protocol.news(lines) })
-    }
+    :changed(news) => @broadcast(id, (tale, viewer) => words.tell(news, tale, viewer))
+    :undone(news) => @broadcast(id, (tale, viewer) => words.take_back(news, tale, viewer))
     :closed => {
       @send(id, protocol.reply([]))
       @is_closing = true
     }
+  }
+}
+
+// Words the news for each terminal's own viewer. For the one that caused it, it's the reply.
+fn Daemon.broadcast(edit self, cause: TerminalId, wording: fn(Story, Viewer) -> List<Text>) {
+  for id in @terminals.keys() {
+    lines = wording(@session.story, @terminals[id].viewer)
+    @send(id, if id == cause { protocol.reply(lines) } else { protocol.news(lines) })
   }
 }
 

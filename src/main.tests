@@ -208,3 +208,14 @@ test "a secret reaches the master's terminals, and neither a player's nor the lo
     expect process.stderr() == "ready\n"
   })
 }
+
+test "undo goes back a hundred changes, and is saved as they were" with scenarios {
+  with_daemon(_ => {
+    _ = exchange("do party 1m dig\n".repeat(103))
+    replies = exchange("undo\n".repeat(101), "camp/private/master.sock")
+    expect replies.ends_with("at 0:03.\nok\nrefused: there's nothing to undo\n")
+    scenarios.power_loss()
+    _ = start_daemon()
+    expect first_line_of_status() == "party is at 0:03"
+  })
+}

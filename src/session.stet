@@ -7,10 +7,20 @@ import ./story { Refusal, Story }
 import ./viewer { Viewer }
 import ./words
 
-pub type Session { file: Path, pub readonly story: Story }
+const max_undos = 100
+
+// A change that can be taken back.
+data Step { before: Story, news: List<News> }
+
+pub type Session { file: Path, pub readonly story: Story, history: Deque<Step> = Deque() }
 
 // A refusal or an answer is for the terminal that asked, and news is for all of them.
-pub type Outcome = refused(Text) | answered(List<Text>) | changed(List<News>) | closed
+pub type Outcome =
+  | refused(Text)
+  | answered(List<Text>)
+  | changed(List<News>)
+  | undone(List<News>)
+  | closed
 
 pub fn Session.open(file: Path) -> Session { Session { file, story: save.load(file) } }
 
@@ -37,6 +47,7 @@ fn Session.try_command(edit self, viewer: Viewer, line: [u8]) -> Outcome {
     :help => :answered(words.help(viewer))
     :status => :answered(words.status(@story, viewer))
     :next => :answered([words.whose_turn(@story)])
+    :undo => if @undo() is some(news) { :undone(news) } else { :refused("there's nothing to undo") }
     :close => :closed
     :change(change) => :changed(@change(change))
   }
@@ -49,6 +60,19 @@ fn Session.change(edit self, change: Change) -> List<News> {
   var draft = copy @story
   news = play.apply(edit draft, change)
   save.write(@file, draft)
-  @story = draft
+  @history.push_back(Step { before: replace(edit @story, draft), news })
+  if @history.size > max_undos { _ = @history.pop_front() }
+  news
+}
+
+// Returns the news that no longer holds.
+fn Session.undo(edit self) -> List<News>? {
+  claim if fails { identical(self, old self) }
+  claim if succeeds and result is not none { save.write(@file, @story) returned _ }
+
+  Step { before, news } = copy try @history.last()
+  save.write(@file, before)
+  _ = @history.pop_back()
+  @story = before
   news
 }

@@ -12,6 +12,7 @@ fn reply(edit evening: Session, viewer: Viewer, command: Str) -> List<Text> {
     :refused(reason) => ["refused: {reason}"]
     :answered(lines) => lines
     :changed(news) => words.tell(news, evening.story, viewer)
+    :undone(news) => words.take_back(news, evening.story, viewer)
     :closed => []
   }
 }
@@ -293,5 +294,24 @@ test "secret timers work as others do, and only the game master sees them" {
       bo
       cy
     Next to play is party, at 0:20.
+    """)
+}
+
+test "the game master can take back a slip, and all that came of it" {
+  replay(["start ann 1h torch", "do party 10d pick the lock"], """
+    > undo
+    refused: only the game master can do that
+    GM> undo
+    Taken back: party spends 10d on "pick the lock", and is at 10d00:00.
+    Taken back: ann's torch runs out at 1:00.
+    Next to play is party, at 0:00.
+    GM> undo
+    Taken back: ann's torch lasts until 1:00.
+    Next to play is party, at 0:00.
+    GM> undo
+    Taken back: party gains ann, bo, cy.
+    Next to play is party, at 0:00.
+    GM> undo
+    refused: there's nothing to undo
     """)
 }

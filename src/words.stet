@@ -50,7 +50,14 @@ pub fn whose_turn(tale: Story) -> Text {
 
 // `tale` is the story after the news. If all of it is secret, a player isn't told a thing.
 pub fn tell(news: [News], tale: Story, viewer: Viewer) -> List<Text> {
-  lines = news.filter_map(item => news_line(item, viewer))
+  with_turn(news.filter_map(item => news_line(item, viewer)), tale)
+}
+
+pub fn take_back(news: [News], tale: Story, viewer: Viewer) -> List<Text> {
+  with_turn(news.filter_map(item => "Taken back: {try news_line(item, viewer)}"), tale)
+}
+
+fn with_turn(take lines: List<Text>, tale: Story) -> List<Text> {
   if lines.is_empty() { [] } else { lines + [whose_turn(tale)] }
 }
 
