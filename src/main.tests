@@ -1,9 +1,11 @@
 // These tests run the real main on a simulated machine.
 import net
 import tasks
+import ./steps { Step }
 import server/scenarios {
   CommandResult, HostProcess, becomes_true, main_host, run_command, start_command,
 }
+import ./folder
 
 fn start_daemon() -> HostProcess {
   process = start_command("serve camp")
@@ -217,5 +219,40 @@ test "undo goes back a hundred changes, and is saved as they were" with scenario
     scenarios.power_loss()
     _ = start_daemon()
     expect first_line_of_status() == "party is at 0:03"
+  })
+}
+
+// Returns all that a player is sent in a session, where every secret timer has this name. After
+// each step the player asks for the status, and guesses that there's a secret timer called poison.
+fn overheard(campaign: Path, session: [Step], secret_name: Str) -> Text {
+  process = start_command("serve {campaign.display()}")
+  expect becomes_true(5s, () => process.stderr().contains("ready"))
+  (players, master) = (folder.players_socket(campaign), folder.master_socket(campaign))
+  listener = connect(players)
+  var heard = ""
+  for step in session {
+    line = "{step.line(secret_name)}\n"
+    if step is :act(_, _) | :resume(_) {
+      heard += exchange(line, players)
+    } else {
+      _ = exchange(line, master)
+    }
+
+    heard += exchange("status\nstop bo poison\ngive bo cy poison\nsecret stop bo poison\n", players)
+  }
+
+  _ = exchange("undo\n".repeat(session.size) + "close\n", master)
+  heard + read_to_end(listener)
+}
+
+test "players are sent the same, whatever the secret timers are called" (later: List<Step>)
+    with scenarios {
+  scenarios.run(main, autostart: false, () => {
+    session = steps.opening + later
+    heard = overheard("one", session, "poison")
+    expect heard == overheard("two", session, "the lich's curse")
+    expect heard.contains("torch")
+      and not heard.contains("poison")
+      and not heard.contains("[secret]")
   })
 }

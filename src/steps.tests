@@ -1,0 +1,52 @@
+// Commands for generated sessions. There are few names and short times, so that they often collide.
+
+pub type Team = party | scouts | rear
+pub type Hero = ann | bo | cy
+pub type Timer = torch | secret_poison
+pub type Length = Int where 1 <= it <= 4
+
+pub type Step =
+  | act(Team, Length)
+  | resume(Team)
+  | drop(Team)
+  | split(Team, Hero)
+  | join(Team, Team)
+  | add(Team, Hero)
+  | remove(Hero)
+  | start(Hero, Length, Timer)
+  | stop(Hero, Timer)
+  | give(Hero, Hero, Timer)
+  | event(Team, Length, Timer)
+  | cancel(Timer)
+
+// Most steps would be refused in an empty story, so a session begins with these.
+pub const opening: [Step] = [
+  :add(:party, :ann),
+  :add(:party, :bo),
+  :add(:party, :cy),
+  :start(:ann, 4, :torch),
+  :start(:bo, 3, :secret_poison),
+  :split(:scouts, :ann),
+  :event(:party, 3, :secret_poison),
+]
+
+pub fn Step.line(self, secret_name: Str = "poison") -> Text {
+  match self {
+    :act(team, length) => "do {team} {length}m dig"
+    :resume(team) => "resume {team}"
+    :drop(team) => "drop {team}"
+    :split(team, hero) => "split {team} {hero}"
+    :join(guests, hosts) => "join {guests} {hosts}"
+    :add(team, hero) => "add {team} {hero}"
+    :remove(hero) => "remove {hero}"
+    :start(hero, length, timer) => timer.line("start {hero} {length}m", secret_name)
+    :stop(hero, timer) => timer.line("stop {hero}", secret_name)
+    :give(giver, receiver, timer) => timer.line("give {giver} {receiver}", secret_name)
+    :event(team, length, timer) => timer.line("event {team}+{length}m", secret_name)
+    :cancel(timer) => timer.line("cancel", secret_name)
+  }
+}
+
+fn Timer.line(self, command: Str, secret_name: Str) -> Text {
+  if self is :torch { "{command} torch" } else { "secret {command} {secret_name}" }
+}
