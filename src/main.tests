@@ -256,3 +256,15 @@ test "players are sent the same, whatever the secret timers are called" (later: 
       and not heard.contains("[secret]")
   })
 }
+
+test "a terminal that stops reading is cut off, and holds nobody up" with scenarios {
+  with_daemon(_ => {
+    timers = "start ann 1h {"x".repeat(1000)}\n".repeat(50)
+    expect run_command("master camp", input: "add party ann\n{timers}").exit_code == 0
+    stalled = connect()
+    stalled.add("status\n".repeat(200)) catch e { panic("{e}") }  // The replies come to 10 MB.
+    expect run_command("play camp do party 1m dig").exit_code == 0
+    scenarios.wait(1s)
+    expect stalled.add("status\n") fails error.Error { cause: :gone, .. }
+  })
+}

@@ -9,6 +9,12 @@ import ./words
 
 const max_undos = 100
 
+// This keeps a player from filling the daemon's memory. Secret timers don't count, or a player
+// could tell how many there are.
+const max_public_timers = 1000
+
+data TooManyTimers {}
+
 // A change that can be taken back.
 data Step { before: Story, news: List<News> }
 
@@ -33,6 +39,7 @@ pub fn Session.carry_out(edit self, viewer: Viewer, line: [u8]) -> Outcome {
     :refused(match failure {
       Mistake(mistake) => words.explain_mistake(mistake)
       Refusal(refusal) => words.explain_refusal(refusal)
+      TooManyTimers(_) => "{max_public_timers} timers are running already"
       io.Error(cause) => {
         Log.line("a change couldn't be saved: {cause}")
         "that couldn't be saved, so nothing has changed"
@@ -59,6 +66,7 @@ fn Session.change(edit self, change: Change) -> List<News> {
 
   var draft = copy @story
   news = play.apply(edit draft, change)
+  if draft.public_timer_count() > max_public_timers { fail TooManyTimers {} }
   save.write(@file, draft)
   @history.push_back(Step { before: replace(edit @story, draft), news })
   if @history.size > max_undos { _ = @history.pop_front() }

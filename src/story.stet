@@ -103,6 +103,11 @@ pub fn Story.members(self, group: Str) -> List<CharacterName> {
   @characters.keys().filter(character => @characters[character] == group)
 }
 
+pub fn Story.public_timer_count(self) -> Int {
+  @events.count(event => not event.label.is_secret)
+    + @effects.count(effect => not effect.label.is_secret)
+}
+
 // The minute that a character has reached.
 spec fn Story.clock_of(self, character: Str) -> Minute? {
   @groups.get(try @characters.get(character))?.now

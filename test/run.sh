@@ -21,11 +21,37 @@ start_daemon() {
   exit 1
 }
 
+play() { "$PROGRAM" play camp "$@"; }
+master() { "$PROGRAM" master camp "$@"; }
+
 umask 022
 start_daemon
-expect_same "$(stat -c %a camp camp/players.sock camp/private | xargs)" "750 666 700"
-expect_same "$(echo status | "$PROGRAM" play camp | head -n 1)" "party is at 0:00"
-expect_same "$("$PROGRAM" master camp status | head -n 1)" "party is at 0:00"
+master add party ann bo > /dev/null
+master secret start ann 2h poison > /dev/null
+expect_same "$(stat -c %a camp camp/players.sock camp/private camp/private/story.json | xargs)" \
+  "750 666 700 600"
+
+# Four terminals act at once, and then the daemon is killed.
+players=
+for _ in 1 2 3 4; do
+  yes "do party 1m dig" | head -n 15 | play > /dev/null &
+  players="$players $!"
+done
+for player in $players; do wait "$player"; done
+kill -KILL "$daemon"
+wait "$daemon" 2> /dev/null || true
+start_daemon
+expect_same "$(play status | head -n 2)" "party is at 1:00
+  ann"
+expect_same "$(master status | sed -n 2p)" "  ann: poison [secret] (1h left)"
+
+# The most timers that players may have, on the longest lines.
+name=$(printf '%01010d' 0)
+yes "start bo 1h $name" | head -n 1000 | play > /dev/null
+expect_same "$(play event 9:00 one more || true)" "refused: 1000 timers are running already"
+master secret event 9:00 one more > /dev/null
+expect_same "$(play do party 1h rest | grep -c 'runs out at 2:00')" 1000
+expect_same "$(master undo | grep -c 'runs out at 2:00')" 1001
 
 kill -TERM "$daemon"
 wait "$daemon"
