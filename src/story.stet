@@ -58,7 +58,7 @@ pub type Story {
   }
 
   // No effect outlasts its time, and none runs out early.
-  claim every effect in @effects { has_time_left(effect, @characters, @groups) }
+  claim every effect in @effects { @clock_of(effect.carrier) is some(now) and now < effect.ends }
   claim every method except [stop_effect, give_effect, remove_character] {
     every effect in old @effects {
       @effects.has(effect) or @clock_of(effect.carrier) is some(now) and now >= effect.ends
@@ -142,7 +142,7 @@ pub fn Story.is_waiting(self, group: Group) -> Bool { @events.any(event => event
 pub fn Story.next_to_play(self) -> GroupName {
   claim @groups.has(result)
   claim every _, group in @groups { @groups[result].now <= group.now }
-  claim not @is_waiting(@groups[result])
+  claim every event in @events { @groups[result].now < event.at }
 
   @groups.keys().min_by(name => @groups[name].now) else panic("a story always has a group")
 }
@@ -312,7 +312,12 @@ pub fn Story.split(edit self, name: Str, leavers: [CharacterName]) {
 
 // Moves everyone in `guests` into `hosts`, whose name the reunited group keeps.
 pub fn Story.join(edit self, guests: Str, hosts: Str) {
-  claim if succeeds { (old @groups)[guests].now == (old @groups)[hosts].now }
+  claim succeeds
+    == old (guests != hosts
+      and @groups.get(guests) is some(arriving)
+      and @groups.get(hosts) is some(staying)
+      and arriving.now == staying.now
+      and arriving.held is none)
   claim every character, _ in old @characters {
     @clock_of(character) == (old self).clock_of(character)
   }
