@@ -127,7 +127,7 @@ fn parse_names(words: [Str]) -> List<Text> { Set.of(words.map(word => parse_name
 fn parse_name(word: Str) -> Text {
   is_valid = word.char_list()
     .all(char => Int(char) > 127 or char is 'a'..='z' | 'A'..='Z' | '0'..='9' | '-' | '_' | '\'')
-  if not is_valid { fail Mistake.bad_name }
+  if not is_valid or unicode.trim(word) != word { fail Mistake.bad_name }
   unicode.name_key(word)
 }
 

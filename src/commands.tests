@@ -25,3 +25,5 @@ test "a slip of the game master's doesn't make a secret public" {
   expect parse(master, "event 0:30 secret ambush") fails Mistake.misplaced_secret
   expect parse(master, "start ann 5m Secret poison") fails Mistake.misplaced_secret
 }
+
+expect parse(player, "split \u{a0} ann") fails Mistake.bad_name

@@ -26,7 +26,7 @@ fn serve(campaign_folder: Path) -> u8 {
 
 fn talk(connect: fn() -> Link fails error.Error, command: [Text]) -> u8 {
   var link = connect() catch e {
-    return io.report(3, "timekeeper: can't reach the daemon: {e}")
+    return io.report(3, "timekeeper: can't reach the daemon, which may not be running: {e}")
   }
 
   {
