@@ -271,9 +271,8 @@ test "a terminal that stops reading is cut off, and holds nobody up" with scenar
 
 test "the master's client sends nothing to another user's socket" with scenarios {
   with_daemon(_ => {
-    // Each end asks once, and either may be first.
     stranger = sockets.Credentials { process: 7, user: 4321, group: 4321 }
-    for _ in 0..2 { Sockets.peer_credentials.answer_next(:known(stranger)) }
+    Sockets.peer_credentials.answer_next(:known(stranger))  // The client is the first to ask.
     answer = run_command("master camp secret event 1:00 ambush")
     expect answer.exit_code == 3 and answer.stderr.ends_with("another user is listening there\n")
   })
