@@ -12,3 +12,18 @@
 4. A torch or a spell lasts exactly as long as it was given, however its carrier splits off, rejoins or hands it over.
 5. Nothing that's sent to a player names a secret timer.
 6. Whatever the daemon has accepted is still there next week, even after a crash.
+
+## Other rules
+- A new campaign has one empty group, `party`, at 0:00.
+- Playing next is advice: any group may act, and any player may act for any group. Of groups that tie, the oldest is named.
+- An action takes at least a minute. One that meets an event is spent up to that minute, and only the rest is held.
+- A group with a held action can't start another. If it splits, the action stays with those who remain.
+- An effect that runs out doesn't stop an action.
+- An event may be set at the leading group's own minute. If every group is there, it happens at once.
+- A split has to leave someone behind. A removed character's effects go with them, and a group ends with its last member, unless it's the only group.
+- Names ignore case, and those of groups and characters are single words, shown in lower case. Of timers that share a name, a command takes the oldest.
+- The game master can't start a public timer whose first word is "secret", since that's probably a slip.
+- A change that can't be saved is refused. If the daemon is killed before its next save, that change may still be there afterward, as may one that was never answered.
+- A damaged story file stops the daemon from starting, and is left as it is. So does another daemon on the same folder.
+- A line with control characters or over 1,024 bytes is refused, and one with no line ending is ignored.
+- There may be 1,000 public timers, and 64 terminals on each socket. A terminal that leaves 4 MB unread is cut off. A story ends at a million days.
