@@ -14,6 +14,10 @@ test "a line that could take over a terminal is refused" {
   expect parse(player, concat(["do party 1m wave ", ending])) fails Mistake.unprintable
 }
 
+test "a tab, a form feed or a CR counts as a space" {
+  expect parse(player, "drop{each("\t", "\u{c}", "\r")}party") == :change(:drop("party"))
+}
+
 expect parse(player, "close") fails Mistake.masters_only
 expect parse(Viewer.master(), "close") == :close
 expect parse(player, "event +5m boom") fails Mistake.bad_time

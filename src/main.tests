@@ -46,6 +46,24 @@ test "each line is answered in turn, and one that was cut short is ignored" with
   })
 }
 
+test "a line may have 1,024 bytes, counting its ending" with scenarios {
+  with_daemon(_ => {
+    ending = each("\n", "\r\n")
+    longest = "do party 1m é".pad_end(1023 - ending.size, 'e') + ending
+    expect longest.size == 1024
+    expect exchange(longest).ends_with("at 0:01.\nok\n")
+    expect exchange(" {longest}next\n")
+      == "refused: that line is too long\nNext to play is party, at 0:01.\nok\n"
+  })
+}
+
+test "a line with no ending is ignored, however long it is" with scenarios {
+  with_daemon(_ => {
+    expect exchange("do party 1m dig".pad_end(each(1023, 1024, 1025, 5000))) == ""
+    expect exchange("next\n") == "Next to play is party, at 0:00.\nok\n"
+  })
+}
+
 test "a second daemon refuses to start, and leaves the first one's socket alone" with scenarios {
   with_daemon(_ => {
     expect run_command("serve camp") == CommandResult {

@@ -1,7 +1,7 @@
 // What goes over a socket. A terminal sends one command on each line, and the reply to each ends
 // with a line that says whether it was accepted.
 
-pub const max_line_bytes = 1024
+pub const max_line_bytes = 1024  // This counts the line's ending.
 
 pub const accepted = "ok"
 pub const refusal_prefix = "refused: "
