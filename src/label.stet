@@ -20,6 +20,7 @@ pub fn Label.shown_to(self, viewer: Viewer) -> Text? {
 // A public name never matches a secret one, so a player can't find a secret by guessing.
 pub fn Label.matches(self, other: Label) -> Bool {
   claim if result { @is_secret == other.is_secret }
+  claim if self == other { result }
 
   @is_secret == other.is_secret and unicode.name_key(@text) == unicode.name_key(other.text)
 }

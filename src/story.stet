@@ -57,12 +57,24 @@ pub type Story {
     }
   }
 
+  claim every method except [schedule] {
+    every event in @events { (old @events).has(event) }
+  }
+
   // No effect outlasts its time, and none runs out early.
   claim every effect in @effects { @clock_of(effect.carrier) is some(now) and now < effect.ends }
   claim every method except [stop_effect, give_effect, remove_character] {
     every effect in old @effects {
       @effects.has(effect) or @clock_of(effect.carrier) is some(now) and now >= effect.ends
     }
+  }
+  claim every method except [start_effect, give_effect] {
+    every effect in @effects { (old @effects).has(effect) }
+  }
+
+  // A change that's refused leaves the story as it was.
+  claim every method {
+    if fails { identical(self, old self) }
   }
 
 pub Story is Json { is_saved = true }
@@ -116,6 +128,11 @@ spec fn Story.clock_of(self, character: Str) -> Minute? {
 // The minutes that an effect has left, by its carrier's clock.
 spec fn Story.minutes_left(self, effect: Effect) -> Int? {
   effect.ends - try @clock_of(effect.carrier)
+}
+
+// The place of the oldest effect by this name that the character carries.
+spec fn Story.first_carried(self, carrier: Str, label: Label) -> Int? {
+  @effects.find_where(effect => effect.carrier == carrier and effect.label.matches(label))
 }
 
 fn has_time_left(
@@ -228,15 +245,26 @@ pub fn Story.schedule(edit self, event: Event) -> List<Ending> {
 
 // Of several events with this name, it cancels the one that was scheduled first.
 pub fn Story.cancel(edit self, label: Label) -> Event {
+  spec found = (old @events).find_where(event => event.label.matches(label))
+  claim succeeds == (found is not none)
+  claim if succeeds and found is some(at) {
+    result == (old @events)[at] and @events == (old @events).without(at)
+  }
+
+  claim @effects == old @effects
+
   @events.remove(
     @events.find_where(event => event.label.matches(label)) else fail Refusal.no_such_event
   )
 }
 
 pub fn Story.start_effect(edit self, carrier: Str, label: Label, span: Span) -> Effect {
+  claim succeeds == ((old self).clock_of(carrier) is some(now) and now + span <= last_minute)
   claim if succeeds {
     @effects == old @effects + [result] and @minutes_left(result) == span
   }
+
+  claim if succeeds { result.carrier == carrier and result.label == label }
 
   effect = Effect { label, carrier, ends: after(@groups[@group_of(carrier)].now, span) }
   @effects.push(effect)
@@ -244,11 +272,24 @@ pub fn Story.start_effect(edit self, carrier: Str, label: Label, span: Span) -> 
 }
 
 pub fn Story.stop_effect(edit self, carrier: Str, label: Label) -> Effect {
+  spec found = (old self).first_carried(carrier, label)
+  claim succeeds == (found is not none)
+  claim if succeeds and found is some(at) {
+    result == (old @effects)[at] and @effects == (old @effects).without(at)
+  }
+
   @effects.remove(@find_effect(carrier, label))
 }
 
 // Returns the effect as it is in the receiver's hands.
 pub fn Story.give_effect(edit self, giver: Str, receiver: Str, label: Label) -> Effect {
+  spec found = (old self).first_carried(giver, label)
+  claim succeeds == (found is not none and @characters.get(giver) == @characters.get(receiver))
+  claim if succeeds and found is some(place) {
+    result == Effect { ..(old @effects)[place], carrier: receiver }
+      and @effects == (old @effects).with_item_at(place, result)
+  }
+
   claim @effects.size == old @effects.size
   claim every at, effect in @effects {
     @minutes_left(effect) == (old self).minutes_left((old @effects)[at])
@@ -278,6 +319,12 @@ pub fn Story.add_character(edit self, character: Str, group: Str) {
 
 // A group ends with its last member, unless it's the only one. It could never catch up otherwise.
 pub fn Story.remove_character(edit self, character: Str) -> List<Ending> {
+  claim succeeds == (old @characters).has(character)
+  claim @effects == (old @effects).filter(effect => effect.carrier != character)
+  claim every other: Text {
+    @characters.get(other) == if other == character { none } else { (old @characters).get(other) }
+  }
+
   group = copy @group_of(character)
   @effects.retain(effect => effect.carrier != character)
   @characters.retain((other, _) => other != character)
