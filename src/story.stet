@@ -40,6 +40,32 @@ pub type Story {
   claim @groups.size > 0
   claim every _, group in @characters { @groups.has(group) }
 
+  // Only an action moves a clock, whether it's a group's or a character's.
+  claim every method except [act, resume, advance] {
+    every name, group in old @groups { not @groups.has(name) or @groups[name].now == group.now }
+  }
+  claim every method except [act, resume, advance] {
+    every character, _ in old @characters {
+      not @characters.has(character) or @clock_of(character) == (old self).clock_of(character)
+    }
+  }
+
+  // A held action stays whole until it's resumed or dropped, or its group ends.
+  claim every method except [resume, advance, drop_action, remove_character] {
+    every name, group in old @groups { group.held is none or @groups.get(name) == group }
+  }
+  claim every method except [act, resume, advance] {
+    every name, group in @groups { group.held is none or (old @groups).get(name) == group }
+  }
+
+  // Each of these methods says for itself who ends up where.
+  claim every method except [split, join, remove_character] {
+    @groups.keys() == (old @groups).keys()
+  }
+  claim every method except [split, join, add_character, remove_character] {
+    identical(@characters, old @characters)
+  }
+
   // No group is past an event that has yet to happen.
   // allow(slow-guard): a party has few groups, and only the daemon writes its file.
   claim every event in @events {
@@ -196,6 +222,12 @@ pub fn Story.held_action(self, name: Str) -> Action {
 }
 
 pub fn Story.drop_action(edit self, name: Str) -> Action {
+  claim if succeeds {
+    (old @groups)[name].held == result and @groups[name].held is none
+  }
+
+  claim every other, group in old @groups { other == name or @groups.get(other) == group }
+
   action = copy @held_action(name)
   @groups[name].held = none
   action
@@ -312,6 +344,9 @@ pub fn Story.add_reminder(edit self, ending: Ending) { @reminders.push(ending) }
 pub fn Story.dismiss_reminders(edit self) { @reminders.clear() }
 
 pub fn Story.add_character(edit self, character: Str, group: Str) {
+  claim succeeds == old (@groups.has(group) and not @characters.has(character))
+  claim if succeeds { have_moved(old @characters, @characters, [character], group) }
+
   if not @groups.has(group) { fail Refusal.no_such_group(group) }
   if @characters.has(character) { fail Refusal.name_is_taken(character) }
   @characters[character] = group
@@ -323,6 +358,14 @@ pub fn Story.remove_character(edit self, character: Str) -> List<Ending> {
   claim @effects == (old @effects).filter(effect => effect.carrier != character)
   claim every other: Text {
     @characters.get(other) == if other == character { none } else { (old @characters).get(other) }
+  }
+
+  // Only the character's own group can end, and the others are as they were.
+  claim every name: Text {
+    has_ended = (old @characters).get(character) == name
+      and old @groups.size > 1
+      and every _, other in @characters { other != name }
+    @groups.get(name) == if has_ended { none } else { (old @groups).get(name) }
   }
 
   group = copy @group_of(character)
@@ -340,6 +383,17 @@ pub fn Story.remove_character(edit self, character: Str) -> List<Ending> {
 // Starts a group with some of the members of another, at that one's minute.
 pub fn Story.split(edit self, name: Str, leavers: [CharacterName]) {
   require leavers.size > 0
+  spec origin = (old @characters).get(leavers[0])
+  claim succeeds
+    == old (not @groups.has(name)
+      and (every leaver in leavers { @characters.get(leaver) == origin })
+      and any stayer, group in @characters { origin == group and not leavers.has(stayer) })
+  claim if succeeds { have_moved(old @characters, @characters, leavers, name) }
+  claim if succeeds { @groups.has(name) }
+  claim every other: Text {
+    other == name or @groups.get(other) == (old @groups).get(other)
+  }
+
   claim every character, _ in old @characters {
     @clock_of(character) == (old self).clock_of(character)
   }
@@ -365,6 +419,15 @@ pub fn Story.join(edit self, guests: Str, hosts: Str) {
       and @groups.get(hosts) is some(staying)
       and arriving.now == staying.now
       and arriving.held is none)
+  claim if succeeds {
+    have_moved(old @characters, @characters, (old self).members(guests), hosts)
+  }
+
+  claim if succeeds { not @groups.has(guests) }
+  claim every other: Text {
+    other == guests or @groups.get(other) == (old @groups).get(other)
+  }
+
   claim every character, _ in old @characters {
     @clock_of(character) == (old self).clock_of(character)
   }
@@ -380,14 +443,24 @@ pub fn Story.join(edit self, guests: Str, hosts: Str) {
   @groups.retain((other, _) => other != guests)
 }
 
-fn regroup(edit characters: Map<CharacterName, GroupName>, movers: [CharacterName], group: Str) {
-  claim every character: Text {
+// The movers are in this group, and everyone else is where they were.
+spec fn have_moved(
+  was: Map<CharacterName, GroupName>,
+  is_now: Map<CharacterName, GroupName>,
+  movers: [CharacterName],
+  group: Str,
+) -> Bool {
+  every character: Text {
     if movers.has(character) {
-      characters.get(character) == group
+      is_now.get(character) == group
     } else {
-      characters.get(character) == (old characters).get(character)
+      is_now.get(character) == was.get(character)
     }
   }
+}
+
+fn regroup(edit characters: Map<CharacterName, GroupName>, movers: [CharacterName], group: Str) {
+  claim have_moved(old characters, characters, movers, group)
 
   for mover in movers { characters[mover] = group }
 }
