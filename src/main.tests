@@ -181,7 +181,13 @@ test "a damaged file stops the daemon, and is left as it was" with scenarios {
   with_daemon(process => {
     process.signal(:term)
     expect process.wait_for_exit(5s) == 0
-    damaged = each("", `{"groups":{"party":`, `{"groups":{}}`, `{"groups":{"party":{"now":-1}}}`)
+    damaged = each(
+      "",
+      `{"groups":{"party":`,
+      `{"groups":{}}`,
+      `{"groups":{"party":{"now":-1}}}`,
+      `{"groups":{"party":{"now":1,"held":{"name":"wait","left":1440000000}}}}`,
+    )
     scenarios.write_file("camp/private/story.json", damaged)
     answer = run_command("serve camp")
     expect answer.exit_code == 1 and answer.stderr.contains("is damaged")

@@ -40,6 +40,9 @@ pub type Story {
   claim @groups.size > 0
   claim every _, group in @characters { @groups.has(group) }
 
+  // There's always time to finish a held action.
+  claim every _, group in @groups { group.now + (group.held?.left else 0) <= last_minute }
+
   // Only an action moves a clock, whether it's a group's or a character's.
   claim every method except [act, resume, advance] {
     every name, group in old @groups { not @groups.has(name) or @groups[name].now == group.now }
@@ -190,6 +193,21 @@ pub fn Story.next_to_play(self) -> GroupName {
   @groups.keys().min_by(name => @groups[name].now) else panic("a story always has a group")
 }
 
+// The table is never stuck: the group that's named can resume its held action, or else start any
+// that fits in the story, and its clock then moves on. Nothing calls this. It's here to be proved.
+pub fn named_group_can_move(edit tale: Story, action: Action) -> Bool fails nothing {
+  claim result
+
+  name = tale.next_to_play()
+  start = copy tale.groups[name]
+  if start.held is none and start.now + action.left > last_minute { return true }
+  _ = (if start.held is none { tale.act(name, action) } else { tale.resume(name) }) catch _ {
+    return false
+  }
+
+  tale.groups[name].now > start.now
+}
+
 // Returns the minute that comes `span` after `start`.
 pub fn after(start: Minute, span: Span) -> Minute {
   Minute.of(start + span) else fail Refusal.past_the_last_minute
@@ -208,6 +226,10 @@ pub fn Story.act(edit self, name: Str, action: Action) -> List<Ending> {
 
 // A held action never goes on by itself, since the event may have changed the group's mind.
 pub fn Story.resume(edit self, name: Str) -> List<Ending> {
+  claim succeeds
+    == old (@groups.get(name) is some(group)
+      and group.held is not none
+      and every event in @events { event.at != group.now })
   claim if succeeds {
     (old @groups)[name].held is some(action) and has_advanced(old self, self, name, action)
   }
@@ -222,6 +244,7 @@ pub fn Story.held_action(self, name: Str) -> Action {
 }
 
 pub fn Story.drop_action(edit self, name: Str) -> Action {
+  claim succeeds == old (@groups.get(name) is some(group) and group.held is not none)
   claim if succeeds {
     (old @groups)[name].held == result and @groups[name].held is none
   }

@@ -179,6 +179,18 @@ test "an event can't be put in any group's past" {
     """)
 }
 
+test "a held action can run to the story's last minute, and nothing runs past it" {
+  replay(["event 0:10 flood", "do party 1000000d wait"], """
+    > resume party
+    party spends 999999d23h50m on "wait", and is at 1000000d00:00.
+    Next to play is party, at 1000000d00:00.
+    > do party 1m wait
+    refused: the story can't run for more than a million days
+    > start ann 1m torch
+    refused: the story can't run for more than a million days
+    """)
+}
+
 test "a wait also ends if the event is called off, or the group that's behind is lost" {
   setup: [Str] = ["split scouts ann", "event 0:10 flood", "do party 15m swim"]
   replay(setup, """
