@@ -20,17 +20,79 @@ pub type News =
   | dismissed
 
 pub fn apply(edit tale: Story, change: Change) -> List<News> {
+  claim if succeeds { accounts_for_events(result, (old tale).events, tale.events) }
+  claim if succeeds {
+    accounts_for_effects(result, change, (old tale).effects, tale.effects)
+  }
+
+  // Each secret timer that runs out leaves one reminder, which stays until they're dismissed.
+  claim if succeeds {
+    kept: [Ending] = if change is :dismiss { [] } else { (old tale).reminders }
+    tale.reminders == kept + secret_endings(result)
+  }
+
   already_free = free_to_resume(tale)
-  var news = make(edit tale, change)
-  for item in news {
+  news = make(edit tale, change)
+  leave_reminders(edit tale, news)
+  news + releases(tale, already_free)
+}
+
+fn leave_reminders(edit tale: Story, news: [News]) {
+  claim tale.reminders == (old tale).reminders + secret_endings(news)
+
+  for at, item in news {
+    invariant tale.reminders == (old tale).reminders + secret_endings(news[..at])
+
     if item is :ended(ending) and ending.is_secret() { tale.add_reminder(ending) }
   }
+}
 
-  for (name, group) in free_to_resume(tale) {
-    if not already_free.has((name, group)) { news.push(:released(name, tale.held_action(name))) }
+// Lists the groups whose wait has just ended.
+fn releases(tale: Story, already_free: [(GroupName, Group)]) -> List<News> {
+  claim every item in result { item is :released(_, _) }
+
+  free_to_resume(tale)
+    .filter(free => not already_free.has(free))
+    .filter_map(((name, group)) => News.released(name, try group.held))
+}
+
+// Each event that has come or gone is in the news exactly once.
+spec fn accounts_for_events(news: [News], was: [Event], is_now: [Event]) -> Bool {
+  every event: Event {
+    is_now.count_of(event)
+      == was.count_of(event)
+        + news.count_of(:scheduled(event))
+        - news.count_of(:canceled(event))
+        - news.count_of(:ended(:happened(event)))
+  }
+}
+
+// So is each effect. None runs out when one is handed over, or when a character is removed.
+spec fn accounts_for_effects(
+  news: [News],
+  change: Change,
+  was: [Effect],
+  is_now: [Effect],
+) -> Bool {
+  if change is :give(_, _, _) | :remove(_) {
+    return every item in news { item is not :ended(:expired(_)) }
   }
 
-  news
+  every effect: Effect {
+    is_now.count_of(effect)
+      == was.count_of(effect)
+        + news.count_of(:started(effect))
+        - news.count_of(:stopped(effect))
+        - news.count_of(:ended(:expired(effect)))
+  }
+}
+
+spec fn secret_endings(news: [News]) -> [Ending] {
+  news.filter_map(item => match item {
+    :ended(:happened(event)) if event.label.is_secret => Ending.happened(event)
+    :ended(:expired(effect)) if effect.label.is_secret => Ending.expired(effect)
+    else => none
+  })
 }
 
 fn free_to_resume(tale: Story) -> List<(GroupName, Group)> {
@@ -40,6 +102,15 @@ fn free_to_resume(tale: Story) -> List<(GroupName, Group)> {
 }
 
 fn make(edit tale: Story, change: Change) -> List<News> {
+  claim if succeeds { accounts_for_events(result, (old tale).events, tale.events) }
+  claim if succeeds {
+    accounts_for_effects(result, change, (old tale).effects, tale.effects)
+  }
+
+  claim if succeeds {
+    tale.reminders == if change is :dismiss { [] } else { (old tale).reminders }
+  }
+
   match change {
     :act(group, action) => {
       endings = tale.act(group, action)
@@ -80,6 +151,14 @@ fn make(edit tale: Story, change: Change) -> List<News> {
 }
 
 fn followed_by(take cause: News, endings: [Ending]) -> List<News> {
+  claim every ending: Ending {
+    result.count_of(:ended(ending)) == endings.count_of(ending) + Int(cause == :ended(ending))
+  }
+
+  claim every item: News {
+    item is :ended(_) or result.count_of(item) == Int(item == cause)
+  }
+
   [cause] + endings.map(ending => News.ended(ending))
 }
 

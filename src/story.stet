@@ -219,6 +219,7 @@ pub fn Story.act(edit self, name: Str, action: Action) -> List<Ending> {
       and group.held is none
       and group.now + action.left <= last_minute)
   claim if succeeds { has_advanced(old self, self, name, action) }
+  claim if succeeds { lists_what_ended(result, old self, self) }
 
   if @group(name).held is not none { fail Refusal.has_held_action(name) }
   @advance(name, action)
@@ -233,6 +234,8 @@ pub fn Story.resume(edit self, name: Str) -> List<Ending> {
   claim if succeeds {
     (old @groups)[name].held is some(action) and has_advanced(old self, self, name, action)
   }
+
+  claim if succeeds { lists_what_ended(result, old self, self) }
 
   action = copy @held_action(name)
   if @is_waiting(@group(name)) { fail Refusal.still_waiting(name) }
@@ -267,7 +270,21 @@ spec fn has_advanced(was: Story, is_now: Story, name: Str, action: Action) -> Bo
     and every other, group in was.groups { other == name or is_now.groups.get(other) == group }
 }
 
+// Each timer that has left the story is in the list, once, and no other is. Two timers may be alike
+// in every way, so this counts them.
+spec fn lists_what_ended(endings: [Ending], was: Story, is_now: Story) -> Bool {
+  (every event: Event {
+    endings.count_of(:happened(event)) == was.events.count_of(event) - is_now.events.count_of(event)
+  })
+    and every effect: Effect {
+      endings.count_of(:expired(effect))
+        == was.effects.count_of(effect) - is_now.effects.count_of(effect)
+    }
+}
+
 fn Story.advance(edit self, name: Str, action: Action) -> List<Ending> {
+  claim if succeeds { lists_what_ended(result, old self, self) }
+
   goal = after(@group(name).now, action.left)
   stop = min(goal, @events.map(event => event.at).min() else goal)
   held: Action? = if stop < goal { Action { name: action.name, left: goal - stop } } else { none }
@@ -281,6 +298,12 @@ fn Story.advance(edit self, name: Str, action: Action) -> List<Ending> {
 
 // Removes the events that every group has reached.
 fn take_reached(edit events: List<Event>, groups: Map<GroupName, Group>) -> List<Ending> {
+  claim every event: Event {
+    result.count_of(:happened(event)) == (old events).count_of(event) - events.count_of(event)
+  }
+
+  claim every ending in result { ending is :happened(_) }
+
   reached = events.filter(event => groups.all((_, group) => group.now >= event.at))
   events.retain(event => groups.any((_, group) => group.now < event.at))
   reached.map(event => :happened(event))
@@ -290,6 +313,17 @@ pub fn Story.schedule(edit self, event: Event) -> List<Ending> {
   claim succeeds == every _, group in old @groups { group.now <= event.at }
   claim if succeeds {
     @events.has(event) or every _, group in @groups { group.now == event.at }
+  }
+
+  claim if succeeds {
+    every other: Event {
+      result.count_of(:happened(other))
+        == (old @events).count_of(other) + Int(other == event) - @events.count_of(other)
+    }
+  }
+
+  claim if succeeds {
+    every ending in result { ending is :happened(_) }
   }
 
   leader = @groups.keys().max_by(name => @groups[name].now) else panic("a story always has a group")

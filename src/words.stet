@@ -50,6 +50,10 @@ pub fn whose_turn(tale: Story) -> Text {
 
 // `tale` is the story after the news. If all of it is secret, a player isn't told a thing.
 pub fn tell(news: [News], tale: Story, viewer: Viewer) -> List<Text> {
+  // Each item that the viewer may see gets one line, and then one says whose turn it is.
+  spec told = news.count(item => viewer.is_master or not is_secret(item))
+  claim result.size == if told == 0 { 0 } else { told + 1 }
+
   with_turn(news.filter_map(item => news_line(item, viewer)), tale)
 }
 
