@@ -1,23 +1,52 @@
-// Compares the story with a slow model, which passes one minute at a time and counts effects down.
+// Compares the story and its news with a slow model, which passes one minute at a time and counts
+// effects down.
 import system { FakeDisk }
+import ./label { Label }
+import ./play { News }
 import ./session { Session }
 import ./steps { Hero, Step, Team, Timer }
+import ./story { Effect, Ending, Event, Story }
 import ./viewer { Viewer }
 
 with Fs, Disk, FileInfo, FileControl = FakeDisk.new()
 
 data Countdown { hero: Hero, timer: Timer, left: Int }
-data Progress { clock: Int = 0, to_go: Int = 0 }
+data Progress { clock: Int = 0, to_go: Int = 0, was_released: Bool = false }
 
 data Model {
-  teams: Map<Team, Progress> = Map.of_pairs([(Team.party, Progress {})]),
+  teams: Map<Team, Progress> = Map.of_pairs([(Team.party, Progress {})]),  // oldest first
   heroes: Map<Hero, Team> = Map(),
   countdowns: List<Countdown> = [],
   events: List<(Int, Timer)> = [],
+  reminders: List<Text> = [],
+  news: List<Text> = [],  // of the step that led here
 }
 
 // Returns none if the step should be refused.
 fn Model.after(take self, step: Step) -> Model? {
+  @news.clear()
+  cause = try @take_step(step)
+  @news.insert(0, cause)
+
+  for (minute, timer) in copy @events {
+    if @are_all_at(minute) { @announce_end(timer, "{timer} at {minute}") }
+  }
+
+  @events.retain(event => not @teams.values().all(team => team.clock == event.0))
+  for team in @teams.keys() {
+    is_free = @teams[team].to_go > 0 and not @is_at_event(team)
+    if is_free and not @teams[team].was_released {
+      @news.push("released {team} {@teams[team].to_go}")
+    }
+
+    @teams[team].was_released = is_free
+  }
+
+  self
+}
+
+// Returns the news of the step itself, or none if it should be refused.
+fn Model.take_step(edit self, step: Step) -> Text? {
   match step {
     :act(team, length) => {
       if (try @teams.get(team)).to_go > 0 { return none }
@@ -30,13 +59,14 @@ fn Model.after(take self, step: Step) -> Model? {
     }
     :drop(team) => {
       if (try @teams.get(team)).to_go == 0 { return none }
-      @teams[team].to_go = 0
+      "dropped {team} {replace(edit @teams[team].to_go, 0)}"
     }
     :split(team, hero) => {
       parent = try @heroes.get(hero)
       if @teams.has(team) or @heroes.values().count(other => other == parent) == 1 { return none }
       @teams[team] = Progress { clock: @teams[parent].clock }
       @heroes[hero] = team
+      "split {team} {hero} at {@teams[team].clock}"
     }
     :join(guests, hosts) => {
       caught_up = Progress { clock: (try @teams.get(hosts)).clock }
@@ -45,48 +75,62 @@ fn Model.after(take self, step: Step) -> Model? {
         if @heroes.get(hero) == guests { @heroes[hero] = hosts }
       }
 
-      _ = @teams.swap_remove(guests)
+      @teams.retain((team, _) => team != guests)
+      "joined {guests} {hosts} at {caught_up.clock}"
     }
     :add(team, hero) => {
       if not @teams.has(team) or @heroes.has(hero) { return none }
       @heroes[hero] = team
+      "added {team} {hero}"
     }
     :remove(hero) => {
       team = try @heroes.swap_remove(hero)
       @countdowns.retain(countdown => countdown.hero != hero)
-      if @teams.size > 1 and not @heroes.values().has(team) { _ = @teams.swap_remove(team) }
+      if @teams.size > 1 and not @heroes.values().has(team) {
+        @teams.retain((other, _) => other != team)
+      }
+
+      "removed {hero}"
     }
     :start(hero, left, timer) => {
       if not @heroes.has(hero) { return none }
-      @countdowns.push(Countdown { hero, timer, left })
+      countdown = Countdown { hero, timer, left }
+      @countdowns.push(countdown)
+      "started {@describe(countdown)}"
     }
-    :stop(hero, timer) => _ = @countdowns.remove(try @find(hero, timer))
+    :stop(hero, timer) => {
+      countdown = @countdowns.remove(try @find(hero, timer))
+      "stopped {@describe(countdown)}"
+    }
     :give(giver, receiver, timer) => {
       at = try @find(giver, timer)
       if @heroes.get(giver) != @heroes.get(receiver) { return none }
       @countdowns[at].hero = receiver
+      "{giver} gave {@describe(@countdowns[at])}"
     }
-    :event(team, length, timer) => {
-      minute = (try @teams.get(team)).clock + length
-      if @teams.values().any(other => other.clock > minute) { return none }
-      @events.push((minute, timer))
+    :event(team, length, timer) => @schedule((try @teams.get(team)).clock + length, timer)
+    :event_at(minute, timer) => @schedule(minute, timer)
+    :cancel(timer) => {
+      (minute, _) = @events.remove(try @events.find_where(event => event.1 == timer))
+      "canceled {timer} at {minute}"
     }
-    :cancel(timer) => _ = @events.remove(try @events.find_where(event => event.1 == timer))
+    :dismiss => {
+      @reminders.clear()
+      "dismissed"
+    }
+    :undo => panic("an undo goes back to an earlier model")
   }
-
-  @events.retain(event => not @teams.values().all(team => team.clock == event.0))
-  self
 }
 
-fn Model.is_at_event(self, team: Team) -> Bool {
-  @events.any(event => event.0 == @teams[team].clock)
+fn Model.schedule(edit self, minute: Int, timer: Timer) -> Text? {
+  if @teams.values().any(team => team.clock > minute) { return none }
+  @events.push((minute, timer))
+  "scheduled {timer} at {minute}"
 }
 
-fn Model.find(self, hero: Hero, timer: Timer) -> Int? {
-  @countdowns.find_where(countdown => countdown.hero == hero and countdown.timer == timer)
-}
-
-fn Model.run(edit self, team: Team) {
+fn Model.run(edit self, team: Team) -> Text {
+  length = @teams[team].to_go
+  @teams[team].was_released = false
   while @teams[team].to_go > 0 and not @is_at_event(team) {
     @teams[team].to_go -= 1
     @teams[team].clock += 1
@@ -94,30 +138,116 @@ fn Model.run(edit self, team: Team) {
       if @heroes[countdown.hero] == team { countdown.left -= 1 }
     }
 
+    for countdown in @countdowns.filter(countdown => countdown.left == 0) {
+      @announce_end(countdown.timer, @describe(countdown))
+    }
+
     @countdowns.retain(countdown => countdown.left > 0)
   }
+
+  "{team} tried {length}, and is at {@teams[team].clock} with {@teams[team].to_go} to go"
+}
+
+fn Model.announce_end(edit self, timer: Timer, description: Text) {
+  @news.push("ended {description}")
+  if timer is :secret_poison { @reminders.push(description) }
+}
+
+fn Model.is_at_event(self, team: Team) -> Bool {
+  @events.any(event => event.0 == @teams[team].clock)
+}
+
+fn Model.are_all_at(self, minute: Int) -> Bool { @teams.values().all(team => team.clock == minute) }
+
+fn Model.find(self, hero: Hero, timer: Timer) -> Int? {
+  @countdowns.find_where(countdown => countdown.hero == hero and countdown.timer == timer)
+}
+
+fn Model.describe(self, countdown: Countdown) -> Text {
+  ends = @teams[@heroes[countdown.hero]].clock + countdown.left
+  "{countdown.hero}'s {countdown.timer} until {ends}"
+}
+
+// These put the program's values in the model's words.
+
+fn timer_of(label: Label) -> Text {
+  name = label.shown_to(Viewer.master()) else panic("the master sees every name")
+  if name == "poison [secret]" { "secret_poison" } else { name }
+}
+
+fn describe_effect(effect: Effect) -> Text {
+  "{effect.carrier}'s {timer_of(effect.label)} until {effect.ends}"
+}
+
+fn describe_event(event: Event) -> Text { "{timer_of(event.label)} at {event.at}" }
+
+fn describe_ending(ending: Ending) -> Text {
+  match ending {
+    :expired(effect) => describe_effect(effect)
+    :happened(event) => describe_event(event)
+  }
+}
+
+fn describe_news(news: [News]) -> List<Text> {
+  news.map(item => match item {
+    :acted(group, action, outcome) =>
+      "{group} tried {action.left}, and is at {outcome.now} with {outcome.held?.left else 0} to go"
+    :dropped(group, action) => "dropped {group} {action.left}"
+    :released(group, action) => "released {group} {action.left}"
+    :started(effect) => "started {describe_effect(effect)}"
+    :stopped(effect) => "stopped {describe_effect(effect)}"
+    :given(giver, effect) => "{giver} gave {describe_effect(effect)}"
+    :scheduled(event) => "scheduled {describe_event(event)}"
+    :canceled(event) => "canceled {describe_event(event)}"
+    :ended(ending) => "ended {describe_ending(ending)}"
+    :split(group, leavers, now) => "split {group} {leavers.join(" ")} at {now}"
+    :joined(guests, hosts, now) => "joined {guests} {hosts} at {now}"
+    :added(group, newcomers) => "added {group} {newcomers.join(" ")}"
+    :removed(character) => "removed {character}"
+    :dismissed => "dismissed"
+  })
+}
+
+fn compare(tale: Story, model: Model) {
+  expect tale.groups.map((name, group) => "{name} {group.now} {group.held?.left else 0}")
+    == model.teams.map((name, team) => "{name} {team.clock} {team.to_go}")
+  expect tale.characters.map((hero, team) => "{hero} {team}").sorted()
+    == model.heroes.map((hero, team) => "{hero} {team}").sorted()
+  expect tale.effects.map(effect => "{describe_effect(effect)}, {tale.time_left(effect)} left")
+    == model.countdowns.map(countdown => "{model.describe(countdown)}, {countdown.left} left")
+  expect tale.events.map(event => describe_event(event))
+    == model.events.map(event => "{event.1} at {event.0}")
+  expect tale.reminders.map(ending => describe_ending(ending)) == model.reminders
+
+  oldest_first = model.teams.keys()
+  expect tale.next_to_play() == oldest_first.sorted_by(team => model.teams[team].clock)[0].name
 }
 
 fn open_session() -> Session {
   Session.open("story.json") catch e { panic("{e}") }
 }
 
-test "the story agrees with the model, and so does its file" (later: List<Step>) {
-  var evening = open_session(), model = Model {}
+test "the story and its news agree with the model, and so does its file" (later: List<Step>) {
+  var evening = open_session(), model = Model {}, past = List<Model>()
   for step in steps.opening + later {
-    expected = model.after(step)
-    expect (evening.carry_out(Viewer.master(), step.line()) is :changed(_))
-      == (expected is not none)
-    model = expected else model
+    outcome = evening.carry_out(Viewer.master(), step.line())
+    if step is :undo {
+      if past.pop() is some(earlier) {
+        expect outcome is :undone(news) and describe_news(news) == model.news
+        model = earlier
+      } else {
+        expect outcome is :refused(_)
+      }
+    } else if model.after(step) is some(next) {
+      expect outcome is :changed(news) and describe_news(news) == next.news
+      past.push(replace(edit model, next))
+      if past.size > 100 { past.remove(0) }
+    } else {
+      expect outcome is :refused(_)
+    }
 
-    tale = evening.story
-    expect tale.groups.map((name, group) => "{name} {group.now} {group.held?.left else 0}").sorted()
-      == model.teams.map((name, team) => "{name} {team.clock} {team.to_go}").sorted()
-    expect tale.characters.map((hero, team) => "{hero} {team}").sorted()
-      == model.heroes.map((hero, team) => "{hero} {team}").sorted()
-    expect tale.effects.map(effect => "{effect.carrier} {tale.time_left(effect)}")
-      == model.countdowns.map(countdown => "{countdown.hero} {countdown.left}")
-    expect tale.events.map(event => Int(event.at)) == model.events.map(event => event.0)
-    expect open_session().story == tale
+    compare(evening.story, model)
+    compare(open_session().story, model)
+    expect open_session().story == evening.story
   }
 }

@@ -2,8 +2,9 @@
 
 pub type Team = party | scouts | rear
 pub type Hero = ann | bo | cy
-pub type Timer = torch | secret_poison
+pub type Timer = torch | lamp | secret_poison
 pub type Length = Int where 1 <= it <= 4
+pub type Time = Int where 0 <= it <= 6
 
 pub type Step =
   | act(Team, Length)
@@ -17,7 +18,10 @@ pub type Step =
   | stop(Hero, Timer)
   | give(Hero, Hero, Timer)
   | event(Team, Length, Timer)
+  | event_at(Time, Timer)
   | cancel(Timer)
+  | dismiss
+  | undo
 
 // Most steps would be refused in an empty story, so a session begins with these.
 pub const opening: [Step] = [
@@ -43,10 +47,13 @@ pub fn Step.line(self, secret_name: Str = "poison") -> Text {
     :stop(hero, timer) => timer.line("stop {hero}", secret_name)
     :give(giver, receiver, timer) => timer.line("give {giver} {receiver}", secret_name)
     :event(team, length, timer) => timer.line("event {team}+{length}m", secret_name)
+    :event_at(minute, timer) => timer.line("event 0:0{minute}", secret_name)
     :cancel(timer) => timer.line("cancel", secret_name)
+    :dismiss => "dismiss"
+    :undo => "undo"
   }
 }
 
 fn Timer.line(self, command: Str, secret_name: Str) -> Text {
-  if self is :torch { "{command} torch" } else { "secret {command} {secret_name}" }
+  if self is :secret_poison { "secret {command} {secret_name}" } else { "{command} {self}" }
 }
