@@ -246,31 +246,55 @@ test "undo goes back a hundred changes, and is saved as they were" with scenario
   })
 }
 
-// Returns all that a player is sent in a session, where every secret timer has this name. After
-// each step the player asks for the status, and guesses that there's a secret timer called poison.
-fn overheard(campaign: Path, session: [Step], secret_name: Str) -> Text {
-  process = start_command("serve {campaign.display()}")
-  expect becomes_true(5s, () => process.stderr().contains("ready"))
-  (players, master) = (folder.players_socket(campaign), folder.master_socket(campaign))
-  listener = connect(players)
-  var heard = ""
-  for step in session {
-    line = "{step.line(secret_name)}\n"
-    if step is :act(_, _) | :resume(_) {
-      heard += exchange(line, players)
-    } else {
-      _ = exchange(line, master)
-    }
+// A daemon in a folder of its own, and all that its players have been sent.
+type Campaign { home: Path, secret_name: Text, listener: net.Conn, heard: Text = "" }
 
-    heard += exchange("status\nstop bo poison\ngive bo cy poison\nsecret stop bo poison\n", players)
+fn Campaign.start(home: Path, secret_name: Str = "poison") -> Campaign {
+  process = start_command("serve {home.display()}")
+  expect becomes_true(5s, () => process.stderr().contains("ready"))
+  Campaign { home, secret_name, listener: connect(folder.players_socket(home)) }
+}
+
+// A player sends the step if players may. Returns true if it was accepted.
+fn Campaign.send(edit self, step: Step) -> Bool {
+  line = "{step.line(@secret_name)}\n"
+  socket = if step.is_the_masters() {
+    folder.master_socket(@home)
+  } else {
+    folder.players_socket(@home)
   }
 
-  _ = exchange("undo\n".repeat(session.size) + "close\n", master)
-  heard + read_to_end(listener)
+  reply = exchange(line, socket)
+  if not step.is_the_masters() { @heard += reply }
+  reply.ends_with("ok\n")
+}
+
+// A player asks for the status, and guesses that there's a secret timer called poison.
+fn Campaign.snoop(edit self) {
+  guesses = "status\nstop bo poison\ngive bo cy poison\nsecret stop bo poison\n"
+  @heard += exchange(guesses, folder.players_socket(@home))
+}
+
+// Takes everything back, which tells the news again. Returns all that the players were sent.
+fn Campaign.finish(self, step_count: Size) -> Text {
+  _ = exchange("undo\n".repeat(step_count) + "close\n", folder.master_socket(@home))
+  @heard + read_to_end(@listener)
+}
+
+// Returns all that players are sent in a session, where every secret timer has this name.
+fn overheard(home: Path, session: [Step], secret_name: Str) -> Text {
+  var campaign = Campaign.start(home, secret_name)
+  for step in session {
+    _ = campaign.send(step)
+    campaign.snoop()
+  }
+
+  campaign.finish(session.size)
 }
 
 test "players are sent the same, whatever the secret timers are called" (later: List<Step>)
     with scenarios {
+  set_time_limit(120s)
   scenarios.run(main, autostart: false, () => {
     session = steps.opening + later
     heard = overheard("one", session, "poison")
@@ -278,6 +302,28 @@ test "players are sent the same, whatever the secret timers are called" (later: 
     expect heard.contains("torch")
       and not heard.contains("poison")
       and not heard.contains("[secret]")
+  })
+}
+
+// One campaign never gets the steps that are about a secret effect, or the undo of one.
+test "players are sent the same, whether or not there are secret effects" (later: List<Step>)
+    with scenarios {
+  set_time_limit(120s)
+  scenarios.run(main, autostart: false, () => {
+    session = steps.opening + later
+    var cursed = Campaign.start("one"), plain = Campaign.start("two"), accepted = List<Step>()
+    for step in session {
+      was_accepted = cursed.send(step)
+      subject = if step is :undo and was_accepted { accepted.pop() else step } else { step }
+      if was_accepted and step is not :undo { accepted.push(step) }
+      if not subject.is_about_a_secret_effect() { expect plain.send(step) == was_accepted }
+      cursed.snoop()
+      plain.snoop()
+    }
+
+    heard = cursed.finish(session.size)
+    expect heard == plain.finish(session.size)
+    expect heard.contains("torch")
   })
 }
 

@@ -54,6 +54,16 @@ pub fn Step.line(self, secret_name: Str = "poison") -> Text {
   }
 }
 
+pub fn Step.is_about_a_secret_effect(self) -> Bool {
+  self is :start(_, _, :secret_poison) | :stop(_, :secret_poison) | :give(_, _, :secret_poison)
+}
+
+pub fn Step.is_the_masters(self) -> Bool {
+  self is :add(_, _) | :remove(_) | :cancel(_) | :dismiss | :undo
+    or self is :event(_, _, :secret_poison) | :event_at(_, :secret_poison)
+    or @is_about_a_secret_effect()
+}
+
 fn Timer.line(self, command: Str, secret_name: Str) -> Text {
   if self is :secret_poison { "secret {command} {secret_name}" } else { "{command} {self}" }
 }
