@@ -3,6 +3,7 @@
 import json { Json }
 import ./label { Label }
 import ./minutes { Minute, Span, last_minute }
+import ./viewer { Viewer }
 
 pub type GroupName = Text
 pub type CharacterName = Text
@@ -183,6 +184,21 @@ pub fn Story.time_left(self, effect: Effect) -> Span {
 
 // Returns true if the group is at an event that another has yet to reach.
 pub fn Story.is_waiting(self, group: Group) -> Bool { @events.any(event => event.at == group.now) }
+
+pub fn Story.waiting_groups(self) -> List<GroupName> {
+  @groups.keys().filter(name => @is_waiting(@groups[name]))
+}
+
+// Returns the story without the timers that are secret from this viewer.
+pub fn Story.known_to(self, viewer: Viewer) -> Story {
+  if viewer.is_master { return self }
+  Story {
+    ..self,
+    events: @events.filter(event => not event.label.is_secret),
+    effects: @effects.filter(effect => not effect.label.is_secret),
+    reminders: @reminders.filter(ending => not ending.is_secret()),
+  }
+}
 
 // Returns the group that should play next. Of several that tie, it's the oldest.
 pub fn Story.next_to_play(self) -> GroupName {

@@ -1,9 +1,12 @@
 // Everything that the daemon says about the story. Each line is worded for one viewer, and a line
 // about a timer that they may not see is left out whole.
+part proofs/words
+
 import ./commands { Mistake, Verb }
 import ./minutes { minute_text, span_text }
 import ./play { News }
-import ./story { Action, Effect, Ending, Event, Group, Refusal, Story }
+import ./secrecy
+import ./story { Action, Effect, Ending, Event, Group, GroupName, Refusal, Story }
 import ./viewer { Viewer }
 
 pub fn help(viewer: Viewer) -> List<Text> {
@@ -12,10 +15,15 @@ pub fn help(viewer: Viewer) -> List<Text> {
     + ["A TIME is written as 10m, 1h30m or 2d, and WHEN as 1:30, 2d01:30 or GROUP+TIME."]
 }
 
+// It's worded from what the viewer may know, so not even its layout can give a secret away.
 pub fn status(tale: Story, viewer: Viewer) -> List<Text> {
+  describe(tale.known_to(viewer), tale.waiting_groups(), viewer)
+}
+
+fn describe(tale: Story, waiting: [GroupName], viewer: Viewer) -> List<Text> {
   var lines = List<Text>()
   for name, group in tale.groups {
-    lines.push("{name} is at {minute_text(group.now)}{held_note(tale, group)}")
+    lines.push("{name} is at {minute_text(group.now)}{held_note(group, waiting.has(name))}")
     for member in tale.members(name) { lines.push(character_line(tale, member, viewer)) }
   }
 
@@ -35,9 +43,9 @@ fn character_line(tale: Story, character: Str, viewer: Viewer) -> Text {
   if carried.is_empty() { "  {character}" } else { "  {character}: {carried.join(", ")}" }
 }
 
-fn held_note(tale: Story, group: Group) -> Text {
+fn held_note(group: Group, is_waiting: Bool) -> Text {
   action = group.held else return ""
-  state = if tale.is_waiting(group) { "waiting for the others" } else { "free to resume" }
+  state = if is_waiting { "waiting for the others" } else { "free to resume" }
   ", {state}, with {rest_of(action)} to go"
 }
 
