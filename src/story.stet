@@ -1,8 +1,11 @@
 // The state of the story, and the rules for changing it. Nothing here reads, writes or words
 // anything.
+part proofs/story
+
 import json { Json }
 import ./label { Label }
 import ./minutes { Minute, Span, last_minute }
+import ./secrecy { public_effects }
 import ./viewer { Viewer }
 
 pub type GroupName = Text
@@ -308,8 +311,19 @@ fn Story.advance(edit self, name: Str, action: Action) -> List<Ending> {
 
   expired = @effects.filter(effect => not has_time_left(effect, @characters, @groups))
   @effects.retain(effect => has_time_left(effect, @characters, @groups))
-  expired.sorted_by(effect => effect.ends).map(effect => Ending.expired(effect))
-    + take_reached(edit @events, @groups)
+  soonest_first(expired).map(effect => Ending.expired(effect)) + take_reached(edit @events, @groups)
+}
+
+// Effects that end together stay in the order that they were started in.
+fn soonest_first(effects: [Effect]) -> List<Effect> {
+  claim result == insertion_sorted(effects)
+  claim is_permutation(result, effects)
+  claim public_effects(result) == insertion_sorted(public_effects(effects))
+
+  sorted = effects.sorted_by(effect => effect.ends)
+  proof only_stable_order(sorted, effects)
+  proof sorting_ignores_secrets(effects)
+  sorted
 }
 
 // Removes the events that every group has reached.
