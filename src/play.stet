@@ -1,7 +1,12 @@
 // Applies a command to the story, and lists what came of it.
+part proofs/play
+
 import ./commands { Change, When }
 import ./minutes { Minute }
-import ./story { Action, CharacterName, Effect, Ending, Event, Group, GroupName, Story }
+import ./secrecy {
+  look_alike, names_a_secret, public_effects, public_endings, public_events, public_news,
+}
+import ./story { Action, CharacterName, Effect, Ending, Event, Group, GroupName, Refusal, Story }
 
 pub type News =
   | acted(group: GroupName, action: Action, outcome: Group)
@@ -34,11 +39,12 @@ pub fn apply(edit tale: Story, change: Change) -> List<News> {
   already_free = free_to_resume(tale)
   news = make(edit tale, change)
   leave_reminders(edit tale, news)
-  news + releases(tale, already_free)
+  news + releases(already_free, free_to_resume(tale))
 }
 
 fn leave_reminders(edit tale: Story, news: [News]) {
   claim tale.reminders == (old tale).reminders + secret_endings(news)
+  claim look_alike(tale, old tale)
 
   for at, item in news {
     invariant tale.reminders == (old tale).reminders + secret_endings(news[..at])
@@ -48,10 +54,10 @@ fn leave_reminders(edit tale: Story, news: [News]) {
 }
 
 // Lists the groups whose wait has just ended.
-fn releases(tale: Story, already_free: [(GroupName, Group)]) -> List<News> {
+fn releases(already_free: [(GroupName, Group)], now_free: [(GroupName, Group)]) -> List<News> {
   claim every item in result { item is :released(_, _) }
 
-  free_to_resume(tale)
+  now_free
     .filter(free => not already_free.has(free))
     .filter_map(((name, group)) => News.released(name, try group.held))
 }
@@ -96,8 +102,12 @@ spec fn secret_endings(news: [News]) -> [Ending] {
 }
 
 fn free_to_resume(tale: Story) -> List<(GroupName, Group)> {
-  tale.groups
-    .filter((_, group) => group.held is not none and not tale.is_waiting(group))
+  held_groups(tale.groups, except: tale.waiting_groups())
+}
+
+fn held_groups(groups: Map<GroupName, Group>, except: [GroupName]) -> List<(GroupName, Group)> {
+  groups
+    .filter((name, group) => group.held is not none and not except.has(name))
     .map((name, group) => (copy name, copy group))
 }
 
@@ -139,7 +149,7 @@ fn make(edit tale: Story, change: Change) -> List<News> {
       [:joined(guests, hosts, tale.groups[hosts].now)]
     }
     :add(group, newcomers) => {
-      for newcomer in newcomers { tale.add_character(newcomer, group) }
+      tale.add_characters(newcomers, group)
       [:added(group, newcomers)]
     }
     :remove(character) => followed_by(:removed(character), tale.remove_character(character))
@@ -158,6 +168,8 @@ fn followed_by(take cause: News, endings: [Ending]) -> List<News> {
   claim every item: News {
     item is :ended(_) or result.count_of(item) == Int(item == cause)
   }
+
+  claim result == [cause] + endings.map(ending => News.ended(ending))
 
   [cause] + endings.map(ending => News.ended(ending))
 }

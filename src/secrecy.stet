@@ -1,5 +1,7 @@
 // What players may know of a story. The proofs in proofs/ show that they're told nothing else, by
 // comparing what they're told in any two stories that look alike.
+import ./commands { Change }
+import ./play { News }
 import ./story { Effect, Ending, Event, Story }
 
 // The two may differ in every secret name, in all of their secret effects and reminders, and in how
@@ -10,8 +12,7 @@ pub spec fn look_alike(one: Story, other: Story) -> Bool {
     and public_effects(one.effects) == public_effects(other.effects)
     and public_events(one.events) == public_events(other.events)
     and public_endings(one.reminders) == public_endings(other.reminders)
-    and has_secret_minutes_of(one.events, other.events)
-    and has_secret_minutes_of(other.events, one.events)
+    and have_same_minutes(one.events, other.events)
 }
 
 pub spec fn public_effects(effects: [Effect]) -> [Effect] {
@@ -29,8 +30,35 @@ pub spec fn public_endings(endings: [Ending]) -> [Ending] {
   })
 }
 
-pub spec fn has_secret_minutes_of(these: [Event], those: [Event]) -> Bool {
+// Secret events come at the same minutes in both.
+pub spec fn have_same_minutes(these: [Event], those: [Event]) -> Bool {
+  has_secret_minutes_of(these, those) and has_secret_minutes_of(those, these)
+}
+
+spec fn has_secret_minutes_of(these: [Event], those: [Event]) -> Bool {
   every event in those {
     not event.label.is_secret or any twin in these { twin.label.is_secret and twin.at == event.at }
+  }
+}
+
+pub spec fn is_secret(news: News) -> Bool {
+  match news {
+    :started(effect) | :stopped(effect) | :given(_, effect) | :ended(:expired(effect)) =>
+      effect.label.is_secret
+    :scheduled(event) | :canceled(event) | :ended(:happened(event)) => event.label.is_secret
+    :dismissed => true
+    :acted(_, _, _) | :dropped(_, _) | :released(_, _) => false
+    :split(_, _, _) | :joined(_, _, _) | :added(_, _) | :removed(_) => false
+  }
+}
+
+pub spec fn public_news(news: [News]) -> [News] { news.filter(item => not is_secret(item)) }
+
+pub spec fn names_a_secret(change: Change) -> Bool {
+  match change {
+    :start(_, _, label) | :stop(_, label) | :give(_, _, label) => label.is_secret
+    :schedule(_, label) | :cancel(label) => label.is_secret
+    :act(_, _) | :resume(_) | :drop(_) | :dismiss => false
+    :split(_, _) | :join(_, _) | :add(_, _) | :remove(_) => false
   }
 }

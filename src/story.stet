@@ -5,7 +5,7 @@ part proofs/story
 import json { Json }
 import ./label { Label }
 import ./minutes { Minute, Span, last_minute }
-import ./secrecy { public_effects }
+import ./secrecy { have_same_minutes, public_effects, public_endings, public_events }
 import ./viewer { Viewer }
 
 pub type GroupName = Text
@@ -69,7 +69,7 @@ pub type Story {
   claim every method except [split, join, remove_character] {
     @groups.keys() == (old @groups).keys()
   }
-  claim every method except [split, join, add_character, remove_character] {
+  claim every method except [split, join, add_characters, remove_character] {
     identical(@characters, old @characters)
   }
 
@@ -285,6 +285,7 @@ spec fn has_advanced(was: Story, is_now: Story, name: Str, action: Action) -> Bo
   end = is_now.groups.get(name) else return false
   end.now + (end.held?.left else 0) == start.now + action.left
     and start.now <= end.now
+    and (end.held?.name else action.name) == action.name
     and (end.held is none or any event in was.events { event.at == end.now })
     and every other, group in was.groups { other == name or is_now.groups.get(other) == group }
 }
@@ -303,26 +304,64 @@ spec fn lists_what_ended(endings: [Ending], was: Story, is_now: Story) -> Bool {
 
 fn Story.advance(edit self, name: Str, action: Action) -> List<Ending> {
   claim if succeeds { lists_what_ended(result, old self, self) }
+  claim if succeeds { has_passed_time(old self, self, name, action) }
+  claim if succeeds { result == (old self).endings_by(@groups) }
+  claim if fails and @groups.has(name) { fails Refusal.past_the_last_minute }
 
   goal = after(@group(name).now, action.left)
-  stop = min(goal, @events.map(event => event.at).min() else goal)
-  held: Action? = if stop < goal { Action { name: action.name, left: goal - stop } } else { none }
-  @groups[name] = Group { now: stop, held }
+  @groups = with_group(@groups, name, @outcome(action, goal))
+  take_expired(edit @effects, @characters, @groups) + take_reached(edit @events, @groups)
+}
 
-  expired = @effects.filter(effect => not has_time_left(effect, @characters, @groups))
-  @effects.retain(effect => has_time_left(effect, @characters, @groups))
-  soonest_first(expired).map(effect => Ending.expired(effect)) + take_reached(edit @events, @groups)
+// Returns a group that has gone as far toward the action's end as the first event lets it.
+fn Story.outcome(self, action: Action, goal: Minute) -> Group {
+  stop = @first_stop(goal)
+  held: Action? = if stop < goal { Action { name: action.name, left: goal - stop } } else { none }
+  Group { now: stop, held }
+}
+
+// A proof can't edit a Map, so `has_passed_time` calls this too.
+fn with_group(
+  take groups: Map<GroupName, Group>,
+  name: Str,
+  group: Group,
+) -> Map<GroupName, Group> {
+  groups[name] = group
+  groups
+}
+
+// Returns the minute of the first event, or the goal if that's sooner.
+fn Story.first_stop(self, goal: Minute) -> Minute {
+  claim result <= goal and every event in @events { result <= event.at }
+  claim result == goal or any event in @events { result == event.at }
+
+  min(goal, @events.map(event => event.at).min() else goal)
+}
+
+// Removes the effects whose time has run out.
+fn take_expired(
+  edit effects: List<Effect>,
+  characters: Map<CharacterName, GroupName>,
+  groups: Map<GroupName, Group>,
+) -> List<Ending> {
+  claim effects == still_running(old effects, characters, groups)
+  claim result == expiries(old effects, characters, groups)
+  claim every effect: Effect {
+    result.count_of(:expired(effect)) == (old effects).count_of(effect) - effects.count_of(effect)
+  }
+
+  expired = effects.filter(effect => not has_time_left(effect, characters, groups))
+  effects.retain(effect => has_time_left(effect, characters, groups))
+  soonest_first(expired).map(effect => Ending.expired(effect))
 }
 
 // Effects that end together stay in the order that they were started in.
 fn soonest_first(effects: [Effect]) -> List<Effect> {
   claim result == insertion_sorted(effects)
   claim is_permutation(result, effects)
-  claim public_effects(result) == insertion_sorted(public_effects(effects))
 
   sorted = effects.sorted_by(effect => effect.ends)
   proof only_stable_order(sorted, effects)
-  proof sorting_ignores_secrets(effects)
   sorted
 }
 
@@ -333,6 +372,7 @@ fn take_reached(edit events: List<Event>, groups: Map<GroupName, Group>) -> List
   }
 
   claim every ending in result { ending is :happened(_) }
+  claim events == still_coming(old events, groups) and result == happenings(old events, groups)
 
   reached = events.filter(event => groups.all((_, group) => group.now >= event.at))
   events.retain(event => groups.any((_, group) => group.now < event.at))
@@ -430,13 +470,17 @@ fn Story.find_effect(self, carrier: Str, label: Label) -> Size {
 pub fn Story.add_reminder(edit self, ending: Ending) { @reminders.push(ending) }
 pub fn Story.dismiss_reminders(edit self) { @reminders.clear() }
 
-pub fn Story.add_character(edit self, character: Str, group: Str) {
-  claim succeeds == old (@groups.has(group) and not @characters.has(character))
-  claim if succeeds { have_moved(old @characters, @characters, [character], group) }
+pub fn Story.add_characters(edit self, newcomers: [CharacterName], group: Str) {
+  claim succeeds
+    == old (@groups.has(group) and every newcomer in newcomers { not @characters.has(newcomer) })
+  claim if succeeds { have_moved(old @characters, @characters, newcomers, group) }
 
   if not @groups.has(group) { fail Refusal.no_such_group(group) }
-  if @characters.has(character) { fail Refusal.name_is_taken(character) }
-  @characters[character] = group
+  if newcomers.first_where(newcomer => @characters.has(newcomer)) is some(taken) {
+    fail Refusal.name_is_taken(taken)
+  }
+
+  regroup(edit @characters, newcomers, group)
 }
 
 // A group ends with its last member, unless it's the only one. It could never catch up otherwise.
@@ -489,8 +533,9 @@ pub fn Story.split(edit self, name: Str, leavers: [CharacterName]) {
 
   if @groups.has(name) { fail Refusal.name_is_taken(name) }
   parent = copy @group_of(leavers[0])
-  for leaver in leavers {
-    if @group_of(leaver) != parent { fail Refusal.not_together(leavers[0], leaver) }
+  if leavers.first_where(leaver => @characters.get(leaver) != parent) is some(stray) {
+    if not @characters.has(stray) { fail Refusal.no_such_character(stray) }
+    fail Refusal.not_together(leavers[0], stray)
   }
 
   if @members(parent).all(member => leavers.has(member)) { fail Refusal.nobody_stays(parent) }

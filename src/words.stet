@@ -5,7 +5,7 @@ part proofs/words
 import ./commands { Mistake, Verb }
 import ./minutes { minute_text, span_text }
 import ./play { News }
-import ./secrecy
+import ./secrecy { is_secret }
 import ./story { Action, Effect, Ending, Event, Group, GroupName, Refusal, Story }
 import ./viewer { Viewer }
 
@@ -93,17 +93,6 @@ fn news_line(news: News, viewer: Viewer) -> Text? {
     :added(group, newcomers) => "{group} gains {newcomers.join(", ")}."
     :removed(character) => "{character} leaves the story."
     :dismissed => if viewer.is_master { "The reminders are cleared." } else { none }
-  }
-}
-
-spec fn is_secret(news: News) -> Bool {
-  match news {
-    :started(effect) | :stopped(effect) | :given(_, effect) | :ended(:expired(effect)) =>
-      effect.label.is_secret
-    :scheduled(event) | :canceled(event) | :ended(:happened(event)) => event.label.is_secret
-    :dismissed => true
-    :acted(_, _, _) | :dropped(_, _) | :released(_, _) => false
-    :split(_, _, _) | :joined(_, _, _) | :added(_, _) | :removed(_) => false
   }
 }
 

@@ -10,13 +10,5 @@ pub proof fn answers_keep_secrets(one: Story, other: Story, player: Viewer) {
   prove other.known_to(player).reminders == secrecy.public_endings(other.reminders)
   prove identical(one.known_to(player), other.known_to(player))
 
-  filter_same(
-    one.groups.keys(),
-    name => one.is_waiting(one.groups[name]),
-    name => other.is_waiting(other.groups[name]),
-  )
-  prove one.waiting_groups() == one.groups.keys().filter(name => one.is_waiting(one.groups[name]))
-  prove other.waiting_groups()
-    == other.groups.keys().filter(name => other.is_waiting(other.groups[name]))
-  prove identical(one.waiting_groups(), other.waiting_groups())
+  story.same_groups_wait(one, other)
 }

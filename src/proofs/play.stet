@@ -1,0 +1,250 @@
+// Proves that a change tells players the same in any two stories that look alike. Only other proofs
+// call this code. A new kind of change needs a lemma here only if it reads or changes the timers.
+part of play
+
+// A claim can't call a function that edits its argument, so these make the change on a copy.
+pub type Attempt = made(Story, List<News>) | refused(Refusal)
+
+pub fn try_to_apply(tale: Story, change: Change) -> Attempt {
+  var draft = copy tale
+  news = apply(edit draft, change) catch refusal { return :refused(refusal) }
+  :made(draft, news)
+}
+
+fn try_to_make(tale: Story, change: Change) -> Attempt {
+  var draft = copy tale
+  news = make(edit draft, change) catch refusal { return :refused(refusal) }
+  :made(draft, news)
+}
+
+// Both are refused for the same reason, or they bring the same public news and still look alike.
+pub spec fn agree(one: Attempt, other: Attempt) -> Bool {
+  match (one, other) {
+    (:made(tale, news), :made(twin, twin_news)) =>
+      look_alike(tale, twin) and public_news(news) == public_news(twin_news)
+    (:refused(refusal), :refused(twin)) => refusal == twin
+    else => false
+  }
+}
+
+pub fn changes_keep_secrets(one: Story, other: Story, change: Change) {
+  proved require look_alike(one, other) and not names_a_secret(change)
+  claim if try_to_apply(one, change) returns first and try_to_apply(other, change) returns second {
+    agree(first, second)
+  }
+
+  // The lemmas are about calls that return, so the calls are really made.
+  (made, twin_made) = (try_to_make(one, change), try_to_make(other, change))
+  (applied, twin_applied) = (try_to_apply(one, change), try_to_apply(other, change))
+  proof making_agrees(one, other, change)
+  proof same_groups_are_free(one, other)
+  prove follows_from(applied, made, one)
+  prove follows_from(twin_applied, twin_made, other)
+  proof if applied is :made(tale, _) and twin_applied is :made(twin, _) {
+    same_groups_are_free(tale, twin)
+  }
+}
+
+// What `apply` adds to the work of `make`.
+spec fn follows_from(applied: Attempt, made: Attempt, was: Story) -> Bool {
+  match (applied, made) {
+    (:made(tale, news), :made(earlier, first_news)) => look_alike(tale, earlier)
+      and news == first_news + releases(free_to_resume(was), free_to_resume(tale))
+    (:refused(refusal), :refused(same)) => refusal == same
+    else => false
+  }
+}
+
+proof fn refusals_agree(one: Story, other: Story, change: Change, refusal: Refusal) {
+  require look_alike(one, other) and not names_a_secret(change)
+  require try_to_make(one, change) returns _
+    and try_to_make(one, change) is :refused(first)
+    and first == refusal
+  claim if try_to_make(other, change) returns second {
+    second is :refused(twin) and twin == refusal
+  }
+
+  story.same_groups_wait(one, other)
+
+  cases change
+}
+
+// A change that was accepted.
+spec data Run { before: Story, after: Story, news: [News] }
+
+spec fn Run.makes(self, change: Change) -> Bool {
+  try_to_make(@before, change) returns _
+    and try_to_make(@before, change) is :made(after, news)
+    and identical(after, @after)
+    and news == @news
+}
+
+spec fn are_twins(one: Run, other: Run, change: Change) -> Bool {
+  look_alike(one.before, other.before)
+    and not names_a_secret(change)
+    and one.makes(change)
+    and other.makes(change)
+}
+
+spec fn end_alike(one: Run, other: Run) -> Bool {
+  look_alike(one.after, other.after) and public_news(one.news) == public_news(other.news)
+}
+
+proof fn news_of_endings(cause: News, endings: [Ending]) {
+  claim public_news([cause] + endings.map(ending => News.ended(ending)))
+    == public_news([cause]) + public_endings(endings).map(ending => News.ended(ending))
+
+  prove public_news(endings.map(ending => News.ended(ending)))
+    == public_endings(endings).map(ending => News.ended(ending))
+}
+
+spec fn Run.endings(self) -> [Ending] { @before.endings_by(@after.groups) }
+
+spec fn Run.spends(self, name: Str, action: Action) -> Bool {
+  opaque
+  story.has_passed_time(@before, @after, name, action)
+    and @after.groups.get(name) is some(group)
+    and @news == [News.acted(name, action, group)] + @endings().map(ending => News.ended(ending))
+}
+
+proof fn actions_spend(run: Run, change: Change) {
+  require run.makes(change)
+  claim if change is :act(name, action) { run.spends(name, action) }
+  claim if change is :resume(name) {
+    run.before.groups.get(name)?.held is some(action) and run.spends(name, action)
+  }
+}
+
+proof fn spending_agrees(one: Run, other: Run, name: Str, action: Action) {
+  require look_alike(one.before, other.before)
+    and one.spends(name, action)
+    and other.spends(name, action)
+  claim end_alike(one, other)
+
+  story.actions_agree(one.before, other.before, one.after, other.after, name, action)
+  news_of_endings(one.news[0], one.endings())
+  news_of_endings(other.news[0], other.endings())
+}
+
+proof fn act_agrees(one: Run, other: Run, change: Change) {
+  require are_twins(one, other, change) and change is :act(_, _) | :resume(_)
+  claim end_alike(one, other)
+
+  actions_spend(one, change)
+  actions_spend(other, change)
+  if change is :act(name, action) { spending_agrees(one, other, name, action) }
+  if change is :resume(name) and one.before.groups.get(name)?.held is some(action) {
+    spending_agrees(one, other, name, action)
+  }
+}
+
+proof fn schedule_agrees(one: Run, other: Run, change: Change) {
+  require are_twins(one, other, change) and change is :schedule(_, _)
+  claim end_alike(one, other)
+
+  prove one.news.size > 0 and other.news.size > 0 and one.news[0] == other.news[0]
+  prove one.news[0] is :scheduled(_)
+
+  if one.news[0] is :scheduled(event) {
+    (these, those, groups) =
+      (one.before.events + [event], other.before.events + [event], one.before.groups)
+    story.happenings_ignore_secrets(these, those, groups)
+    news_of_endings(one.news[0], story.happenings(these, groups))
+    news_of_endings(one.news[0], story.happenings(those, groups))
+  }
+}
+
+proof fn remove_agrees(one: Run, other: Run, change: Change) {
+  require are_twins(one, other, change) and change is :remove(_)
+  claim end_alike(one, other)
+
+  if change is :remove(character) {
+    groups = one.after.groups
+    prove identical(other.after.groups, groups)
+    story.happenings_ignore_secrets(one.before.events, other.before.events, groups)
+    news_of_endings(:removed(character), story.happenings(one.before.events, groups))
+    news_of_endings(:removed(character), story.happenings(other.before.events, groups))
+    story.filters_commute(
+      one.before.effects,
+      effect => effect.carrier != character,
+      effect => not effect.label.is_secret,
+    )
+    story.filters_commute(
+      other.before.effects,
+      effect => effect.carrier != character,
+      effect => not effect.label.is_secret,
+    )
+  }
+}
+
+proof fn stop_agrees(one: Run, other: Run, change: Change) {
+  require are_twins(one, other, change) and change is :stop(_, _)
+  claim end_alike(one, other)
+
+  if change is :stop(carrier, label) {
+    story.finds_public_effect(one.before.effects, carrier, label, carrier)
+    story.finds_public_effect(other.before.effects, carrier, label, carrier)
+  }
+}
+
+proof fn give_agrees(one: Run, other: Run, change: Change) {
+  require are_twins(one, other, change) and change is :give(_, _, _)
+  claim end_alike(one, other)
+
+  if change is :give(carrier, receiver, label) {
+    story.finds_public_effect(one.before.effects, carrier, label, receiver)
+    story.finds_public_effect(other.before.effects, carrier, label, receiver)
+  }
+}
+
+proof fn cancel_agrees(one: Run, other: Run, change: Change) {
+  require are_twins(one, other, change) and change is :cancel(_)
+  claim end_alike(one, other)
+
+  if change is :cancel(label) {
+    story.finds_public_event(one.before.events, label)
+    story.finds_public_event(other.before.events, label)
+    prove one.news == other.news
+  }
+}
+
+proof fn runs_agree(one: Run, other: Run, change: Change) {
+  require are_twins(one, other, change)
+  claim end_alike(one, other)
+
+  cases change
+  if change is :act(_, _) | :resume(_) { act_agrees(one, other, change) }
+  if change is :schedule(_, _) { schedule_agrees(one, other, change) }
+  if change is :remove(_) { remove_agrees(one, other, change) }
+  if change is :stop(_, _) { stop_agrees(one, other, change) }
+  if change is :give(_, _, _) { give_agrees(one, other, change) }
+  if change is :cancel(_) { cancel_agrees(one, other, change) }
+}
+
+proof fn making_agrees(one: Story, other: Story, change: Change) {
+  require look_alike(one, other) and not names_a_secret(change)
+  claim if try_to_make(one, change) returns first and try_to_make(other, change) returns second {
+    agree(first, second)
+  }
+
+  if try_to_make(one, change) returns first and try_to_make(other, change) returns second {
+    if first is :refused(refusal) { refusals_agree(one, other, change, refusal) }
+    if second is :refused(refusal) { refusals_agree(other, one, change, refusal) }
+    if first is :made(tale, news) and second is :made(twin, twin_news) {
+      runs_agree(
+        Run { before: one, after: tale, news },
+        Run { before: other, after: twin, news: twin_news },
+        change,
+      )
+    }
+  }
+}
+
+proof fn same_groups_are_free(one: Story, other: Story) {
+  require look_alike(one, other)
+  claim if free_to_resume(one) returns these and free_to_resume(other) returns those {
+    these == those
+  }
+
+  story.same_groups_wait(one, other)
+}
