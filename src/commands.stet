@@ -2,6 +2,7 @@
 import unicode
 import ./label { Label }
 import ./minutes { Minute, Span }
+import ./secrecy { names_a_secret }
 import ./story { Action, CharacterName, GroupName }
 import ./viewer { Viewer }
 
@@ -63,6 +64,15 @@ pub fn Verb.usage(self) -> Text { "{@name} {@operands}".trim_end() }
 pub fn Verb.is_open_to(self, viewer: Viewer) -> Bool { @users is :anyone or viewer.is_master }
 
 pub fn parse(viewer: Viewer, line: [u8]) -> Command {
+  // A player can't give one of the game master's commands, or name a secret timer.
+  claim if succeeds and not viewer.is_master {
+    result is not :undo | :close | :change(:add(_, _) | :remove(_) | :cancel(_) | :dismiss)
+  }
+
+  claim if succeeds and not viewer.is_master and result is :change(change) {
+    not names_a_secret(change)
+  }
+
   words = (line.utf8() else fail Mistake.unprintable).words().list()
 
   // What one person types is shown on everyone's terminal, where a control code could do harm.

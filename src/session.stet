@@ -1,9 +1,11 @@
 // An evening's play. Every command, from any terminal, is carried out here.
-import io
-import ./commands { Change, Mistake }
+part proofs/session
+
+import ./commands { Change }
 import ./play { News }
 import ./save
-import ./story { Refusal, Story }
+import ./secrecy
+import ./story { Story }
 import ./viewer { Viewer }
 import ./words
 
@@ -12,8 +14,6 @@ const max_undos = 100
 // This keeps a player from filling the daemon's memory. Secret timers don't count, or a player
 // could tell how many there are.
 const max_public_timers = 1000
-
-data TooManyTimers {}
 
 // A change that can be taken back.
 data Step { before: Story, news: List<News> }
@@ -35,42 +35,78 @@ pub fn Session.open(file: Path) -> Session { Session { file, story: save.load(fi
 pub fn Session.finish(self) { save.write(@file, @story) }
 
 pub fn Session.carry_out(edit self, viewer: Viewer, line: [u8]) -> Outcome {
-  @try_command(viewer, line) catch failure {
-    :refused(match failure {
-      Mistake(mistake) => words.explain_mistake(mistake)
-      Refusal(refusal) => words.explain_refusal(refusal)
-      TooManyTimers(_) => "{max_public_timers} timers are running already"
-      io.Error(cause) => {
-        Log.line("a change couldn't be saved: {cause}")
-        "that couldn't be saved, so nothing has changed"
-      }
-    })
+  claim if save.write never failed and plan((old self).story, viewer, line) returns planned {
+    has_followed(planned, result, (old self).story, @story)
+  }
+
+  @follow(plan(@story, viewer, line)) catch cause {
+    Log.line("a change couldn't be saved: {cause}")
+    :refused("that couldn't be saved, so nothing has changed")
   }
 }
 
-fn Session.try_command(edit self, viewer: Viewer, line: [u8]) -> Outcome {
-  match commands.parse(viewer, line) {
-    :nothing => :answered([])
-    :help => :answered(words.help(viewer))
-    :status => :answered(words.status(@story, viewer))
-    :next => :answered([words.whose_turn(@story)])
+// What a command calls for. It's worked out from the story alone, before anything is saved.
+type Plan = refuse(Text) | answer(List<Text>) | change(Story, List<News>) | undo | close
+
+fn plan(tale: Story, viewer: Viewer, line: [u8]) -> Plan {
+  command = commands.parse(viewer, line) catch mistake {
+    return :refuse(words.explain_mistake(mistake))
+  }
+
+  match command {
+    :nothing => :answer([])
+    :help => :answer(words.help(viewer))
+    :status => :answer(words.status(tale, viewer))
+    :next => :answer([words.whose_turn(tale)])
+    :undo => :undo
+    :close => :close
+    :change(change) => plan_change(tale, change)
+  }
+}
+
+fn plan_change(tale: Story, change: Change) -> Plan {
+  var draft = copy tale
+  news = play.apply(edit draft, change) catch refusal {
+    return :refuse(words.explain_refusal(refusal))
+  }
+
+  if draft.public_timer_count() > max_public_timers {
+    return :refuse("{max_public_timers} timers are running already")
+  }
+
+  :change(draft, news)
+}
+
+spec fn has_followed(planned: Plan, outcome: Outcome, was: Story, is_now: Story) -> Bool {
+  match planned {
+    :refuse(reason) => outcome == :refused(reason) and identical(is_now, was)
+    :answer(lines) => outcome == :answered(lines) and identical(is_now, was)
+    :change(draft, news) => outcome == :changed(news) and identical(is_now, draft)
+    :undo => outcome is :undone(_) or outcome is :refused(_) and identical(is_now, was)
+    :close => outcome is :closed and identical(is_now, was)
+  }
+}
+
+fn Session.follow(edit self, take planned: Plan) -> Outcome {
+  match take planned {
+    :refuse(reason) => :refused(reason)
+    :answer(lines) => :answered(lines)
+    :change(draft, news) => {
+      @change(draft, news)
+      :changed(news)
+    }
     :undo => if @undo() is some(news) { :undone(news) } else { :refused("there's nothing to undo") }
     :close => :closed
-    :change(change) => :changed(@change(change))
   }
 }
 
-fn Session.change(edit self, change: Change) -> List<News> {
+fn Session.change(edit self, take draft: Story, news: [News]) {
   claim if fails { identical(self, old self) }
   claim if succeeds { save.write(@file, @story) returned _ }
 
-  var draft = copy @story
-  news = play.apply(edit draft, change)
-  if draft.public_timer_count() > max_public_timers { fail TooManyTimers {} }
   save.write(@file, draft)
   @history.push_back(Step { before: replace(edit @story, draft), news })
   if @history.size > max_undos { _ = @history.pop_front() }
-  news
 }
 
 // Returns the news that no longer holds.

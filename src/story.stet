@@ -149,6 +149,8 @@ pub fn Story.members(self, group: Str) -> List<CharacterName> {
 }
 
 pub fn Story.public_timer_count(self) -> Int {
+  claim result == public_events(@events).size + public_effects(@effects).size
+
   @events.count(event => not event.label.is_secret)
     + @effects.count(effect => not effect.label.is_secret)
 }

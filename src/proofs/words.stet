@@ -1,3 +1,4 @@
+// Proves that what a player is told is worded from what players may know.
 part of words
 
 // A player's answers to `status` and `next` are the same in two stories that look alike.
@@ -11,4 +12,20 @@ pub proof fn answers_keep_secrets(one: Story, other: Story, player: Viewer) {
   prove identical(one.known_to(player), other.known_to(player))
 
   story.same_groups_wait(one, other)
+}
+
+// So is what they're told of a change, or of its being taken back.
+pub proof fn news_keeps_secrets(
+  these: [News],
+  those: [News],
+  one: Story,
+  other: Story,
+  player: Viewer,
+) {
+  require secrecy.look_alike(one, other) and not player.is_master
+  require secrecy.public_news(these) == secrecy.public_news(those)
+  claim if tell(these, one, player) returns a and tell(those, other, player) returns b { a == b }
+  claim if take_back(these, one, player) returns a and take_back(those, other, player) returns b {
+    a == b
+  }
 }
