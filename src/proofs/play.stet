@@ -45,6 +45,34 @@ pub fn changes_keep_secrets(one: Story, other: Story, change: Change) {
   }
 }
 
+// Players hear nothing when the game master starts, stops or hands over a secret effect, and the
+// story looks as it did.
+pub fn secret_effects_go_unnoticed(edit tale: Story, change: Change) -> ProofOnly<Bool>
+    fails nothing {
+  proved require change is :start(_, _, _) | :stop(_, _) | :give(_, _, _) and names_a_secret(change)
+  claim result
+
+  was = copy tale
+  made = try_to_make(was, change)
+  proof if made is :made(after, news) {
+    secret_runs_go_unnoticed(Run { before: was, after, news }, change)
+  }
+
+  news = apply(edit tale, change) catch _ { return proof_only(true) }
+  prove follows_from(:made(tale, news), made, was)
+  proof same_groups_are_free(was, tale)
+  proof_only(look_alike(was, tale) and public_news(news).size == 0)
+}
+
+proof fn secret_runs_go_unnoticed(run: Run, change: Change) {
+  require run.makes(change)
+    and change is :start(_, _, _) | :stop(_, _) | :give(_, _, _)
+    and names_a_secret(change)
+  claim look_alike(run.before, run.after) and public_news(run.news).size == 0
+
+  cases change
+}
+
 // What `apply` adds to the work of `make`.
 spec fn follows_from(applied: Attempt, made: Attempt, was: Story) -> Bool {
   match (applied, made) {
