@@ -177,6 +177,19 @@ test "an action that can't be saved is refused, and play goes on" with scenarios
   })
 }
 
+test "an undo that can't be saved is refused, and can be tried again" with scenarios {
+  with_daemon(_ => {
+    _ = exchange("do party 10m dig\ndo party 5m dig\n")
+    scenarios.set_disk_fault(each(:full, :error))
+    expect run_command("master camp undo").stdout
+      == "refused: that couldn't be saved, so nothing has changed\n"
+    scenarios.set_disk_fault(:ok)
+    expect first_line_of_status() == "party is at 0:15"
+    expect run_command("master camp undo").exit_code == 0
+    expect first_line_of_status() == "party is at 0:10"
+  })
+}
+
 test "a damaged file stops the daemon, and is left as it was" with scenarios {
   with_daemon(process => {
     process.signal(:term)

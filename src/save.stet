@@ -11,4 +11,12 @@ pub fn load(file: Path) -> Story {
 }
 
 // Whenever the power fails, the file holds the old story or the new one.
-pub fn write(file: Path, tale: Story) { io.save_private(file, json.encode(tale)) }
+pub fn write(file: Path, tale: Story) {
+  claim if succeeds { io.save_private(file, json.encode(tale)) returned _ }
+
+  io.save_private(file, json.encode(tale))
+}
+
+pub proof fn a_story_reads_back(tale: Story) {
+  claim json.decode_saved<Story>(json.encode(tale)) == tale
+}

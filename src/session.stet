@@ -19,6 +19,10 @@ const max_public_timers = 1000
 data Step { before: Story, news: List<News> }
 
 pub type Session { file: Path, pub readonly story: Story, history: Deque<Step> = Deque() }
+  // Whichever method changes the story has saved it.
+  claim every method {
+    identical(@story, old @story) or save.write(@file, @story) returned _
+  }
 
 // A refusal or an answer is for the terminal that asked, and news is for all of them.
 pub type Outcome =
@@ -103,6 +107,9 @@ fn Session.follow(edit self, take planned: Plan) -> Outcome {
 fn Session.change(edit self, take draft: Story, news: [News]) {
   claim if fails { identical(self, old self) }
   claim if succeeds { save.write(@file, @story) returned _ }
+  claim if succeeds {
+    @history.items().last() is some(step) and identical(step.before, old @story)
+  }
 
   save.write(@file, draft)
   @history.push_back(Step { before: replace(edit @story, draft), news })
@@ -113,6 +120,13 @@ fn Session.change(edit self, take draft: Story, news: [News]) {
 fn Session.undo(edit self) -> List<News>? {
   claim if fails { identical(self, old self) }
   claim if succeeds and result is not none { save.write(@file, @story) returned _ }
+
+  // It puts back the story from before the latest change, and forgets only that change.
+  spec past = (old @history).items()
+  claim if succeeds { (result is none) == (past.size == 0) }
+  claim if succeeds and past.last() is some(step) {
+    identical(@story, step.before) and identical(@history.items(), past[..past.size - 1])
+  }
 
   Step { before, news } = copy try @history.last()
   save.write(@file, before)
