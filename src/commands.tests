@@ -23,6 +23,22 @@ expect parse(Viewer.master(), "close") == :close
 expect parse(player, "event +5m boom") fails Mistake.bad_time
 expect parse(player, "secret stop ann poison") fails Mistake.masters_only
 
+test "each command is open to those that the README says" {
+  for_anyone = [
+    "status", "next", "help", "do a 1m b", "resume a", "drop a", "split a b", "join a b",
+    "start a 1m b", "stop a b", "give a b c", "event 0:01 a",
+  ]
+  for_the_master = [
+    "add a b", "remove a", "cancel a", "secret cancel a", "dismiss", "undo", "close",
+  ]
+  expect for_anyone.size + for_the_master.size == Verb.all.size
+  for line in for_anyone { expect parse(player, line) == parse(Viewer.master(), line) }
+  for line in for_the_master {
+    expect parse(Viewer.master(), line) succeeds
+    expect parse(player, line) fails Mistake.masters_only
+  }
+}
+
 test "a slip of the game master's doesn't make a secret public" {
   master = Viewer.master()
   expect parse(master, "secret do party 5m plot") fails Mistake.wrong_operands(:secret)

@@ -327,3 +327,63 @@ test "the game master can take back a slip, and all that came of it" {
     refused: there's nothing to undo
     """)
 }
+
+test "a line that can't be read is refused, with a hint" {
+  replay([], """
+    >
+    > do party ten dig
+    refused: write a length of time as 10m, 1h30m or 2d
+    > event noon a bell
+    refused: write a time as 1:30, 2d01:30 or party+20m
+    > split a.b ann
+    refused: a name is one word of letters, digits, hyphens, underscores and apostrophes
+    > give ann bo
+    refused: write it as: give GIVER RECEIVER EFFECT
+    GM> secret ambush
+    refused: write it as: secret start|stop|give|event|cancel ...
+    GM> event 0:30 secret ambush
+    refused: to keep a timer secret, begin the command with secret
+    > next
+    Next to play is party, at 0:00.
+    """)
+}
+
+test "help lists the game master's commands only for the game master" {
+  var evening = Session.open("story.json") catch e { panic("{e}") }
+  for_players = reply(edit evening, Viewer.player(), "help")
+  extra = reply(edit evening, Viewer.master(), "help").filter(line => not for_players.has(line))
+  expect for_players.has("{"drop GROUP".pad_end(40)} give up the rest of that action")
+  expect extra.map(line => line.cut(' ').0).join(" ")
+    == "add remove cancel secret dismiss undo close"
+}
+
+test "of timers that share a name, a command takes the oldest, and never one that's secret" {
+  setup: [Str] = [
+    "secret start ann 5m torch",
+    "start ann 2h torch",
+    "start ann 1h Torch",
+    "start ann 3h torch",
+    "secret event 0:10 bell",
+    "event 0:30 bell",
+    "event 0:20 bell",
+  ]
+  replay(setup, """
+    > stop ann TORCH
+    ann's torch ends early.
+    Next to play is party, at 0:00.
+    > give ann bo torch
+    ann's Torch passes to bo.
+    Next to play is party, at 0:00.
+    GM> cancel bell
+    Called off for 0:30: bell
+    Next to play is party, at 0:00.
+    GM> status
+    party is at 0:00
+      ann: torch [secret] (5m left), torch (3h left)
+      bo: Torch (1h left)
+      cy
+    Coming at 0:10: bell [secret]
+    Coming at 0:20: bell
+    Next to play is party, at 0:00.
+    """)
+}
