@@ -82,6 +82,7 @@ fn plan_change(tale: Story, change: Change) -> Plan {
 }
 
 spec fn has_followed(planned: Plan, outcome: Outcome, was: Story, is_now: Story) -> Bool {
+  opaque
   match planned {
     :refuse(reason) => outcome == :refused(reason) and identical(is_now, was)
     :answer(lines) => outcome == :answered(lines) and identical(is_now, was)
@@ -92,6 +93,9 @@ spec fn has_followed(planned: Plan, outcome: Outcome, was: Story, is_now: Story)
 }
 
 fn Session.follow(edit self, take planned: Plan) -> Outcome {
+  claim if succeeds { has_followed(old planned, result, (old self).story, @story) }
+  claim if save.write never failed { succeeds }
+
   match take planned {
     :refuse(reason) => :refused(reason)
     :answer(lines) => :answered(lines)

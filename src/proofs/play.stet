@@ -6,8 +6,16 @@ part of play
 pub type Attempt = made(Story, List<News>) | refused(Refusal)
 
 pub fn try_to_apply(tale: Story, change: Change) -> Attempt {
+  claim try_to_make(tale, change) returns _
+  claim follows_from(result, try_to_make(tale, change), tale)
+
+  // The lemmas are about calls of `make` that return, so this really makes one.
+  made = try_to_make(tale, change)
   var draft = copy tale
   news = apply(edit draft, change) catch refusal { return :refused(refusal) }
+  prove made is :made(earlier, _) and look_alike(draft, earlier)
+  prove made is :made(_, first_news)
+    and news == first_news + releases(free_to_resume(tale), free_to_resume(draft))
   :made(draft, news)
 }
 
@@ -33,13 +41,10 @@ pub fn changes_keep_secrets(one: Story, other: Story, change: Change) {
     agree(first, second)
   }
 
-  // The lemmas are about calls that return, so the calls are really made.
-  (made, twin_made) = (try_to_make(one, change), try_to_make(other, change))
-  (applied, twin_applied) = (try_to_apply(one, change), try_to_apply(other, change))
+  applied = try_to_apply(one, change)
+  twin_applied = try_to_apply(other, change)
   proof making_agrees(one, other, change)
   proof same_groups_are_free(one, other)
-  prove follows_from(applied, made, one)
-  prove follows_from(twin_applied, twin_made, other)
   proof if applied is :made(tale, _) and twin_applied is :made(twin, _) {
     same_groups_are_free(tale, twin)
   }
@@ -47,21 +52,17 @@ pub fn changes_keep_secrets(one: Story, other: Story, change: Change) {
 
 // Players hear nothing when the game master starts, stops or hands over a secret effect, and the
 // story looks as it did.
-pub fn secret_effects_go_unnoticed(edit tale: Story, change: Change) -> ProofOnly<Bool>
-    fails nothing {
+pub fn secret_effects_go_unnoticed(tale: Story, change: Change) -> ProofOnly<Bool> {
   proved require change is :start(_, _, _) | :stop(_, _) | :give(_, _, _) and names_a_secret(change)
   claim result
 
-  was = copy tale
-  made = try_to_make(was, change)
-  proof if made is :made(after, news) {
-    secret_runs_go_unnoticed(Run { before: was, after, news }, change)
+  :made(changed, news) = try_to_apply(tale, change) else return proof_only(true)
+  proof if try_to_make(tale, change) is :made(after, first_news) {
+    secret_runs_go_unnoticed(Run { before: tale, after, news: first_news }, change)
   }
 
-  news = apply(edit tale, change) catch _ { return proof_only(true) }
-  prove follows_from(:made(tale, news), made, was)
-  proof same_groups_are_free(was, tale)
-  proof_only(look_alike(was, tale) and public_news(news).size == 0)
+  proof same_groups_are_free(tale, changed)
+  proof_only(look_alike(tale, changed) and public_news(news).size == 0)
 }
 
 proof fn secret_runs_go_unnoticed(run: Run, change: Change) {
@@ -161,6 +162,8 @@ proof fn act_agrees(one: Run, other: Run, change: Change) {
   actions_spend(one, change)
   actions_spend(other, change)
   if change is :act(name, action) { spending_agrees(one, other, name, action) }
+
+  // Resuming spends the held action in the same way.
   if change is :resume(name) and one.before.groups.get(name)?.held is some(action) {
     spending_agrees(one, other, name, action)
   }

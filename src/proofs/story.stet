@@ -128,9 +128,7 @@ proof fn sorting_ignores_secrets(effects: [Effect]) {
     earlier = insertion_sorted(rest)
     place = place_for(earlier, last.ends)
     (early, late) = (public_effects(earlier[..place]), public_effects(earlier[place..]))
-    prove public_effects(earlier) == early + late
     prove public_effects(insertion_sorted(effects)) == early + public_effects([last]) + late
-    prove public_effects(effects) == public_effects(rest) + public_effects([last])
     place_is_between(early, late, last.ends)
   }
 }
@@ -185,6 +183,8 @@ pub proof fn happenings_ignore_secrets(
   claim public_endings(happenings(these, groups)) == public_endings(happenings(those, groups))
 
   reaching_ignores_secrets(these, groups)
+
+  // The other list has the same public events.
   reaching_ignores_secrets(those, groups)
 }
 
@@ -223,7 +223,6 @@ proof fn first_match_is_kept<T: Exact>(
   claim identical(items.with_item_at(at, other).filter(is_kept), kept.with_item_at(place, other))
 
   (before, after) = (items[..at], items[at + 1..])
-  prove identical(items, before + [items[at]] + after)
   prove identical(kept, before.filter(is_kept) + [items[at]] + after.filter(is_kept))
   prove identical(items.without(at), before + after)
   prove identical(items.with_item_at(at, other), before + [other] + after)
@@ -244,6 +243,7 @@ pub proof fn actions_agree(
   claim public_endings(one.endings_by(one_after.groups))
     == public_endings(other.endings_by(other_after.groups))
 
+  // A secret event stops the action at the same minute in both.
   prove every goal: Minute { one.first_stop(goal) == other.first_stop(goal) }
 
   (characters, groups) = (one_after.characters, one_after.groups)
@@ -316,6 +316,4 @@ pub proof fn same_groups_wait(one: Story, other: Story) {
     name => one.is_waiting(one.groups[name]),
     name => other.is_waiting(other.groups[name]),
   )
-  prove one.waiting_groups() == names.filter(name => one.is_waiting(one.groups[name]))
-  prove other.waiting_groups() == names.filter(name => other.is_waiting(other.groups[name]))
 }

@@ -9,7 +9,6 @@ pub proof fn answers_keep_secrets(one: Story, other: Story, player: Viewer) {
 
   prove one.known_to(player).reminders == secrecy.public_endings(one.reminders)
   prove other.known_to(player).reminders == secrecy.public_endings(other.reminders)
-  prove identical(one.known_to(player), other.known_to(player))
 
   story.same_groups_wait(one, other)
 }
