@@ -115,6 +115,13 @@ fn Session.change(edit self, take draft: Story, news: [News]) {
     @history.items().last() is some(step) and identical(step.before, old @story)
   }
 
+  // The earlier changes can still be taken back, except for the oldest once there are too many.
+  spec past = (old @history).items()
+  claim if succeeds {
+    kept = if past.size < max_undos { past } else { past[1..] }
+    identical(@history.items()[..@history.size - 1], kept)
+  }
+
   save.write(@file, draft)
   @history.push_back(Step { before: replace(edit @story, draft), news })
   if @history.size > max_undos { _ = @history.pop_front() }
