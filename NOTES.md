@@ -3,14 +3,14 @@
 ## Open questions
 - **How far may a group run ahead?** SPEC.md holds a group only at a shared event, so with none scheduled it may run as far as it likes. An event can't then be put at a minute that this group has passed. It's refused, and the refusal names the earliest minute left.
 - **Does a held action go on by itself once the event has happened?** Here it doesn't: the group chooses to resume it or drop it. Otherwise a night's sleep would run straight through the ambush.
-- **May players notice that a secret timer exists?** A secret event holds groups as any other does, so they can tell that something comes at that minute, though not what.
+- **May players notice that a secret timer exists?** A secret event holds groups as any other does, so they can tell that something comes at that minute, though not what. A secret effect leaves no trace.
 
 ## Rules that always hold
 1. No group passes a shared event until every group has reached it.
 2. The table is never stuck: the group that's told to play next is the furthest behind, and it can always move.
 3. Groups reunite only at the same story minute.
 4. A torch or a spell lasts exactly as long as it was given, however its carrier splits off, rejoins or hands it over.
-5. Nothing that's sent to a player names a secret timer.
+5. Nothing that's sent to a player names a secret timer, or shows whether there's a secret effect.
 6. Whatever the daemon has accepted is still there next week, even after a crash.
 
 ## Other rules
@@ -18,7 +18,7 @@
 - Playing next is advice: any group may act, and any player may act for any group. Of groups that tie, the oldest is named.
 - An action takes at least a minute. One that meets an event is spent up to that minute, and only the rest is held.
 - A group with a held action can't start another. If it splits, the action stays with those who remain.
-- An effect that runs out doesn't stop an action.
+- An effect that runs out doesn't stop an action. Each timer that runs out is announced once: effects first, soonest first, and then events.
 - An event may be set at the leading group's own minute. If every group is there, it happens at once.
 - A split has to leave someone behind. A removed character's effects go with them, and a group ends with its last member, unless it's the only group.
 - Names ignore case, and those of groups and characters are single words, shown in lower case. Of timers that share a name, a command takes the oldest.

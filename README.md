@@ -68,15 +68,31 @@ Anyone who can enter the campaign's folder can use `players.sock`. A new folder 
 The sockets speak plain lines. Each reply ends with `ok` or `refused: REASON`, and news begins with `* `.
 
 ## What's proved
-These are about the story's rules, in src/story.stet. Reading a command, passing it to those rules and announcing what happened are only tested, in part against a minute-by-minute model. `undo` puts back an earlier story whole.
-- No group is ever past an event that's still to come. Unless it's called off, an event stays until every group is at its minute, and no longer.
-- An action is held only at an event, loses none of its minutes, and moves no other group.
-- The group that's named to play next is the furthest behind, and is short of every event.
-- Two groups can reunite exactly when they're at the same minute and the one that joins has no held action.
-- An effect starts with the time that it was given, and runs out exactly when its carrier's clock reaches its end, unless it's stopped or its carrier is removed. Splitting, reuniting and handing over leave every effect's remaining time as it was.
+### The story
+These are in src/story.stet, and hold for every story. Reading a command, passing it to these rules and wording the result are only tested, in part against a minute-by-minute model. So is which names count as the same, and which timer is the oldest.
+- No group is ever past an event that's still to come. An event stays until every group is at its minute, and no longer, unless it's called off. `cancel` takes the oldest event of that name, and no other.
+- Only doing or resuming an action moves a clock, and only that group's. An action is held only at an event, and loses none of its minutes. The rest stays held until it's resumed or dropped, or its group's last member is removed.
+- The group that's named to play next is the furthest behind. It can resume its held action, or else start any action that ends within the million days, and its clock then moves on. A held action can always be dropped, and can be resumed exactly when no event is waiting at its group's minute.
+- Two groups can reunite exactly when they're at the same minute and the one that joins has no held action. A split succeeds exactly when the name is free, the leavers are in one group and someone stays. Each moves just those characters, into the group that was named.
+- An effect starts with the time that it was given, and runs out exactly when its carrier's clock reaches its end. Splitting, reuniting and handing over leave every effect's remaining time as it was. `stop` and `give` touch only the carrier's oldest effect of that name, and `give` changes only who carries it. `remove` takes only that character's effects.
 
-Two more are about the rest of the program:
-- A secret timer's name is never handed out for a player, and news of such a timer has no line for one. The compiler keeps the name private to src/label.stet, and lets only the daemon's loop say who the master is. That each terminal is sent its own wording is only tested, by comparing all that players get in sessions whose secrets differ.
-- A change takes effect only after its save has succeeded. That the file reads back, and outlasts a kill or a power cut, is only tested.
+### The news
+- Each timer that runs out is in that change's news exactly once, and no other timer is said to have. Each item that a viewer may see gets one line.
+- Each secret timer that runs out leaves one reminder, which stays until `dismiss`.
 
-The sockets, permissions, lock and signals are only tested. Another user's connection is tested with simulated credentials. The saved story is checked against the rules each time it's loaded.
+The rest of the news, such as who may now resume, is only tested against the model. So is the order of the news.
+
+### Secrets
+Two stories *look alike* if they differ only in their secret timers and reminders, and have secret events at the same minutes (src/secrecy.stet).
+- Whatever line a player sends, two stories that look alike give the same reply, `status` and refusals included, and then still look alike. So no reply depends on a secret timer's name, or on whether there's a secret effect. This leaves out a reply whose save fails, and says nothing of how long a reply takes.
+- A player can't give the game master's commands, or a command about a secret timer.
+- When the game master starts, stops or hands over a secret effect, the news has nothing for players, and the story looks as it did. No news of a secret timer has a line for a player, even when it's taken back.
+
+The proofs stop at the daemon's loop. That it sends each terminal its own wording, and that whole sessions give nothing away, with the game master's commands and undos among them, are only tested. Those tests compare all that players get in drawn sessions whose secrets have other names, or that have no secret effects. The compiler keeps a timer's name private to src/label.stet, and lets only the daemon's loop say who the master is.
+
+### Saving
+- The session's story changes only if that same story has been saved, and a change whose save fails leaves the session as it was.
+- `undo` puts back the whole story from before the latest change. The limit of 100 is only tested.
+- The JSON that's saved reads back as an equal story. That it keeps the order of the groups, and that the file outlasts a kill or a power cut, are only tested.
+
+The sockets, permissions, lock, signals and limits are only tested. Another user's connection is tested with simulated credentials. The saved story is checked against the rules each time it's loaded.
