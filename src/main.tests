@@ -1,4 +1,5 @@
 // These tests run the real main on a simulated machine.
+import io
 import net
 import tasks
 import ./steps { Step }
@@ -205,6 +206,25 @@ test "a damaged file stops the daemon, and is left as it was" with scenarios {
     answer = run_command("serve camp")
     expect answer.exit_code == 1 and answer.stderr.contains("is damaged")
     expect scenarios.read_file("camp/private/story.json") == damaged
+  })
+}
+
+fn move_folder(from: Path, to: Path) {
+  main_host().run_function(() => io.rename(from, to) catch e { panic("{e}") })
+}
+
+test "a daemon whose folder was moved leaves the campaign in its old place alone" with scenarios {
+  with_daemon(forgotten => {
+    expect run_command("play camp do party 10m dig").exit_code == 0
+    move_folder("camp", "archive")
+    _ = start_daemon()
+    expect run_command("play camp do party 1h march").exit_code == 0
+    forgotten.signal(:term)
+    expect forgotten.wait_for_exit(5s) == 0
+    expect first_line_of_status() == "party is at 1:00"
+    scenarios.power_loss()
+    _ = start_daemon()
+    expect first_line_of_status() == "party is at 1:00"
   })
 }
 
