@@ -1,5 +1,6 @@
 // The event loop. It owns the session and every connection, and carries out one command at a time.
 import conns { Conns }
+import io
 import net
 import sockets
 import streams
@@ -43,6 +44,13 @@ type Daemon {
 
 // Keeps the campaign's time until the game master closes the session, or a signal arrives.
 pub fn run(campaign_folder: Path, signals: sockets.SignalQueue) {
+  // Once it has started, it reaches files only through folders that it holds open. A path may lead
+  // to another campaign by then.
+  claim never uses files except [
+    folder.occupy, folder.listen_for_players, folder.listen_for_master, io.Folder.read,
+    io.Folder.save, io.Folder.remove,
+  ]
+
   _lock = folder.occupy(campaign_folder)
   var daemon = Daemon { session: Session.open(folder.story_file(campaign_folder)) }
   players = folder.listen_for_players(campaign_folder)
