@@ -24,7 +24,8 @@
 - Names ignore case, and those of groups and characters are single words, shown in lower case. Of timers that share a name, a command takes the oldest.
 - The game master can't start a public timer whose first word is "secret", since that's probably a slip.
 - A change that can't be saved is refused. If the daemon is killed before its next save, that change may still be there afterward, as may one that was never answered.
-- A damaged story file stops the daemon from starting, and is left as it is. So does another daemon on the same folder.
+- A damaged story file stops the daemon from starting, and is left as it is. So does another daemon on the same folder, or a story file that's a link.
+- A running daemon stays with its folder if that's moved, and refuses every change if it's deleted. It never reads the story again, so stop it before restoring a backup.
 - A line may have 1,024 bytes, counting its ending. So a command may have 1,023, or 1,022 before a CR LF, and a longer one is refused. A line with no ending is ignored.
 - A line with control characters is refused, except that a tab, a form feed or a CR counts as a space.
 - There may be 1,000 public timers, and 64 terminals on each socket. A terminal that leaves 4 MB unread is cut off. A story ends at a million days.

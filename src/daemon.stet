@@ -47,12 +47,16 @@ pub fn run(campaign_folder: Path, signals: sockets.SignalQueue) {
   // Once it has started, it reaches files only through folders that it holds open. A path may lead
   // to another campaign by then.
   claim never uses files except [
-    folder.occupy, folder.listen_for_players, folder.listen_for_master, io.Folder.read,
-    io.Folder.save, io.Folder.remove,
+    folder.occupy,
+    folder.listen_for_players,
+    folder.listen_for_master,
+    io.Folder.read,
+    io.Folder.save,
+    io.Folder.remove,
   ]
 
-  _lock = folder.occupy(campaign_folder)
-  var daemon = Daemon { session: Session.open(folder.story_file(campaign_folder)) }
+  home = folder.occupy(campaign_folder)
+  var daemon = Daemon { session: Session.open(take home.private) }
   players = folder.listen_for_players(campaign_folder)
   master = folder.listen_for_master(campaign_folder)
   Log.line("ready")
@@ -72,7 +76,7 @@ pub fn run(campaign_folder: Path, signals: sockets.SignalQueue) {
 
   daemon.say_goodbye()
   daemon.session.finish()
-  folder.remove_sockets(campaign_folder)
+  folder.remove_sockets(home.top)
 }
 
 fn Daemon.handle(edit self, take event: conns.Event<TerminalId>, master_listener: net.ConnId) {

@@ -5,20 +5,29 @@ import io
 import net
 import unix
 
+pub const story_name = "story.json"  // in the private folder
+
 pub fn players_socket(folder: Path) -> Path { "{folder}/players.sock" }
 pub fn master_socket(folder: Path) -> Path { "{private_folder(folder)}/master.sock" }
-pub fn story_file(folder: Path) -> Path { "{private_folder(folder)}/story.json" }
 
 fn private_folder(folder: Path) -> Path { "{folder}/private" }
 
-// Makes the folder if it's new, and keeps other daemons out until the result is dropped. The system
-// releases the lock however this process ends, so it's never left stale.
-pub fn occupy(folder: Path) -> io.Lock {
+// A campaign's folders, which stay the same ones even if they're moved. The lock keeps other
+// daemons out. The system releases it however this process ends, so it's never left stale.
+pub data Home { top: io.Folder, private: io.Folder, lock: io.Lock }
+
+// Makes the folder if it's new.
+pub fn occupy(folder: Path) -> Home {
   file_details.make_folder(folder, 0o750) catch io.Error { reason: :exists, .. } {}
   io.make_private_folders(private_folder(folder))
-  io.lock("{private_folder(folder)}/lock", 0s) catch io.Error { reason: :busy, .. } {
+  lock = io.lock("{private_folder(folder)}/lock", 0s) catch io.Error { reason: :busy, .. } {
     fail error.other("another daemon is keeping this campaign's time")
   }
+
+  // A save keeps the file's mode, and a restored backup may have any.
+  private = io.Folder.open_to_edit(private_folder(folder))
+  if private.exists(story_name) { file_details.set_metadata(private, story_name, mode: 0o600) }
+  Home { top: io.Folder.open_to_edit(folder), private, lock }
 }
 
 // Anyone who may enter the campaign's folder may play.
@@ -35,7 +44,7 @@ pub fn peer_is_this_user(connection: net.Conn) -> Bool {
   Sockets.peer_credentials(connection) is :known(peer) and peer.user == Process.user()
 }
 
-pub fn remove_sockets(folder: Path) {
-  io.remove(players_socket(folder))
-  io.remove(master_socket(folder))
+pub fn remove_sockets(top: io.Folder) {
+  top.remove("players.sock")
+  top.remove("private/master.sock")
 }

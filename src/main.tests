@@ -228,6 +228,17 @@ test "a daemon whose folder was moved leaves the campaign in its old place alone
   })
 }
 
+test "a daemon goes on saving in its folder, wherever that's moved" with scenarios {
+  with_daemon(process => {
+    move_folder("camp", "archive")
+    expect run_command("master archive", input: "do party 10m dig\nclose\n").exit_code == 0
+    expect process.wait_for_exit(5s) == 0
+    move_folder("archive", "camp")
+    _ = start_daemon()
+    expect first_line_of_status() == "party is at 0:10"
+  })
+}
+
 test "only the game master can close the session, and it goes on next week" with scenarios {
   with_daemon(process => {
     expect run_command("play camp", input: "do party 10m dig\nclose\n").exit_code == 1

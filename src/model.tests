@@ -1,5 +1,6 @@
 // Compares the story and its news with a slow model, which passes one minute at a time and counts
 // effects down.
+import io
 import system { FakeDisk }
 import ./label { Label }
 import ./play { News }
@@ -224,7 +225,7 @@ fn compare(tale: Story, model: Model) {
 }
 
 fn open_session() -> Session {
-  Session.open("story.json") catch e { panic("{e}") }
+  Session.open(io.Folder.open_to_edit(".")) catch e { panic("{e}") }
 }
 
 test "the story and its news agree with the model, and so does its file" (later: List<Step>) {

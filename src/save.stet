@@ -2,19 +2,24 @@
 import error
 import io
 import json
+import ./folder { story_name }
 import ./story { Story }
 
 // A file that's damaged or breaks the story's rules is an error. Starting afresh would erase it.
-pub fn load(file: Path) -> Story {
-  contents = io.read(file) catch io.Error { reason: :missing, .. } { return Story.new() }
-  json.decode_saved<Story>(contents) catch e { fail error.other("{file} is damaged: {e}") }
+pub fn load(private: io.Folder) -> Story {
+  contents = private.read(story_name) catch io.Error { reason: :missing, .. } { return Story.new() }
+  json.decode_saved<Story>(contents) catch e {
+    fail error.other("{private.name_of(story_name)} is damaged: {e}")
+  }
 }
 
 // Whenever the power fails, the file holds the old story or the new one.
-pub fn write(file: Path, tale: Story) {
-  claim if succeeds { io.save_private(file, json.encode(tale)) returned _ }
+pub fn write(private: io.Folder, tale: Story) {
+  claim if succeeds {
+    io.Folder.save(private, story_name, json.encode(tale)) returned _
+  }
 
-  io.save_private(file, json.encode(tale))
+  private.save(story_name, json.encode(tale), mode: 0o600)
 }
 
 pub proof fn a_story_reads_back(tale: Story) {

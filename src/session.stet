@@ -1,6 +1,7 @@
 // An evening's play. Every command, from any terminal, is carried out here.
 part proofs/session
 
+import io
 import ./commands { Change }
 import ./play { News }
 import ./save
@@ -18,10 +19,10 @@ const max_public_timers = 1000
 // A change that can be taken back.
 data Step { before: Story, news: List<News> }
 
-pub type Session { file: Path, pub readonly story: Story, history: Deque<Step> = Deque() }
+pub type Session { folder: io.Folder, pub readonly story: Story, history: Deque<Step> = Deque() }
   // Whichever method changes the story has saved it.
   claim every method {
-    identical(@story, old @story) or save.write(@file, @story) returned _
+    identical(@story, old @story) or save.write(@folder, @story) returned _
   }
 
 // A refusal or an answer is for the terminal that asked, and news is for all of them.
@@ -32,11 +33,13 @@ pub type Outcome =
   | undone(List<News>)
   | closed
 
-pub fn Session.open(file: Path) -> Session { Session { file, story: save.load(file) } }
+pub fn Session.open(take folder: io.Folder) -> Session {
+  Session { story: save.load(folder), folder }
+}
 
 // Each change is saved as it's made. But a save that failed may still have reached the disk, and
 // this one replaces it.
-pub fn Session.finish(self) { save.write(@file, @story) }
+pub fn Session.finish(self) { save.write(@folder, @story) }
 
 pub fn Session.carry_out(edit self, viewer: Viewer, line: [u8]) -> Outcome {
   claim if save.write never failed and plan((old self).story, viewer, line) returns planned {
@@ -110,7 +113,7 @@ fn Session.follow(edit self, take planned: Plan) -> Outcome {
 
 fn Session.change(edit self, take draft: Story, news: [News]) {
   claim if fails { identical(self, old self) }
-  claim if succeeds { save.write(@file, @story) returned _ }
+  claim if succeeds { save.write(@folder, @story) returned _ }
   claim if succeeds {
     @history.items().last() is some(step) and identical(step.before, old @story)
   }
@@ -122,7 +125,7 @@ fn Session.change(edit self, take draft: Story, news: [News]) {
     identical(@history.items()[..@history.size - 1], kept)
   }
 
-  save.write(@file, draft)
+  save.write(@folder, draft)
   @history.push_back(Step { before: replace(edit @story, draft), news })
   if @history.size > max_undos { _ = @history.pop_front() }
 }
@@ -130,7 +133,7 @@ fn Session.change(edit self, take draft: Story, news: [News]) {
 // Returns the news that no longer holds.
 fn Session.undo(edit self) -> List<News>? {
   claim if fails { identical(self, old self) }
-  claim if succeeds and result is not none { save.write(@file, @story) returned _ }
+  claim if succeeds and result is not none { save.write(@folder, @story) returned _ }
 
   // It puts back the story from before the latest change, and forgets only that change.
   spec past = (old @history).items()
@@ -140,7 +143,7 @@ fn Session.undo(edit self) -> List<News>? {
   }
 
   Step { before, news } = copy try @history.last()
-  save.write(@file, before)
+  save.write(@folder, before)
   _ = @history.pop_back()
   @story = before
   news

@@ -1,5 +1,6 @@
 // Sessions as the table would see them. A line that begins with > is a player's command, one that
 // begins with GM> is the game master's, and the lines below it are the reply.
+import io
 import system { FakeDisk }
 import ./session { Session }
 import ./viewer { Viewer }
@@ -20,7 +21,7 @@ fn reply(edit evening: Session, viewer: Viewer, command: Str) -> List<Text> {
 // Plays the transcript with ann, bo and cy in the party, once the game master has given `setup`.
 fn replay(setup: [Str], transcript: Str) {
   Fs.files.clear()
-  var evening = Session.open("story.json") catch e { panic("{e}") }
+  var evening = Session.open(io.Folder.open_to_edit(".")) catch e { panic("{e}") }
   _ = reply(edit evening, Viewer.master(), "add party ann bo cy")
   for command in setup {
     expect evening.carry_out(Viewer.master(), command) is :changed(_)
@@ -349,7 +350,7 @@ test "a line that can't be read is refused, with a hint" {
 }
 
 test "help lists the game master's commands only for the game master" {
-  var evening = Session.open("story.json") catch e { panic("{e}") }
+  var evening = Session.open(io.Folder.open_to_edit(".")) catch e { panic("{e}") }
   for_players = reply(edit evening, Viewer.player(), "help")
   extra = reply(edit evening, Viewer.master(), "help").filter(line => not for_players.has(line))
   expect for_players.has("{"drop GROUP".pad_end(40)} give up the rest of that action")

@@ -40,7 +40,9 @@ done
 for player in $players; do wait "$player"; done
 kill -KILL "$daemon"
 wait "$daemon" 2> /dev/null || true
+chmod 644 camp/private/story.json  # as a restored backup might be
 start_daemon
+expect_same "$(stat -c %a camp/private/story.json)" 600
 expect_same "$(play status | head -n 2)" "party is at 1:00
   ann"
 expect_same "$(master status | sed -n 2p)" "  ann: poison [secret] (1h left)"
