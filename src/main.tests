@@ -279,6 +279,14 @@ test "a secret reaches the master's terminals, and neither a player's nor the lo
   })
 }
 
+test "a secret isn't taken from the command line, which other users can read" with scenarios {
+  with_daemon(_ => {
+    answer = run_command("master camp secret event 1:00 ambush")
+    expect answer.exit_code == 2 and answer.stderr.contains("other users can read")
+    expect not run_command("master camp status").stdout.contains("ambush")
+  })
+}
+
 test "undo goes back a hundred changes, and is saved as they were" with scenarios {
   with_daemon(_ => {
     _ = exchange("do party 1m dig\n".repeat(103))
