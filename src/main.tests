@@ -287,6 +287,19 @@ test "a secret isn't taken from the command line, which other users can read" wi
   })
 }
 
+test "a command line can give every command but one that names a secret" (step: Step)
+    with scenarios {
+  with_daemon(_ => {
+    setup = steps.opening.map(earlier => "{earlier.line()}\n").join("")
+    expect run_command("master camp", input: setup).exit_code == 0
+    line = step.line("poison")
+    arguments = each(line, line.upper_ascii(), "' \t{line}'", "'' {line}")
+    answer = run_command("master camp {arguments}")
+    was_sent = answer.exit_code is 0 | 1
+    expect was_sent == not line.contains("poison")
+  })
+}
+
 test "undo goes back a hundred changes, and is saved as they were" with scenarios {
   with_daemon(_ => {
     _ = exchange("do party 1m dig\n".repeat(103))
