@@ -18,7 +18,7 @@ Then, from other terminals:
     $ ./timekeeper play crypt split scouts ann
     scouts splits off at 0:00: ann.
     Next to play is party, at 0:00.
-    $ ./timekeeper master crypt secret start bo 10m poison
+    $ echo "secret start bo 10m poison" | ./timekeeper master crypt
     bo's poison [secret] lasts until 0:10.
     Next to play is party, at 0:00.
     $ ./timekeeper play crypt event scouts+20m the keg explodes
@@ -40,7 +40,7 @@ Then, from other terminals:
 
 Next week, `serve crypt` goes on from there. SIGTERM, SIGHUP and Ctrl-C end a session as `close` does.
 
-With no command, `play` and `master` stay connected: type a command on each line, and see what the others do, marked with `*`. They exit with 1 if a command was refused, and with 3 if the daemon couldn't be reached or went away.
+With no command, `play` and `master` stay connected: type a command on each line, and see what the others do, marked with `*`. They exit with 1 if a command was refused, with 2 for a wrong command line, and with 3 if the daemon couldn't be reached or went away.
 
 | Anyone | |
 |-|-|
@@ -64,6 +64,8 @@ With no command, `play` and `master` stay connected: type a command on each line
 
 ## Who can connect
 Anyone who can enter the campaign's folder can use `players.sock`. A new folder is open to its owner and its group, so `chgrp` it to a group that the players are in. The master's socket and the saved story are in `private/`, for the daemon's own user alone. **Players who share the game master's Unix account can read the secrets,** so give them another.
+
+Every user of the machine can read a running program's command line, so a `secret` command is refused there. Type it into a connected `master`, or pipe it in from the shell's own `echo`.
 
 The sockets speak plain lines. Each reply ends with `ok` or `refused: REASON`, and news begins with `* `.
 

@@ -63,6 +63,10 @@ pub fn Verb.usage(self) -> Text { "{@name} {@operands}".trim_end() }
 
 pub fn Verb.is_open_to(self, viewer: Viewer) -> Bool { @users is :anyone or viewer.is_master }
 
+pub fn begins_with_secret(line: Str) -> Bool {
+  line.words().first() is some(first) and Verb.from_name(first.lower_ascii()) == :secret
+}
+
 pub fn parse(viewer: Viewer, line: [u8]) -> Command {
   // A player can't give one of the game master's commands, or name a secret timer.
   claim if succeeds and not viewer.is_master {

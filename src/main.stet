@@ -3,6 +3,7 @@ import error
 import io
 import sockets
 import ./client { Link }
+import ./commands
 import ./daemon
 
 // Keeps story time for a tabletop party that has split up.
@@ -25,12 +26,22 @@ fn serve(campaign_folder: Path) -> u8 {
 }
 
 fn talk(connect: fn() -> Link fails error.Error, command: [Text]) -> u8 {
+  line = command.join(" ")
+
+  // It's too late to hide this one, but the game master won't go on to show every other.
+  if commands.begins_with_secret(line) {
+    return io.report(
+      2,
+      "timekeeper: other users can read a command line, so connect with no command, and then type the secret one",
+    )
+  }
+
   var link = connect() catch e {
     return io.report(3, "timekeeper: can't reach the daemon, which may not be running: {e}")
   }
 
   {
-    if command.is_empty() { link.converse() } else { link.ask(command.join(" ")) }
+    if command.is_empty() { link.converse() } else { link.ask(line) }
   } catch e {
     return io.report(3, "timekeeper: {e}")
   }

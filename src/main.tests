@@ -408,7 +408,7 @@ test "the master's client sends nothing to another user's socket" with scenarios
   with_daemon(_ => {
     stranger = sockets.Credentials { process: 7, user: 4321, group: 4321 }
     Sockets.peer_credentials.answer_next(:known(stranger))  // The client is the first to ask.
-    answer = run_command("master camp secret event 1:00 ambush")
+    answer = run_command("master camp", input: "secret event 1:00 ambush\n")
     expect answer.exit_code == 3 and answer.stderr.ends_with("another user is listening there\n")
   })
 }

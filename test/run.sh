@@ -27,7 +27,7 @@ master() { "$PROGRAM" master camp "$@"; }
 umask 022
 start_daemon
 master add party ann bo > /dev/null
-master secret start ann 2h poison > /dev/null
+echo "secret start ann 2h poison" | master > /dev/null
 expect_same "$(stat -c %a camp camp/players.sock camp/private camp/private/story.json | xargs)" \
   "750 666 700 600"
 
@@ -51,7 +51,7 @@ expect_same "$(master status | sed -n 2p)" "  ann: poison [secret] (1h left)"
 name=$(printf '%01010d' 0)
 yes "start bo 1h $name" | head -n 1000 | play > /dev/null
 expect_same "$(play event 9:00 one more || true)" "refused: 1000 timers are running already"
-master secret event 9:00 one more > /dev/null
+echo "secret event 9:00 one more" | master > /dev/null
 expect_same "$(play do party 1h rest | grep -c 'runs out at 2:00')" 1000
 expect_same "$(master undo | grep -c 'runs out at 2:00')" 1001
 
