@@ -371,9 +371,7 @@ test "players are sent the same, whatever the secret timers are called" (later: 
 }
 
 // One campaign never gets the steps that are about a secret effect, or the undo of one.
-test "players are sent the same, whether or not there are secret effects" (later: List<Step>)
-    with scenarios {
-  set_time_limit(120s)
+fn expect_secret_effects_to_go_unnoticed(later: [Step]) {
   scenarios.run(main, autostart: false, () => {
     session = steps.opening + later
     var cursed = Campaign.start("one"), plain = Campaign.start("two"), accepted = List<Step>()
@@ -390,6 +388,17 @@ test "players are sent the same, whether or not there are secret effects" (later
     expect heard == plain.finish(session.size)
     expect heard.contains("torch")
   })
+}
+
+test "players are sent the same, whether or not there are secret effects" (later: List<Step>)
+    with scenarios {
+  set_time_limit(120s)
+  expect_secret_effects_to_go_unnoticed(later)
+}
+
+test "players can't tell a secret effect from how far undo goes back" with scenarios {
+  filler = each(Step.dismiss, Step.start(:cy, 1, :lamp))
+  expect_secret_effects_to_go_unnoticed(List.filled(each(94, 97), filler))
 }
 
 test "a terminal that stops reading is cut off, and holds nobody up" with scenarios {
