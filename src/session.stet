@@ -111,6 +111,10 @@ fn Session.follow(edit self, take planned: Plan) -> Outcome {
   }
 }
 
+spec fn public_count(steps: [Step]) -> Int {
+  steps.count(step => secrecy.public_news(step.news).size > 0)
+}
+
 fn Session.change(edit self, take draft: Story, news: [News]) {
   claim if fails { identical(self, old self) }
   claim if succeeds { save.write(@folder, @story) returned _ }
@@ -123,6 +127,12 @@ fn Session.change(edit self, take draft: Story, news: [News]) {
   claim if succeeds {
     kept = if past.size < max_undos { past } else { past[1..] }
     identical(@history.items()[..@history.size - 1], kept)
+  }
+
+  // How many of the changes that players heard of can be taken back doesn't depend on the others.
+  claim if succeeds {
+    public_count(@history.items())
+      == min(public_count(past) + Int(secrecy.public_news(news).size > 0), max_undos)
   }
 
   save.write(@folder, draft)
