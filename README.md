@@ -59,7 +59,7 @@ With no command, `play` and `master` stay connected: type a command on each line
 | `cancel EVENT` | Call off a shared event |
 | `secret` before `start`, `stop`, `give`, `event` or `cancel` | The same, for a secret timer |
 | `dismiss` | Clear the secret timers that have run out, which `status` lists until then |
-| `undo` | Take back the latest change, up to 100 in this session |
+| `undo` | Take back the latest change, up to 100 in this session. Those that players didn't hear of don't count toward the 100 |
 | `close` | Save, and end the session |
 
 ## Who can connect
@@ -94,7 +94,7 @@ The proofs stop at the daemon's loop. That it sends each terminal its own wordin
 
 ### Saving
 - The session's story changes only if that same story has been saved, and a change whose save fails leaves the session as it was.
-- `undo` puts back the whole story from before the latest change. The limit of 100 is only tested.
+- `undo` puts back the whole story from before the latest change. The latest 100 changes that players heard of are kept for it, however many secret ones come between.
 - The JSON that's saved reads back as an equal story. That it keeps the order of the groups, and that the file outlasts a kill or a power cut, are only tested.
 
 The sockets, permissions, lock, signals and limits are only tested. Another user's connection is tested with simulated credentials. The saved story is checked against the rules each time it's loaded.

@@ -311,6 +311,17 @@ test "undo goes back a hundred changes, and is saved as they were" with scenario
   })
 }
 
+test "secret changes can be undone too, and don't count toward the hundred" with scenarios {
+  with_daemon(_ => {
+    master: Path = "camp/private/master.sock"
+    _ = exchange("do party 1m dig\nsecret event 9:00 ambush\n".repeat(103), master)
+    replies = exchange("undo\n".repeat(202), master)
+    expect replies.count("Taken back: party spends") == 100
+    expect replies.count("Taken back: Coming at 9:00: ambush [secret]") == 101
+    expect replies.ends_with("at 0:03.\nok\nrefused: there's nothing to undo\n")
+  })
+}
+
 // A daemon in a folder of its own, and all that its players have been sent.
 type Campaign { home: Path, secret_name: Text, listener: net.Conn, heard: Text = "" }
 

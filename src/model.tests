@@ -154,6 +154,10 @@ fn Model.announce_end(edit self, timer: Timer, description: Text) {
   if timer is :secret_poison { @reminders.push(description) }
 }
 
+fn Model.has_public_news(self) -> Bool {
+  @news.any(item => item != "dismissed" and not item.contains("secret_poison"))
+}
+
 fn Model.is_at_event(self, team: Team) -> Bool {
   @events.any(event => event.0 == @teams[team].clock)
 }
@@ -242,7 +246,9 @@ test "the story and its news agree with the model, and so does its file" (later:
     } else if model.after(step) is some(next) {
       expect outcome is :changed(news) and describe_news(news) == next.news
       past.push(replace(edit model, next))
-      if past.size > 100 { past.remove(0) }
+      while (past[1..] + [model]).count(reached => reached.has_public_news()) > 100 {
+        past.remove(0)
+      }
     } else {
       expect outcome is :refused(_)
     }

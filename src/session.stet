@@ -10,6 +10,7 @@ import ./story { Story }
 import ./viewer { Viewer }
 import ./words
 
+// Only the changes that players heard of count, or they could tell how many others there were.
 const max_undos = 100
 
 // This keeps a player from filling the daemon's memory. Secret timers don't count, or a player
@@ -17,7 +18,8 @@ const max_undos = 100
 const max_public_timers = 1000
 
 // A change that can be taken back.
-data Step { before: Story, news: List<News> }
+type Step { before: Story, news: List<News>, is_public: Bool }
+  claim @is_public == (secrecy.public_news(@news).size > 0)
 
 pub type Session { folder: io.Folder, pub readonly story: Story, history: Deque<Step> = Deque() }
   // Whichever method changes the story has saved it.
@@ -111,9 +113,7 @@ fn Session.follow(edit self, take planned: Plan) -> Outcome {
   }
 }
 
-spec fn public_count(steps: [Step]) -> Int {
-  steps.count(step => secrecy.public_news(step.news).size > 0)
-}
+spec fn public_count(steps: [Step]) -> Int { steps.count(step => step.is_public) }
 
 fn Session.change(edit self, take draft: Story, news: [News]) {
   claim if fails { identical(self, old self) }
@@ -124,20 +124,22 @@ fn Session.change(edit self, take draft: Story, news: [News]) {
 
   // The earlier changes can still be taken back, except for the oldest once there are too many.
   spec past = (old @history).items()
+  spec is_public = secrecy.public_news(news).size > 0
   claim if succeeds {
-    kept = if past.size < max_undos { past } else { past[1..] }
-    identical(@history.items()[..@history.size - 1], kept)
+    forgotten = past.size + 1 - @history.size
+    identical(@history.items()[..@history.size - 1], past[forgotten..])
+      and (forgotten == 0 or public_count(past[forgotten - 1..]) + Int(is_public) > max_undos)
   }
 
   // How many of the changes that players heard of can be taken back doesn't depend on the others.
   claim if succeeds {
-    public_count(@history.items())
-      == min(public_count(past) + Int(secrecy.public_news(news).size > 0), max_undos)
+    public_count(@history.items()) == min(public_count(past) + Int(is_public), max_undos)
   }
 
   save.write(@folder, draft)
-  @history.push_back(Step { before: replace(edit @story, draft), news })
-  if @history.size > max_undos { _ = @history.pop_front() }
+  was_heard = not words.tell(news, draft, Viewer.player()).is_empty()
+  @history.push_back(Step { before: replace(edit @story, draft), news, is_public: was_heard })
+  while @history.count(step => step.is_public) > max_undos { _ = @history.pop_front() }
 }
 
 // Returns the news that no longer holds.
@@ -152,7 +154,7 @@ fn Session.undo(edit self) -> List<News>? {
     identical(@story, step.before) and identical(@history.items(), past[..past.size - 1])
   }
 
-  Step { before, news } = copy try @history.last()
+  Step { before, news, .. } = copy try @history.last()
   save.write(@folder, before)
   _ = @history.pop_back()
   @story = before
