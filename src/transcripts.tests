@@ -388,3 +388,12 @@ test "of timers that share a name, a command takes the oldest, and never one tha
     Next to play is party, at 0:00.
     """)
 }
+
+test "a public timer can't be named so that it looks secret" {
+  replay([], """
+    GM> event 1:00 ambush [secret]
+    refused: only a command that begins with secret can mark a timer [secret]
+    > start ann 1h poison [Secret]
+    refused: only a command that begins with secret can mark a timer [secret]
+    """)
+}
