@@ -397,3 +397,26 @@ test "a public timer can't be named so that it looks secret" {
     refused: only a command that begins with secret can mark a timer [secret]
     """)
 }
+
+table Scrap | text: Str {
+  word      | "ambush"
+  space     | " "
+  secret    | "secret"
+  opening   | "["
+  closing   | "]"
+  mark      | "[secret]"
+}
+
+test "the game master sees the secret mark exactly when players are told nothing" (
+  name: List<Scrap>,
+) {
+  Fs.files.clear()
+  var evening = Session.open(io.Folder.open_to_edit(".")) catch e { panic("{e}") }
+  _ = reply(edit evening, Viewer.master(), "add party ann")
+  sender = each(Viewer.master(), Viewer.player())
+  line = "{each("", "secret ")}{each("event 1:00", "start ann 1h")} {name.map(scrap => scrap.text).join("")}"
+  if evening.carry_out(sender, line) is :changed(news) {
+    looks_secret = words.tell(news, evening.story, Viewer.master())[0].contains("[secret]")
+    expect looks_secret == words.tell(news, evening.story, Viewer.player()).is_empty()
+  }
+}
