@@ -22,7 +22,7 @@
 - An event may be set at the leading group's own minute. If every group is there, it happens at once.
 - A split has to leave someone behind. A removed character's effects go with them, and a group ends with its last member, unless it's the only group.
 - Names ignore case, and those of groups and characters are single words, shown in lower case. Of timers that share a name, a command takes the oldest.
-- The game master can't start a public timer whose first word is "secret", since that's probably a slip.
+- The game master can't start a public timer whose first word is "secret", since that's probably a slip. Nobody can start one with "[secret]" in its name, since the game master would take it for a secret one.
 - A change that can't be saved is refused. If the daemon is killed before its next save, that change may still be there afterward, as may one that was never answered.
 - A damaged story file stops the daemon from starting, and is left as it is. So does another daemon on the same folder, or a story file that's a link.
 - A running daemon stays with its folder if that's moved, and refuses every change if it's deleted. It never reads the story again, so stop it before restoring a backup.

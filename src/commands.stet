@@ -1,6 +1,6 @@
 // Reads a line from a terminal as a command.
 import unicode
-import ./label { Label }
+import ./label { Label, secret_mark }
 import ./minutes { Minute, Span }
 import ./secrecy { names_a_secret }
 import ./story { Action, CharacterName, GroupName }
@@ -54,6 +54,7 @@ pub type Mistake =
   | unknown_verb
   | masters_only
   | misplaced_secret
+  | false_secret_mark
   | wrong_operands(Verb)
   | bad_name
   | bad_span
@@ -117,11 +118,11 @@ fn parse_change(verb: Verb, operands: [Str], is_secret: Bool) -> Change {
     (:resume, [group]) => :resume(parse_name(group))
     (:drop, [group]) => :drop(parse_name(group))
     (:start, [carrier, span, _, ..]) =>
-      :start(parse_name(carrier), parse_span(span), label_of(operands[2..], is_secret))
+      :start(parse_name(carrier), parse_span(span), new_label(operands[2..], is_secret))
     (:stop, [carrier, _, ..]) => :stop(parse_name(carrier), label_of(operands[1..], is_secret))
     (:give, [giver, receiver, _, ..]) =>
       :give(parse_name(giver), parse_name(receiver), label_of(operands[2..], is_secret))
-    (:event, [time, _, ..]) => :schedule(parse_when(time), label_of(operands[1..], is_secret))
+    (:event, [time, _, ..]) => :schedule(parse_when(time), new_label(operands[1..], is_secret))
     (:cancel, [_, ..]) => :cancel(label_of(operands, is_secret))
     (:split, [group, _, ..]) => :split(parse_name(group), parse_names(operands[1..]))
     (:join, [guests, hosts]) => :join(parse_name(guests), parse_name(hosts))
@@ -133,6 +134,15 @@ fn parse_change(verb: Verb, operands: [Str], is_secret: Bool) -> Change {
 }
 
 fn label_of(words: [Str], is_secret: Bool) -> Label { Label.new(words.join(" "), is_secret) }
+
+// With the mark in its name, a public timer would pass for a secret one on the master's terminal.
+fn new_label(words: [Str], is_secret: Bool) -> Label {
+  if not is_secret and words.any(word => word.lower_ascii().contains(secret_mark)) {
+    fail Mistake.false_secret_mark
+  }
+
+  label_of(words, is_secret)
+}
 
 fn parse_names(words: [Str]) -> List<Text> { Set.of(words.map(word => parse_name(word))).keys() }
 

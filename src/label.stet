@@ -4,6 +4,9 @@ import json { Json }
 import unicode
 import ./viewer { Viewer }
 
+// The game master sees this after the name of a secret timer.
+pub const secret_mark = "[secret]"
+
 pub type Label { text: Text, pub readonly is_secret: Bool }
 
 pub Label is Json
@@ -14,7 +17,7 @@ pub fn Label.shown_to(self, viewer: Viewer) -> Text? {
   claim (result is none) == (@is_secret and not viewer.is_master)
 
   if not @is_secret { return @text }
-  if viewer.is_master { "{@text} [secret]" } else { none }
+  if viewer.is_master { "{@text} {secret_mark}" } else { none }
 }
 
 // A public name never matches a secret one, so a player can't find a secret by guessing.

@@ -3,6 +3,7 @@
 part proofs/words
 
 import ./commands { Mistake, Verb }
+import ./label { secret_mark }
 import ./minutes { minute_text, span_text }
 import ./play { News }
 import ./secrecy { is_secret }
@@ -126,6 +127,7 @@ pub fn explain_mistake(mistake: Mistake) -> Text {
     :unknown_verb => "there's no such command. Try help"
     :masters_only => "only the game master can do that"
     :misplaced_secret => "to keep a timer secret, begin the command with secret"
+    :false_secret_mark => "only a command that begins with secret can mark a timer {secret_mark}"
     :wrong_operands(verb) => "write it as: {verb.usage()}"
     :bad_name => "a name is one word of letters, digits, hyphens, underscores and apostrophes"
     :bad_span => "write a length of time as 10m, 1h30m or 2d"
