@@ -95,6 +95,7 @@ The proofs stop at the daemon's loop. That it sends each terminal its own wordin
 ### Saving
 - The session's story changes only if that same story has been saved, and a change whose save fails leaves the session as it was.
 - `undo` puts back the whole story from before the latest change. The latest 100 changes that players heard of are kept for it, however many secret ones come between.
+- A story file that can't be read is never taken for a missing one.
 - The JSON that's saved reads back as an equal story. That it keeps the order of the groups, and that the file outlasts a kill or a power cut, are only tested.
 
 The sockets, permissions, lock, signals and limits are only tested. Another user's connection is tested with simulated credentials. The saved story is checked against the rules each time it's loaded.

@@ -7,6 +7,11 @@ import ./story { Story }
 
 // A file that's damaged or breaks the story's rules is an error. Starting afresh would erase it.
 pub fn load(private: io.Folder) -> Story {
+  // A campaign starts afresh only if there's no file, and not if the file can't be read.
+  claim if succeeds {
+    io.Folder.read returned _ or io.Folder.read failed io.Error { reason: :missing, .. }
+  }
+
   contents = private.read(story_name) catch io.Error { reason: :missing, .. } { return Story.new() }
   json.decode_saved<Story>(contents) catch e {
     fail error.other("{private.name_of(story_name)} is damaged: {e}")
