@@ -3,11 +3,14 @@
 ## Open questions
 - **How far may a group run ahead?** SPEC.md holds a group only at a shared event, so with none scheduled it may run as far as it likes. An event can't then be put at a minute that this group has passed. It's refused, and the refusal names the earliest minute left.
 - **Does a held action go on by itself once the event has happened?** Here it doesn't: the group chooses to resume it or drop it. Otherwise a night's sleep would run straight through the ambush.
-- **May players notice that a secret timer exists?** A secret event holds groups as any other does, so they can tell that something comes at that minute, though not what. A secret effect leaves no trace.
+- **May players notice that a secret timer exists?** A secret event holds groups as any other does, so they can tell that something comes at that minute, though not what. A secret effect leaves no trace in what they're sent.
+- **Does it matter that a player who watches the machine can tell that something secret was done?** They can't tell what. The time on `private/` changes with each save, and the master's client shows in `ps`. On a nearly full disk, a change may be refused that would fit without the secrets. Hiding all that would take a daemon on a machine that players can't log in to, or saves of a fixed size and at fixed times.
+- **Should `close` be refused if its last save fails?** Here it's accepted, and only the daemon reports the failure and exits with 1, since each accepted change has been saved already. But a change that a failing disk made it refuse may then be there next week. The alternative is to keep the session open until a save works.
+- **Should there be a limit on one action's length?** There's none, so a player can take a group to the story's last minute, where it can never move again. The game master can `undo` that, but only in the same session.
 
 ## Rules that always hold
 1. No group passes a shared event until every group has reached it.
-2. The table is never stuck: the group that's told to play next is the furthest behind, and it can always move.
+2. The table is never stuck: the group that's told to play next is the furthest behind, and it can always move, until the story ends at a million days.
 3. Groups reunite only at the same story minute.
 4. A torch or a spell lasts exactly as long as it was given, however its carrier splits off, rejoins or hands it over.
 5. Nothing that's sent to a player names a secret timer, or shows whether there's a secret effect.
@@ -21,9 +24,9 @@
 - An effect that runs out doesn't stop an action. Each timer that runs out is announced once: effects first, soonest first, and then events.
 - An event may be set at the leading group's own minute. If every group is there, it happens at once.
 - A split has to leave someone behind. A removed character's effects go with them, and a group ends with its last member, unless it's the only group.
-- Names ignore case, and those of groups and characters are single words, shown in lower case. Of timers that share a name, a command takes the oldest.
+- Names ignore case, and those of groups and characters are single words, shown in lower case, with ß as ss. Of timers that share a name, a command takes the oldest.
 - The game master can't start a public timer whose first word is "secret", since that's probably a slip. Nobody can start one with "[secret]" in its name, since the game master would take it for a secret one.
-- A change that can't be saved is refused. If the daemon is killed before its next save, that change may still be there afterward, as may one that was never answered.
+- A change that can't be saved is refused. If the daemon stops before another save works, that change may still be there afterward, as may one that was never answered.
 - A damaged story file stops the daemon from starting, and is left as it is. So does another daemon on the same folder, or a story file that's a link.
 - A running daemon stays with its folder if that's moved, and refuses every change if it's deleted. It never reads the story again, so stop it before restoring a backup.
 - A line may have 1,024 bytes, counting its ending. So a command may have 1,023, or 1,022 before a CR LF, and a longer one is refused. A line with no ending is ignored.

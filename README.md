@@ -63,7 +63,7 @@ With no command, `play` and `master` stay connected: type a command on each line
 | `close` | Save, and end the session |
 
 ## Who can connect
-Anyone who can enter the campaign's folder can use `players.sock`. A new folder is open to its owner and its group, so `chgrp` it to a group that the players are in. The master's socket and the saved story are in `private/`, for the daemon's own user alone. **Players who share the game master's Unix account can read the secrets,** so give them another.
+Anyone who can enter the campaign's folder can use `players.sock`. A new folder is open to its owner and its group, so `chgrp` it to a group that the players are in, and `chmod g+rx` it if your umask is 077. The master's socket and the saved story are in `private/`, for the daemon's own user alone. **Players who share the game master's Unix account can read the secrets,** so give them another.
 
 Every user of the machine can read a running program's command line, so a `secret` command is refused there. Type it into a connected `master`, or pipe it in from the shell's own `echo`.
 
@@ -90,12 +90,12 @@ Two stories *look alike* if they differ only in their secret timers and reminder
 - A player can't give the game master's commands, or a command about a secret timer.
 - When the game master starts, stops or hands over a secret effect, the news has nothing for players, and the story looks as it did. No news of a secret timer has a line for a player, even when it's taken back.
 
-The proofs stop at the daemon's loop. That it sends each terminal its own wording, and that whole sessions give nothing away, with the game master's commands and undos among them, are only tested. Those tests compare all that players get in drawn sessions whose secrets have other names, or that have no secret effects. The compiler keeps a timer's name private to src/label.stet, and lets only the daemon's loop say who the master is.
+The proofs stop at the daemon's loop, and don't say that `secret` makes a timer secret. That it does, that the loop sends each terminal its own wording, and that whole sessions give nothing away, with the game master's commands and undos among them, are only tested. Those tests compare all that players get in drawn sessions whose secrets have other names, or that have no secret effects. The compiler keeps a timer's name private to src/label.stet, and lets only the daemon's loop say who the master is.
 
 ### Saving
 - The session's story changes only if that same story has been saved, and a change whose save fails leaves the session as it was.
-- `undo` puts back the whole story from before the latest change. The latest 100 changes that players heard of are kept for it, however many secret ones come between.
+- An undo puts back the whole story from before the latest change. The latest 100 changes that players heard of are kept for it, however many secret ones come between.
 - A story file that can't be read is never taken for a missing one.
 - The JSON that's saved reads back as an equal story. That it keeps the order of the groups, and that the file outlasts a kill or a power cut, are only tested.
 
-The sockets, permissions, lock, signals and limits are only tested. Another user's connection is tested with simulated credentials. The saved story is checked against the rules each time it's loaded.
+The compiler checks that a running daemon saves only through a folder that it holds open. That the `undo` command makes an undo is only tested, as are the sockets, permissions, lock, signals and other limits. Another user's connection is tested with simulated credentials. The saved story is checked against the rules each time it's loaded.
