@@ -432,3 +432,40 @@ test "the master's client sends nothing to another user's socket" with scenarios
     expect answer.exit_code == 3 and answer.stderr.ends_with("another user is listening there\n")
   })
 }
+
+// Gives the party ann and bo, and then returns a player's terminal that has heard nothing yet.
+fn seat_the_party() -> HostProcess {
+  expect run_command("master camp add party ann bo").exit_code == 0
+  listener = start_command("play camp")
+  scenarios.wait(1s)
+  listener
+}
+
+fn expect_nothing_to_have_happened(listener: HostProcess) {
+  expect run_command("master camp status").stdout
+    == "party is at 0:00\n  ann\n  bo\nNext to play is party, at 0:00.\n"
+  scenarios.wait(1s)
+  expect listener.stdout() == ""
+}
+
+test "a time that's written with a space is refused, and nobody else hears of it" with scenarios {
+  with_daemon(_ => {
+    listener = seat_the_party()
+    for (sender, line) in [
+      ("play", "start ann 1h 30m torch"),
+      ("play", "do party 1h 30m search"),
+      ("play", "do party 1d 2H march"),
+      ("play", "do party 1h 30m"),
+      ("play", "event party+1h 30m ambush"),
+      ("master", "secret start bo 1h 30m poison"),
+      ("master", "secret event party+1h 30m ambush"),
+    ] {
+      expect run_command("{sender} camp", input: "{line}\n") == CommandResult {
+        exit_code: 1,
+        stdout: "refused: write a time without spaces, as 1h30m, or else begin the name with another word\n",
+      }
+    }
+
+    expect_nothing_to_have_happened(listener)
+  })
+}

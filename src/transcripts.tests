@@ -420,3 +420,20 @@ test "the game master sees the secret mark exactly when players are told nothing
     expect looks_secret == words.tell(news, evening.story, Viewer.player()).is_empty()
   }
 }
+
+test "a name may have a time in it, except straight after a length of time" {
+  replay([], """
+    > start ann 1h30m torch
+    ann's torch lasts until 1:30.
+    Next to play is party, at 0:00.
+    > do party 10m 2d6 goblins
+    party spends 10m on "2d6 goblins", and is at 0:10.
+    Next to play is party, at 0:10.
+    > do party 5m climb 30m of rope
+    party spends 5m on "climb 30m of rope", and is at 0:15.
+    Next to play is party, at 0:15.
+    > event 2:00 5m fuse
+    Coming at 2:00: 5m fuse
+    Next to play is party, at 0:15.
+    """)
+}
