@@ -47,3 +47,44 @@ test "a slip of the game master's doesn't make a secret public" {
 }
 
 expect parse(player, "split \u{a0} ann") fails Mistake.bad_name
+
+// Each command that takes a TIME, as far as that TIME.
+const timed_commands: [Str] = [
+  "do party ",
+  "start ann ",
+  "event party+",
+  "secret start ann ",
+  "secret event party+",
+]
+
+type Count = Int where 1 <= it <= 999
+
+test "a command gets all of the time that was typed, or is refused if that has a space in it" (
+  days: Count?,
+  hours: Count?,
+  rest: Count?,
+) {
+  parts =
+    [(days, "d"), (hours, "H"), (rest, "m")].filter_map(((count, unit)) => "{try count}{unit}")
+  var typed = copy parts.first() else return
+  for part in parts[1..] { typed += "{each("", " ", " \t")}{part}" }
+  unbroken = parts.join("")
+  for command in timed_commands {
+    line = "{command}{typed} torch"
+    if typed == unbroken {
+      expect parse(Viewer.master(), line) is :change(change)
+        and change is :act(_, Action { left: span, .. })
+          | :start(_, span, _)
+          | :schedule(:after(_, span), _)
+        and span == (days else 0) * 1440 + (hours else 0) * 60 + (rest else 0)
+    } else {
+      expect parse(Viewer.master(), line) fails _
+    }
+  }
+}
+
+test "a name may begin with a word that's only nearly a time" {
+  name = "{each("30", "0m", "2d6", "30min", "30m,", "30m1h", "2:00", "-5m", "1000001d")} min"
+  expect parse(player, "do party 1h {name}") == :change(:act("party", Action { name, left: 60 }))
+  expect parse(Viewer.master(), "{each(timed_commands)}1h {name}") succeeds
+}
