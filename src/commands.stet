@@ -58,6 +58,7 @@ pub type Mistake =
   | wrong_operands(Verb)
   | bad_name
   | bad_span
+  | spaced_span
   | bad_time
 
 pub fn Verb.usage(self) -> Text { "{@name} {@operands}".trim_end() }
@@ -113,16 +114,19 @@ pub fn parse(viewer: Viewer, line: [u8]) -> Command {
 
 fn parse_change(verb: Verb, operands: [Str], is_secret: Bool) -> Change {
   match (verb, operands) {
-    (:do, [group, span, _, ..]) =>
-      :act(parse_name(group), Action { name: operands[2..].join(" "), left: parse_span(span) })
+    (:do, [group, span, next, ..]) => :act(parse_name(group), Action {
+      name: operands[2..].join(" "),
+      left: parse_span(span, next),
+    })
     (:resume, [group]) => :resume(parse_name(group))
     (:drop, [group]) => :drop(parse_name(group))
-    (:start, [carrier, span, _, ..]) =>
-      :start(parse_name(carrier), parse_span(span), new_label(operands[2..], is_secret))
+    (:start, [carrier, span, next, ..]) =>
+      :start(parse_name(carrier), parse_span(span, next), new_label(operands[2..], is_secret))
     (:stop, [carrier, _, ..]) => :stop(parse_name(carrier), label_of(operands[1..], is_secret))
     (:give, [giver, receiver, _, ..]) =>
       :give(parse_name(giver), parse_name(receiver), label_of(operands[2..], is_secret))
-    (:event, [time, _, ..]) => :schedule(parse_when(time), new_label(operands[1..], is_secret))
+    (:event, [time, next, ..]) =>
+      :schedule(parse_when(time, next), new_label(operands[1..], is_secret))
     (:cancel, [_, ..]) => :cancel(label_of(operands, is_secret))
     (:split, [group, _, ..]) => :split(parse_name(group), parse_names(operands[1..]))
     (:join, [guests, hosts]) => :join(parse_name(guests), parse_name(hosts))
@@ -155,13 +159,17 @@ fn parse_name(word: Str) -> Text {
   unicode.name_key(word)
 }
 
-fn parse_span(word: Str) -> Span {
-  minutes.parse_span(word.lower_ascii()) else fail Mistake.bad_span
+// If the next word is a time too, it may be the rest of this one, as in "1h 30m torch", or begin a
+// name, as in "1h 10m radius light". There's no telling which.
+fn parse_span(word: Str, next_word: Str) -> Span {
+  span = minutes.parse_span(word.lower_ascii()) else fail Mistake.bad_span
+  if minutes.parse_span(next_word.lower_ascii()) is not none { fail Mistake.spaced_span }
+  span
 }
 
-fn parse_when(word: Str) -> When {
+fn parse_when(word: Str, next_word: Str) -> When {
   if word.cut('+') is (group, some(span)) and not group.is_empty() {
-    return :after(parse_name(group), parse_span(span))
+    return :after(parse_name(group), parse_span(span, next_word))
   }
 
   :at(minutes.parse_minute(word.lower_ascii()) else fail Mistake.bad_time)

@@ -131,6 +131,8 @@ pub fn explain_mistake(mistake: Mistake) -> Text {
     :wrong_operands(verb) => "write it as: {verb.usage()}"
     :bad_name => "a name is one word of letters, digits, hyphens, underscores and apostrophes"
     :bad_span => "write a length of time as 10m, 1h30m or 2d"
+    :spaced_span =>
+      "write a time without spaces, as 1h30m, or else begin the name with another word"
     :bad_time => "write a time as 1:30, 2d01:30 or party+20m"
   }
 }
