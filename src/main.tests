@@ -441,9 +441,10 @@ fn seat_the_party() -> HostProcess {
   listener
 }
 
+const opening_status = "party is at 0:00\n  ann\n  bo\nNext to play is party, at 0:00.\n"
+
 fn expect_nothing_to_have_happened(listener: HostProcess) {
-  expect run_command("master camp status").stdout
-    == "party is at 0:00\n  ann\n  bo\nNext to play is party, at 0:00.\n"
+  expect run_command("master camp status").stdout == opening_status
   scenarios.wait(1s)
   expect listener.stdout() == ""
 }
@@ -467,5 +468,42 @@ test "a time that's written with a space is refused, and nobody else hears of it
     }
 
     expect_nothing_to_have_happened(listener)
+  })
+}
+
+const unsaved_close = "refused: the story couldn't be saved, so the session is still open\n"
+
+test "close is refused if the folder is gone, and a signal still ends the daemon" with scenarios {
+  with_daemon(process => {
+    (player, master) = (seat_the_party(), start_command("master camp"))
+    scenarios.wait(1s)
+    main_host().run_function(() => io.remove_tree("camp") catch e { panic("{e}") })
+    master.type_text("close\nstatus\n")
+    scenarios.wait(1s)
+    player.type_text("status\n")
+    scenarios.wait(1s)
+    expect master.stdout() == unsaved_close + opening_status
+    expect player.stdout() == opening_status
+    process.signal(each(:term, :int, :hup))
+    expect process.wait_for_exit(5s) == 1
+  })
+}
+
+test "a close that can't be saved is refused, and can be tried again" with scenarios {
+  with_daemon(process => {
+    listener = seat_the_party()
+    expect run_command("play camp do party 10m walk").exit_code == 0
+    scenarios.wait(1s)
+    heard = listener.stdout()
+    scenarios.set_disk_fault(each(:full, :error))
+    expect run_command("master camp close") == CommandResult { exit_code: 1, stdout: unsaved_close }
+    scenarios.wait(1s)
+    expect listener.stdout() == heard
+    scenarios.set_disk_fault(:ok)
+    expect exchange("close\n", "camp/private/master.sock") == "ok\n* The session is over.\n"
+    expect process.wait_for_exit(5s) == 0 and listener.wait_for_exit(5s) == 0
+    expect listener.stdout() == "{heard}* The session is over.\n"
+    _ = start_daemon()
+    expect first_line_of_status() == "party is at 0:10"
   })
 }
