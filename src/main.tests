@@ -507,3 +507,52 @@ test "a close that can't be saved is refused, and can be tried again" with scena
     expect first_line_of_status() == "party is at 0:10"
   })
 }
+
+test "a refused change that reached the disk is gone once close has answered ok" with scenarios {
+  with_daemon(process => {
+    expect run_command("play camp do party 10m walk").exit_code == 0
+    accepted = scenarios.read_file("camp/private/story.json")
+    scenarios.set_disk_fault(:error_after(1))  // The file is replaced, but its folder isn't synced.
+    expect run_command("play camp do party 5m dig").exit_code == 1
+    expect scenarios.read_file("camp/private/story.json") != accepted
+    expect run_command("master camp close").stdout == unsaved_close
+    scenarios.set_disk_fault(:ok)
+    expect run_command("master camp close").exit_code == 0
+    expect process.wait_for_exit(5s) == 0
+    expect scenarios.read_file("camp/private/story.json") == accepted
+  })
+}
+
+test "whatever fails, close answers ok only if the story is on disk" with scenarios {
+  with_daemon(process => {
+    expect run_command("play camp do party 10m walk").exit_code == 0
+    scenarios.remove_file("camp/private/story.json")
+    answer = simulate(() => run_command("master camp close"))
+    if process.exit_code() is none { scenarios.power_loss() }
+    _ = start_daemon()
+    if answer.exit_code == 0 { expect first_line_of_status() == "party is at 0:10" }
+  })
+}
+
+test "of the actions that race with close, just the accepted ones are kept" with scenarios {
+  with_daemon(process => {
+    terminals = [connect("camp/private/master.sock"), connect(), connect()]
+    scenarios.wait(1s)
+    dig = "do party 1m dig\n"
+    replies = simulate(only: [], () => tasks.map_index(3, at => {
+      terminals[at].add(
+        if at == 0 { "{dig}close\n{dig}" } else { dig.repeat(4) }
+      ) catch error.Error { cause: :gone, .. } {
+        return ""
+      }
+
+      read_to_end(terminals[at])
+    })) catch e {
+      panic("{e}")
+    }
+
+    expect replies[0].count("ok\n") == 2 and process.wait_for_exit(5s) == 0
+    _ = start_daemon()
+    expect first_line_of_status() == "party is at 0:0{replies.join("").count("ok\n") - 1}"
+  })
+}

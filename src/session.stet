@@ -48,6 +48,10 @@ pub fn Session.carry_out(edit self, viewer: Viewer, line: [u8]) -> Outcome {
     has_followed(planned, result, (old self).story, @story)
   }
 
+  // Nobody is told that anything was done, unless the story as it now stands has just been saved.
+  claim result is :refused(_) | :answered(_) or save.write(@folder, @story) returned _
+  claim if result is :refused(_) | :answered(_) { identical(self, old self) }
+
   @follow(plan(@story, viewer, line)) catch cause {
     Log.line("a change couldn't be saved: {cause}")
     :refused("that couldn't be saved, so nothing has changed")
