@@ -5,7 +5,6 @@
 - **Does a held action go on by itself once the event has happened?** Here it doesn't: the group chooses to resume it or drop it. Otherwise a night's sleep would run straight through the ambush.
 - **May players notice that a secret timer exists?** A secret event holds groups as any other does, so they can tell that something comes at that minute, though not what. A secret effect leaves no trace in what they're sent.
 - **Does it matter that a player who watches the machine can tell that something secret was done?** They can't tell what. The time on `private/` changes with each save, and the master's client shows in `ps`. On a nearly full disk, a change may be refused that would fit without the secrets. Hiding all that would take a daemon on a machine that players can't log in to, or saves of a fixed size and at fixed times.
-- **Should `close` be refused if its last save fails?** Here it's accepted, and only the daemon reports the failure and exits with 1, since each accepted change has been saved already. But a change that a failing disk made it refuse may then be there next week. The alternative is to keep the session open until a save works.
 - **Should there be a limit on one action's length?** There's none, so a player can take a group to the story's last minute, where it can never move again. The game master can `undo` that, but only in the same session.
 
 ## Rules that always hold
@@ -15,6 +14,7 @@
 4. A torch or a spell lasts exactly as long as it was given, however its carrier splits off, rejoins or hands it over.
 5. Nothing that's sent to a player names a secret timer, or shows whether there's a secret effect.
 6. Whatever the daemon has accepted is still there next week, even after a crash.
+7. If `close` answers `ok`, the story on disk is exactly the one that the session ended with.
 
 ## Other rules
 - A new campaign has one empty group, `party`, at 0:00.

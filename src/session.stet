@@ -52,7 +52,14 @@ pub fn Session.carry_out(edit self, viewer: Viewer, line: [u8]) -> Outcome {
   claim result is :refused(_) | :answered(_) or save.write(@folder, @story) returned _
   claim if result is :refused(_) | :answered(_) { identical(self, old self) }
 
-  @follow(plan(@story, viewer, line)) catch cause {
+  next = plan(@story, viewer, line)
+  is_close = next is :close
+  @follow(next) catch cause {
+    if is_close {
+      Log.line("the story couldn't be saved: {cause}")
+      return :refused("the story couldn't be saved, so the session is still open")
+    }
+
     Log.line("a change couldn't be saved: {cause}")
     :refused("that couldn't be saved, so nothing has changed")
   }
@@ -113,7 +120,10 @@ fn Session.follow(edit self, take planned: Plan) -> Outcome {
       :changed(news)
     }
     :undo => if @undo() is some(news) { :undone(news) } else { :refused("there's nothing to undo") }
-    :close => :closed
+    :close => {
+      @finish()
+      :closed
+    }
   }
 }
 
