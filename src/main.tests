@@ -556,3 +556,50 @@ test "of the actions that race with close, just the accepted ones are kept" with
     expect first_line_of_status() == "party is at 0:0{replies.join("").count("ok\n") - 1}"
   })
 }
+
+fn first_line_of(arguments: Str) -> Text {
+  answer = run_command(arguments)
+  expect answer.exit_code == 0
+  answer.stdout.cut('\n').0
+}
+
+test "a command's word may begin with a dash" with scenarios {
+  with_daemon(_ => {
+    _ = seat_the_party()
+    expect first_line_of("play camp do party 10m say -h")
+      == `party spends 10m on "say -h", and is at 0:10.`
+    expect first_line_of("play camp start ann 10m curse -- -str")
+      == "ann's curse -- -str lasts until 0:20."
+  })
+}
+
+test "options still work before the command's first word" with scenarios {
+  with_daemon(_ => {
+    listener = seat_the_party()
+    mode = each("play", "master")
+    for arguments in ["-h", "camp -h", "camp --help", "-h camp next", "camp -h do party 1m dig"] {
+      expect first_line_of("{mode} {arguments}") == "usage: timekeeper {mode} FOLDER [COMMAND...]"
+    }
+
+    expect run_command("{mode} camp -x do party 1m dig")
+      == CommandResult { exit_code: 2, stderr: "timekeeper: unknown option -x (see --help)\n" }
+    for arguments in ["camp -- -h", "-- camp -h", "camp -- -- next", "-- camp -- next"] {
+      expect run_command("{mode} {arguments}").stdout
+        == "refused: there's no such command. Try help\n"
+    }
+
+    expect run_command("{mode} camp --", input: "status\n").stdout == opening_status
+    expect_nothing_to_have_happened(listener)
+  })
+}
+
+test "dashes don't get a secret command off the command line" with scenarios {
+  with_daemon(_ => {
+    listener = seat_the_party()
+    answer = run_command(
+      "master camp {each("secret start bo 10m poison -h", "-- secret start bo 10m poison")}"
+    )
+    expect answer.exit_code == 2 and answer.stderr.contains("other users can read")
+    expect_nothing_to_have_happened(listener)
+  })
+}
