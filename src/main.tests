@@ -603,3 +603,28 @@ test "dashes don't get a secret command off the command line" with scenarios {
     expect_nothing_to_have_happened(listener)
   })
 }
+
+table Argument | text: Str {
+  word         | "say"
+  short_help   | "-h"
+  long_help    | "--help"
+  dash         | "-"
+  dashes       | "--"
+  letters      | "-str"
+  setting      | "--dc=15"
+  number       | "-2"
+}
+
+test "a command line does just what the same words do when they're typed in" (
+  last_words: List<Argument>,
+) with scenarios {
+  with_daemon(_ => {
+    mode = each("play", "master")
+    command = "{each("do party 1m", "-")} {last_words.map(word => word.text).join(" ")}"
+    typed = run_command("{mode} camp", input: "{command}\n")
+    for place in ["camp", "camp --", "-- camp"] {
+      _ = run_command("master camp undo")
+      expect run_command("{mode} {place} {command}") == typed
+    }
+  })
+}
