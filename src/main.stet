@@ -8,11 +8,28 @@ import ./daemon
 
 // Keeps story time for a tabletop party that has split up.
 type Timekeeper =
-  | serve(folder: cli.File)                        // run the daemon for the campaign in FOLDER
-  | play(folder: cli.File, command: List<Text>)    // send a player's command, or each line of input
-  | master(folder: cli.File, command: List<Text>)  // the same, for the game master
+  | serve(folder: cli.File)                      // run the daemon for the campaign in FOLDER
+  | play(folder: cli.File, command: cli.Rest)    // send a player's command, or each line of input
+  | master(folder: cli.File, command: cli.Rest)  // the same, for the game master
 
 Timekeeper is cli.Cli
+
+// A Rest ends the options at FOLDER, but they have to work as far as the command's first word. So
+// the head of the command line, up to the argument after FOLDER, is read again as this.
+type Head =
+  | play(folder: Text, command: List<Text>)    // send a player's command, or each line of input
+  | master(folder: Text, command: List<Text>)  // the same, for the game master
+
+Head is cli.Cli
+
+fn command_words(after_folder: [Text]) -> List<Text> {
+  if after_folder.is_empty() { return [] }
+  arguments = Env.args().map(argument => argument.text())
+  tail = after_folder[1..]
+  match cli.parse<Head>("timekeeper", arguments[..arguments.size - tail.size]) {
+    :play(_, first) | :master(_, first) => first + tail
+  }
+}
 
 fn serve(campaign_folder: Path) -> u8 {
   sockets.receive_signals(
@@ -25,7 +42,8 @@ fn serve(campaign_folder: Path) -> u8 {
   0
 }
 
-fn talk(connect: fn() -> Link fails error.Error, command: [Text]) -> u8 {
+fn talk(connect: fn() -> Link fails error.Error, after_folder: cli.Rest) -> u8 {
+  command = command_words(after_folder.texts()) catch e { return cli.report(e) }
   line = command.join(" ")
 
   // It's too late to hide this one, but the game master won't go on to show every other.
