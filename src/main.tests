@@ -628,3 +628,18 @@ test "a command line does just what the same words do when they're typed in" (
     }
   })
 }
+
+test "a new name can't have an invisible character" with scenarios {
+  with_daemon(_ => {
+    listener = seat_the_party()
+    for line in ["add party \u{200b}", "add party cy di\u{200b}", "split re\u{200b}ar bo"] {
+      expect run_command("master camp {line}") == CommandResult {
+        exit_code: 1,
+        stdout: "refused: a new name has an invisible character in it, so type it afresh\n",
+      }
+    }
+
+    expect_nothing_to_have_happened(listener)
+    expect first_line_of("master camp add party zoë 李") == "party gains zoë, 李."
+  })
+}

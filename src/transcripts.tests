@@ -437,3 +437,36 @@ test "a name may have a time in it, except straight after a length of time" {
     Next to play is party, at 0:15.
     """)
 }
+
+// An earlier version saved this. Each <Z> stands for a zero-width space.
+const earlier_campaign = `{"groups":{"party":{"now":0},"re<Z>ar":{"now":0}},"characters":{"ann":"party","bo":"re<Z>ar","cy<Z>":"party"},"events":[],"effects":[{"label":{"text":"30m torch","is_secret":false},"carrier":"ann","ends":60}],"reminders":[]}`
+
+test "a saved name can still be used, even if it would be refused as a new one" {
+  Fs.files["story.json"] = earlier_campaign.replace("<Z>", "\u{200b}").into_bytes()
+  var evening = Session.open(io.Folder.open_to_edit(".")) catch e { panic("{e}") }
+  lines = each(
+    """
+      give ann cy<Z> 30m torch
+      stop cy<Z> 30m torch
+      add re<Z>ar di
+      split scouts cy<Z>
+      join re<Z>ar party
+      remove cy<Z>
+      """,
+    """
+      start cy<Z> 1h lamp
+      give cy<Z> ann lamp
+      event re<Z>ar+5m bell
+      do re<Z>ar 10m dig
+      cancel bell
+      event re<Z>ar+1m gong
+      resume re<Z>ar
+      drop re<Z>ar
+      do party 6m dig
+      join party re<Z>ar
+      """,
+  )
+  for line in lines.replace("<Z>", "\u{200b}").lines() {
+    expect evening.carry_out(Viewer.master(), line) is :changed(_)
+  }
+}
