@@ -57,6 +57,7 @@ pub type Mistake =
   | false_secret_mark
   | wrong_operands(Verb)
   | bad_name
+  | invisible_in_name
   | bad_span
   | spaced_span
   | bad_time

@@ -1,3 +1,5 @@
+import unicode
+
 const player = Viewer.player()
 
 expect parse(player, "  ") == :nothing
@@ -88,3 +90,33 @@ test "a name may begin with a word that's only nearly a time" {
   expect parse(player, "do party 1h {name}") == :change(:act("party", Action { name, left: 60 }))
   expect parse(Viewer.master(), "{each(timed_commands)}1h {name}") succeeds
 }
+
+test "every invisible character is refused as one, wherever it is in a new name" {
+  invisibles = List
+    .filled_by(0x110000, code => u32(code))
+    .filter_map(code => Char.of(code))
+    .filter(char => unicode.is_default_ignorable(char))
+  expect invisibles.has('\u{ad}') and invisibles.has('\u{200e}') and invisibles.has('\u{e0001}')
+  for char in invisibles {
+    for line in ["add party {char}", "add party cy di{char} ed", "split re{char}ar bo"] {
+      expect parse(Viewer.master(), line) fails Mistake.invisible_in_name
+    }
+  }
+}
+
+test "a new name may have any other character beyond ASCII that isn't a space or a control" (
+  char: Char,
+) {
+  if Int(char) > 127
+      and not char.is_space()
+      and not char.is_unsafe_to_print()
+      and not unicode.is_default_ignorable(char) {
+    expect parse(Viewer.master(), each("add party a{char}", "split a{char} bo")) succeeds
+  }
+}
+
+test "the name of an action or a timer may have an invisible character" {
+  expect parse(Viewer.master(), "{each(timed_commands)}1h tor\u{200b}ch") succeeds
+}
+
+expect parse(player, "add party cy\u{200b}") fails Mistake.masters_only
