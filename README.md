@@ -66,6 +66,8 @@ With no command, `play` and `master` stay connected: type a command on each line
 
 Write a TIME without spaces. If the word straight after a TIME or a `GROUP+TIME` is a TIME too, as in `start ann 1h 30m torch`, the command is refused: write `1h30m`, or else begin the name with another word. `1h 30 min` isn't caught, and is an hour with a name that begins "30 min". Any name may follow a clock time such as `2:00`.
 
+`add` and `split` refuse a new name that has an invisible character, meaning any that Unicode calls default-ignorable, such as a zero-width space. That includes the joiners and variation selectors in some emoji and scripts. It doesn't catch other characters that look blank, or letters that look alike. A name that's already in the campaign can still be used, and the rule doesn't apply to actions or timers.
+
 ## Who can connect
 Anyone who can enter the campaign's folder can use `players.sock`. A new folder is open to its owner and its group, so `chgrp` it to a group that the players are in, and `chmod g+rx` it if your umask is 077. The master's socket and the saved story are in `private/`, for the daemon's own user alone. **Players who share the game master's Unix account can read the secrets,** so give them another.
 

@@ -82,6 +82,13 @@ pub fn parse(viewer: Viewer, line: [u8]) -> Command {
 
   words = (line.utf8() else fail Mistake.unprintable).words().list()
 
+  // This comes before the next check, which would call a left-to-right mark a control code.
+  for name in new_names(viewer, words) {
+    if name.char_list().any(char => unicode.is_default_ignorable(char)) {
+      fail Mistake.invisible_in_name
+    }
+  }
+
   // What one person types is shown on everyone's terminal, where a control code could do harm.
   if words.any(word => word.char_list().any(char => char.is_unsafe_to_print())) {
     fail Mistake.unprintable
@@ -110,6 +117,17 @@ pub fn parse(viewer: Viewer, line: [u8]) -> Command {
     (:event, [_, name, ..]) | (:start, [_, _, name, ..])
       if viewer.is_master and name.equals_no_case_ascii("secret") => fail Mistake.misplaced_secret
     else => :change(parse_change(verb, operands, is_secret: false))
+  }
+}
+
+// The words that name a new character or group. Any other name may have an invisible character,
+// since a saved campaign's may.
+fn new_names(viewer: Viewer, words: [Str]) -> [Str] {
+  [first, _, _, ..] = words else return []
+  match Verb.from_name(first.lower_ascii()) {
+    some(:add) if Verb.add.is_open_to(viewer) => words[2..]
+    some(:split) => words[1..2]
+    else => []
   }
 }
 
