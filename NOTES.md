@@ -1,11 +1,14 @@
 # Notes
 
 ## Open questions
-- **How far may a group run ahead?** SPEC.md holds a group only at a shared event, so with none scheduled it may run as far as it likes. An event can't then be put at a minute that this group has passed. It's refused, and the refusal names the earliest minute left.
-- **Does a held action go on by itself once the event has happened?** Here it doesn't: the group chooses to resume it or drop it. Otherwise a night's sleep would run straight through the ambush.
-- **May players notice that a secret timer exists?** A secret event holds groups as any other does, so they can tell that something comes at that minute, though not what. A secret effect leaves no trace in what they're sent.
-- **Does it matter that a player who watches the machine can tell that something secret was done?** They can't tell what. The time on `private/` changes with each save, and the master's client shows in `ps`. On a nearly full disk, a change may be refused that would fit without the secrets. Hiding all that would take a daemon on a machine that players can't log in to, or saves of a fixed size and at fixed times.
-- **Should there be a limit on one action's length?** There's none, so a player can take a group to the story's last minute, where it can never move again. The game master can `undo` that, but only in the same session.
+- **Should `close` be able to save a campaign whose folder was deleted?** Here it can't, even if the folder is made again, since what's at that path may be another campaign. So `close` stays refused, and the game master has to copy out `status` and end the daemon with a signal.
+- **Is one exception to rule 8 acceptable?** A disk can fail after a change's file is in place. The change is refused and the session goes on without it, and the next save or `close` replaces the file. But if the daemon dies before any save works, that change may be there next week.
+
+## Settled questions
+- A held action waits for `resume` or `drop`.
+- Players may notice that a secret event holds them. They still learn nothing of a secret effect from what they're sent.
+- A group may run ahead as far as it likes, and an action's length has no limit of its own.
+- What a player can gather by watching the machine itself, short of a secret's name, is accepted.
 
 ## Rules that always hold
 1. No group passes a shared event until every group has reached it.
@@ -15,6 +18,8 @@
 5. Nothing that's sent to a player names a secret timer, or shows whether there's a secret effect.
 6. Whatever the daemon has accepted is still there next week, even after a crash.
 7. If `close` answers `ok`, the story on disk is exactly the one that the session ended with.
+8. A refused command changes nothing, and no other terminal hears of it.
+9. A campaign that an earlier version saved still opens, and every character, group, timer and held action in it can be used by the name that it has.
 
 ## Other rules
 - A new campaign has one empty group, `party`, at 0:00.
@@ -22,13 +27,13 @@
 - An action takes at least a minute. One that meets an event is spent up to that minute, and only the rest is held.
 - A group with a held action can't start another. If it splits, the action stays with those who remain.
 - An effect that runs out doesn't stop an action. Each timer that runs out is announced once: effects first, soonest first, and then events.
-- An event may be set at the leading group's own minute. If every group is there, it happens at once.
+- An event may be set at the leading group's own minute. If every group is there, it happens at once. An earlier one is refused, and the refusal names that minute.
 - A split has to leave someone behind. A removed character's effects go with them, and a group ends with its last member, unless it's the only group.
 - Names ignore case, and those of groups and characters are single words, shown in lower case, with ß as ss. Of timers that share a name, a command takes the oldest.
 - The game master can't start a public timer whose first word is "secret", since that's probably a slip. Nobody can start one with "[secret]" in its name, since the game master would take it for a secret one.
 - A change that can't be saved is refused. If the daemon stops before another save works, that change may still be there afterward, as may one that was never answered.
 - A damaged story file stops the daemon from starting, and is left as it is. So does another daemon on the same folder, or a story file that's a link.
-- A running daemon stays with its folder if that's moved, and refuses every change if it's deleted. It never reads the story again, so stop it before restoring a backup.
+- A running daemon stays with its folder if that's moved, and refuses `close` and every change if it's deleted. It never reads the story again, so stop it before restoring a backup.
 - A line may have 1,024 bytes, counting its ending. So a command may have 1,023, or 1,022 before a CR LF, and a longer one is refused. A line with no ending is ignored.
 - A line with control characters is refused, except that a tab, a form feed or a CR counts as a space.
 - There may be 1,000 public timers, and 64 terminals on each socket. A terminal that leaves 4 MB unread is cut off. A story ends at a million days.

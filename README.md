@@ -71,7 +71,7 @@ Write a TIME without spaces. If the word straight after a TIME or a `GROUP+TIME`
 ## Who can connect
 Anyone who can enter the campaign's folder can use `players.sock`. A new folder is open to its owner and its group, so `chgrp` it to a group that the players are in, and `chmod g+rx` it if your umask is 077. The master's socket and the saved story are in `private/`, for the daemon's own user alone. **Players who share the game master's Unix account can read the secrets,** so give them another.
 
-Every user of the machine can read a running program's command line, so a `secret` command is refused there. Type it into a connected `master`, or pipe it in from the shell's own `echo`.
+Every user of the machine can read a running program's command line, so a `secret` command is refused there. Type it into a connected `master`, or pipe it in from the shell's own `echo`. A player who watches the machine itself, by `ps` or the time on `private/`, may still gather that something secret was done, though not its name.
 
 The sockets speak plain lines. Each reply ends with `ok` or `refused: REASON`, and news begins with `* `.
 
@@ -100,8 +100,9 @@ The proofs stop at the daemon's loop, and don't say that `secret` makes a timer 
 
 ### Saving
 - The session's story changes only if that same story has been saved, and a change whose save fails leaves the session as it was.
+- `close`, like a change or an undo, is accepted only once the story as it then stands has been saved. A refused command leaves the session's story and its undo history as they were.
 - An undo puts back the whole story from before the latest change. The latest 100 changes that players heard of are kept for it, however many secret ones come between.
 - A story file that can't be read is never taken for a missing one.
 - The JSON that's saved reads back as an equal story. That it keeps the order of the groups, and that the file outlasts a kill or a power cut, are only tested.
 
-The compiler checks that a running daemon saves only through a folder that it holds open. That the `undo` command makes an undo is only tested, as are the sockets, permissions, lock, signals and other limits. Another user's connection is tested with simulated credentials. The saved story is checked against the rules each time it's loaded.
+The compiler checks that a running daemon saves only through a folder that it holds open. That the `undo` command makes an undo, that the daemon takes no command after an accepted `close`, and that no other terminal hears of a refusal are only tested. So are the command line, the sockets, permissions, lock, signals and other limits. Another user's connection is tested with simulated credentials. The saved story is checked against the rules each time it's loaded.
