@@ -1,14 +1,15 @@
 # Notes
 
 ## Open questions
-- **Should `close` be able to save a campaign whose folder was deleted?** Here it can't, even if the folder is made again, since what's at that path may be another campaign. So `close` stays refused, and the game master has to copy out `status` and end the daemon with a signal.
-- **Is one exception to rule 8 acceptable?** A disk can fail after a change's file is in place. The change is refused and the session goes on without it, and the next save or `close` replaces the file. But if the daemon dies before any save works, that change may be there next week.
+- **May an interrupt bring back more public timers than the limit of 1,000?** Here it may not. It's refused whole, as any other change would be, even at a minute that every group could get back to. The game master can stop some other group's effects or cancel some events, and try again.
 
 ## Settled questions
 - A held action waits for `resume` or `drop`.
 - Players may notice that a secret event holds them. They still learn nothing of a secret effect from what they're sent.
 - A group may run ahead as far as it likes, and an action's length has no limit of its own.
 - What a player can gather by watching the machine itself, short of a secret's name, is accepted.
+- `close` stays refused if the folder was deleted, even if it's made again. The game master has to copy out `status`, and end the daemon with a signal.
+- Rule 8 has one accepted exception. If a disk fails after a change's file is in place, and the daemon dies before any later save works, that refused change may be there next week.
 
 ## Rules that always hold
 1. No group passes a shared event until every group has reached it.
@@ -20,14 +21,20 @@
 7. If `close` answers `ok`, the story on disk is exactly the one that the session ended with.
 8. A refused command changes nothing, and no other terminal hears of it.
 9. A campaign that an earlier version saved still opens, and every character, group, timer and held action in it can be used by the name that it has.
+10. A group that's wound back is exactly as if the event had been set before its action, less any minutes that it dropped: the same clock, held minutes, effects and time left on each.
+11. An interrupt never takes a group back before an event that has happened.
 
 ## Other rules
 - A new campaign has one empty group, `party`, at 0:00.
 - Playing next is advice: any group may act, and any player may act for any group. Of groups that tie, the oldest is named.
 - An action takes at least a minute. One that meets an event is spent up to that minute, and only the rest is held.
 - A group with a held action can't start another. If it splits, the action stays with those who remain.
-- An effect that runs out doesn't stop an action. Each timer that runs out is announced once: effects first, soonest first, and then events.
-- An event may be set at the leading group's own minute. If every group is there, it happens at once. An earlier one is refused, and the refusal names that minute.
+- An effect that runs out doesn't stop an action. Each timer that runs out is announced once: effects first, soonest first, and then events. One that an interrupt brings back is announced again when it runs out again.
+- An event may be set at the leading group's own minute. If every group is there, it happens at once. `event` refuses an earlier one, and names that minute.
+- In a WHEN, `GROUP+0m` is that group's own minute, before anything is wound back. So are `+0h` and `+0d`.
+- An interrupt's news begins with its `Coming at` line. Then each group that's wound back, in the order of `status`, gets a line, one for each effect that a character loses, and one for each that one regains, oldest first within each kind. The event's own lines come last, if it happens at once.
+- An effect that's back with its giver is both lost and regained. So is one that was stopped and started afresh, even with the same name and end. One that was handed over and handed back gets no line.
+- An effect that's back is as old as it ever was. A secret one loses its reminder until it runs out again.
 - A split has to leave someone behind. A removed character's effects go with them, and a group ends with its last member, unless it's the only group.
 - Names ignore case, and those of groups and characters are single words, shown in lower case, with ß as ss. Of timers that share a name, a command takes the oldest.
 - The game master can't start a public timer whose first word is "secret", since that's probably a slip. Nobody can start one with "[secret]" in its name, since the game master would take it for a secret one.
