@@ -53,7 +53,7 @@ With no command, `play` and `master` stay connected: type a command on each line
 | `join GROUP OTHER-GROUP` | Reunite, under the second name |
 | `start CHARACTER TIME EFFECT` | Light a torch or cast a spell |
 | `stop CHARACTER EFFECT`, `give GIVER RECEIVER EFFECT` | End one early, or hand it to someone in the same group |
-| `event WHEN EVENT` | Set a shared event, at `1:30`, `2d01:30` or `GROUP+TIME` |
+| `event WHEN EVENT` | Set a shared event, at `1:30`, `2d01:30` or `GROUP+TIME`. `GROUP+0m` is that group's own minute |
 
 | The game master | |
 |-|-|

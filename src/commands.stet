@@ -47,7 +47,7 @@ pub type Change =
   | remove(CharacterName)
   | dismiss
 
-pub type When = at(Minute) | after(GroupName, Span)
+pub type When = at(Minute) | after(GroupName, delay: Minute)
 
 pub type Mistake =
   | unprintable
@@ -178,17 +178,24 @@ fn parse_name(word: Str) -> Text {
   unicode.name_key(word)
 }
 
-// If the next word is a time too, it may be the rest of this one, as in "1h 30m torch", or begin a
-// name, as in "1h 10m radius light". There's no telling which.
 fn parse_span(word: Str, next_word: Str) -> Span {
   span = minutes.parse_span(word.lower_ascii()) else fail Mistake.bad_span
-  if minutes.parse_span(next_word.lower_ascii()) is not none { fail Mistake.spaced_span }
+  refuse_second_time(next_word)
   span
 }
 
+// If the word after a time is a time too, it may be the rest of that one, as in "1h 30m torch", or
+// begin a name, as in "1h 10m radius light". There's no telling which.
+fn refuse_second_time(word: Str) {
+  if minutes.parse_span(word.lower_ascii()) is not none { fail Mistake.spaced_span }
+}
+
 fn parse_when(word: Str, next_word: Str) -> When {
-  if word.cut('+') is (group, some(span)) and not group.is_empty() {
-    return :after(parse_name(group), parse_span(span, next_word))
+  if word.cut('+') is (group, some(time)) and not group.is_empty() {
+    name = parse_name(group)
+    delay = minutes.parse_delay(time.lower_ascii()) else fail Mistake.bad_span
+    refuse_second_time(next_word)
+    return :after(name, delay)
   }
 
   :at(minutes.parse_minute(word.lower_ascii()) else fail Mistake.bad_time)

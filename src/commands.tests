@@ -23,6 +23,7 @@ test "a tab, a form feed or a CR counts as a space" {
 expect parse(player, "close") fails Mistake.masters_only
 expect parse(Viewer.master(), "close") == :close
 expect parse(player, "event +5m boom") fails Mistake.bad_time
+expect parse(player, "event party+ boom") fails Mistake.bad_span
 expect parse(player, "secret stop ann poison") fails Mistake.masters_only
 
 test "each command is open to those that the README says" {
@@ -59,6 +60,14 @@ const timed_commands: [Str] = [
   "secret event party+",
 ]
 
+fn time_in(change: Change) -> Int? {
+  match change {
+    :act(_, Action { left: span, .. }) | :start(_, span, _) => span
+    :schedule(:after(_, delay), _) => delay
+    else => none
+  }
+}
+
 type Count = Int where 1 <= it <= 999
 
 test "a command gets all of the time that was typed, or is refused if that has a space in it" (
@@ -75,10 +84,7 @@ test "a command gets all of the time that was typed, or is refused if that has a
     line = "{command}{typed} torch"
     if typed == unbroken {
       expect parse(Viewer.master(), line) is :change(change)
-        and change is :act(_, Action { left: span, .. })
-          | :start(_, span, _)
-          | :schedule(:after(_, span), _)
-        and span == (days else 0) * 1440 + (hours else 0) * 60 + (rest else 0)
+        and time_in(change) == (days else 0) * 1440 + (hours else 0) * 60 + (rest else 0)
     } else {
       expect parse(Viewer.master(), line) fails _
     }

@@ -39,7 +39,10 @@ pub fn span_text(span: Span) -> Text {
 }
 
 // Reads what `span_text` writes. Any unit may run over, as in `90m`.
-pub fn parse_span(text: Str) -> Span? {
+pub fn parse_span(text: Str) -> Span? { Span.of(try parse_delay(text)) }
+
+// Reads a length of time that may be `0m`.
+pub fn parse_delay(text: Str) -> Minute? {
   var total = 0, rest = text
   for (letter, size) in units {
     (digits, some(after)) = rest.cut(letter) else continue
@@ -47,7 +50,7 @@ pub fn parse_span(text: Str) -> Span? {
     rest = after
   }
 
-  if rest.is_empty() { Span.of(total) } else { none }
+  if rest.is_empty() and not text.is_empty() { Minute.of(total) } else { none }
 }
 
 // The range keeps a count of days from overflowing when it's turned into minutes.

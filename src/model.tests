@@ -109,7 +109,7 @@ fn Model.take_step(edit self, step: Step) -> Text? {
       @countdowns[at].hero = receiver
       "{giver} gave {@describe(@countdowns[at])}"
     }
-    :event(team, length, timer) => @schedule((try @teams.get(team)).clock + length, timer)
+    :event(team, delay, timer) => @schedule((try @teams.get(team)).clock + delay, timer)
     :event_at(minute, timer) => @schedule(minute, timer)
     :cancel(timer) => {
       (minute, _) = @events.remove(try @events.find_where(event => event.1 == timer))

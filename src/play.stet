@@ -177,6 +177,6 @@ fn followed_by(take cause: News, endings: [Ending]) -> List<News> {
 fn minute_of(tale: Story, time: When) -> Minute {
   match time {
     :at(minute) => minute
-    :after(group, span) => story.after(tale.group(group).now, span)
+    :after(group, delay) => story.after(tale.group(group).now, delay)
   }
 }

@@ -4,6 +4,7 @@ pub type Team = party | scouts | rear
 pub type Hero = ann | bo | cy
 pub type Timer = torch | lamp | secret_poison
 pub type Length = Int where 1 <= it <= 4
+pub type Delay = Int where 0 <= it <= 4
 pub type Time = Int where 0 <= it <= 6
 
 pub type Step =
@@ -17,7 +18,7 @@ pub type Step =
   | start(Hero, Length, Timer)
   | stop(Hero, Timer)
   | give(Hero, Hero, Timer)
-  | event(Team, Length, Timer)
+  | event(Team, Delay, Timer)
   | event_at(Time, Timer)
   | cancel(Timer)
   | dismiss
@@ -46,7 +47,7 @@ pub fn Step.line(self, secret_name: Str = "poison") -> Text {
     :start(hero, length, timer) => timer.line("start {hero} {length}m", secret_name)
     :stop(hero, timer) => timer.line("stop {hero}", secret_name)
     :give(giver, receiver, timer) => timer.line("give {giver} {receiver}", secret_name)
-    :event(team, length, timer) => timer.line("event {team}+{length}m", secret_name)
+    :event(team, delay, timer) => timer.line("event {team}+{delay}m", secret_name)
     :event_at(minute, timer) => timer.line("event 0:0{minute}", secret_name)
     :cancel(timer) => timer.line("cancel", secret_name)
     :dismiss => "dismiss"

@@ -229,9 +229,9 @@ pub fn named_group_can_move(edit tale: Story, action: Action) -> Bool fails noth
   tale.groups[name].now > start.now
 }
 
-// Returns the minute that comes `span` after `start`.
-pub fn after(start: Minute, span: Span) -> Minute {
-  Minute.of(start + span) else fail Refusal.past_the_last_minute
+// Returns the minute that comes `delay` after `start`.
+pub fn after(start: Minute, delay: Minute) -> Minute {
+  Minute.of(start + delay) else fail Refusal.past_the_last_minute
 }
 
 pub fn Story.act(edit self, name: Str, action: Action) -> List<Ending> {

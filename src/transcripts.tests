@@ -180,6 +180,25 @@ test "an event can't be put in any group's past" {
     """)
 }
 
+test "an event can be set at a group's own minute, though nothing else takes no time" {
+  replay(["split scouts ann", "do scouts 30m climb"], """
+    > event party+0m the roof falls
+    refused: scouts has already reached 0:30, so an event can't come before that
+    > event scouts+0m the roof falls
+    Coming at 0:30: the roof falls
+    Next to play is party, at 0:00.
+    > event scouts+0H dust
+    Coming at 0:30: dust
+    Next to play is party, at 0:00.
+    > event scouts+0m 30m dust
+    refused: write a time without spaces, as 1h30m, or else begin the name with another word
+    > do party 0m blink
+    refused: write a length of time as 10m, 1h30m or 2d
+    > start ann 0m spark
+    refused: write a length of time as 10m, 1h30m or 2d
+    """)
+}
+
 test "a held action can run to the story's last minute, and nothing runs past it" {
   replay(["event 0:10 flood", "do party 1000000d wait"], """
     > resume party
