@@ -220,6 +220,8 @@ fn compare(tale: Story, model: Model) {
     == model.heroes.map((hero, team) => "{hero} {team}").sorted()
   expect tale.effects.map(effect => "{describe_effect(effect)}, {tale.time_left(effect)} left")
     == model.countdowns.map(countdown => "{model.describe(countdown)}, {countdown.left} left")
+  serials = tale.effects.map(effect => effect.serial)
+  expect serials == Set.of(serials).keys().sorted()
   expect tale.events.map(event => describe_event(event))
     == model.events.map(event => "{event.1} at {event.0}")
   expect tale.reminders.map(ending => describe_ending(ending)) == model.reminders

@@ -13,9 +13,11 @@ pub fn load(private: io.Folder) -> Story {
   }
 
   contents = private.read(story_name) catch io.Error { reason: :missing, .. } { return Story.new() }
-  json.decode_saved<Story>(contents) catch e {
+  tale = json.decode_saved<Story>(contents) catch e {
     fail error.other("{private.name_of(story_name)} is damaged: {e}")
   }
+
+  tale.with_serials()
 }
 
 // Whenever the power fails, the file holds the old story or the new one.

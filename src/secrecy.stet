@@ -10,6 +10,7 @@ pub spec fn look_alike(one: Story, other: Story) -> Bool {
   identical(one.groups, other.groups)
     and identical(one.characters, other.characters)
     and public_effects(one.effects) == public_effects(other.effects)
+    and one.last_serial.public == other.last_serial.public
     and public_events(one.events) == public_events(other.events)
     and public_endings(one.reminders) == public_endings(other.reminders)
     and have_same_minutes(one.events, other.events)

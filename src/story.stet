@@ -6,6 +6,7 @@ import json { Json }
 import ./label { Label }
 import ./minutes { Minute, Span, last_minute }
 import ./secrecy { have_same_minutes, public_effects, public_endings, public_events }
+import ./serial { Serial }
 import ./viewer { Viewer }
 
 pub type GroupName = Text
@@ -21,7 +22,7 @@ pub data Group { now: Minute, held: Action? = none }
 pub data Event { label: Label, at: Minute }
 
 // A torch or a spell. It runs on its carrier's clock, and `ends` is never changed.
-pub data Effect { label: Label, carrier: CharacterName, ends: Minute }
+pub data Effect { serial: Serial = Serial {}, label: Label, carrier: CharacterName, ends: Minute }
 
 // A timer that has just run out.
 pub type Ending = happened(Event) | expired(Effect)
@@ -37,7 +38,8 @@ pub type Story {
   pub readonly groups: Map<GroupName, Group>,
   pub readonly characters: Map<CharacterName, GroupName> = Map(),
   pub readonly events: List<Event> = [],
-  pub readonly effects: List<Effect> = [],
+  pub readonly effects: List<Effect> = [],  // oldest first
+  pub readonly last_serial: Serial = Serial {},
   // Secret timers that have run out, perhaps while the game master had no terminal open.
   pub readonly reminders: List<Ending> = [],
 }
@@ -132,6 +134,18 @@ pub fn Story.new() -> Story {
   Story { groups: Map.of_pairs([("party", Group { now: 0 })]) }
 }
 
+// Earlier versions saved their effects oldest first, but with no serials.
+pub fn Story.with_serials(self) -> Story {
+  if @last_serial != Serial {} { return self }
+  var effects = List<Effect>(), last_serial = Serial {}
+  for effect in @effects {
+    last_serial = last_serial.next(effect.label.is_secret)
+    effects.push(Effect { ..effect, serial: last_serial })
+  }
+
+  Story { ..self, effects, last_serial }
+}
+
 pub fn Story.group(self, name: Str) -> Group {
   @groups.get(name) else fail Refusal.no_such_group(name)
 }
@@ -201,6 +215,7 @@ pub fn Story.known_to(self, viewer: Viewer) -> Story {
     ..self,
     events: @events.filter(event => not event.label.is_secret),
     effects: @effects.filter(effect => not effect.label.is_secret),
+    last_serial: Serial { public: @last_serial.public },
     reminders: @reminders.filter(ending => not ending.is_secret()),
   }
 }
@@ -427,7 +442,9 @@ pub fn Story.start_effect(edit self, carrier: Str, label: Label, span: Span) -> 
 
   claim if succeeds { result.carrier == carrier and result.label == label }
 
-  effect = Effect { label, carrier, ends: after(@groups[@group_of(carrier)].now, span) }
+  ends = after(@groups[@group_of(carrier)].now, span)
+  @last_serial = @last_serial.next(label.is_secret)
+  effect = Effect { serial: @last_serial, label, carrier, ends }
   @effects.push(effect)
   effect
 }

@@ -489,3 +489,15 @@ test "a saved name can still be used, even if it would be refused as a new one" 
     expect evening.carry_out(Viewer.master(), line) is :changed(_)
   }
 }
+
+// An earlier version saved this, after `start ann 1h torch`, `secret start ann 1h curse` and
+// `start ann 1h torch`.
+const unnumbered_campaign = `{"groups":{"party":{"now":0}},"characters":{"ann":"party"},"events":[],"effects":[{"label":{"text":"torch","is_secret":false},"carrier":"ann","ends":60},{"label":{"text":"curse","is_secret":true},"carrier":"ann","ends":60},{"label":{"text":"torch","is_secret":false},"carrier":"ann","ends":60}],"reminders":[]}`
+
+test "effects that were saved with no serials get them, oldest first" {
+  Fs.files["story.json"] = copy unnumbered_campaign.bytes
+  var evening = Session.open(io.Folder.open_to_edit(".")) catch e { panic("{e}") }
+  _ = reply(edit evening, Viewer.player(), "start ann 1h torch")
+  expect evening.story.effects.map(effect => (effect.serial.public, effect.serial.secret))
+    == [(1, 0), (1, 1), (2, 0), (3, 0)]
+}
