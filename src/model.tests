@@ -20,17 +20,26 @@ data Model {
   countdowns: List<Countdown> = [],
   events: List<(Int, Timer)> = [],
   reminders: List<Text> = [],
+  // What each team carried at each minute of its latest action, until that's settled.
+  trails: Map<Team, Map<Int, List<Countdown>>> = Map(),
   news: List<Text> = [],  // of the step that led here
 }
 
 // Returns none if the step should be refused.
 fn Model.after(take self, step: Step) -> Model? {
   @news.clear()
+  lineup = copy @heroes
   cause = try @take_step(step)
   @news.insert(0, cause)
+  for hero in Hero.all.filter(hero => lineup.get(hero) != @heroes.get(hero)) {
+    @trails.retain((team, _) => lineup.get(hero) != team and @heroes.get(hero) != team)
+  }
 
   for (minute, timer) in copy @events {
-    if @are_all_at(minute) { @announce_end(timer, "{timer} at {minute}") }
+    if @are_all_at(minute) {
+      @announce_end(timer, "{timer} at {minute}")
+      @trails.clear()
+    }
   }
 
   @events.retain(event => not @teams.values().all(team => team.clock == event.0))
@@ -132,6 +141,7 @@ fn Model.schedule(edit self, minute: Int, timer: Timer) -> Text? {
 fn Model.run(edit self, team: Team) -> Text {
   length = @teams[team].to_go
   @teams[team].was_released = false
+  @trails[team] = Map.of_pairs([(@teams[team].clock, @carried_by(team))])
   while @teams[team].to_go > 0 and not @is_at_event(team) {
     @teams[team].to_go -= 1
     @teams[team].clock += 1
@@ -144,9 +154,20 @@ fn Model.run(edit self, team: Team) -> Text {
     }
 
     @countdowns.retain(countdown => countdown.left > 0)
+    @trails[team][@teams[team].clock] = @carried_by(team)
   }
 
   "{team} tried {length}, and is at {@teams[team].clock} with {@teams[team].to_go} to go"
+}
+
+fn Model.carried_by(self, team: Team) -> List<Countdown> {
+  @countdowns.filter(countdown => @heroes[countdown.hero] == team)
+}
+
+fn Model.can_all_get_to(self, minute: Int) -> Bool {
+  @teams.all(
+    (name, team) => team.clock <= minute or @trails.get(name) is some(trail) and trail.has(minute)
+  )
 }
 
 fn Model.announce_end(edit self, timer: Timer, description: Text) {
@@ -225,6 +246,9 @@ fn compare(tale: Story, model: Model) {
   expect tale.events.map(event => describe_event(event))
     == model.events.map(event => "{event.1} at {event.0}")
   expect tale.reminders.map(ending => describe_ending(ending)) == model.reminders
+
+  earliest = tale.earliest_interrupt()
+  expect model.can_all_get_to(earliest) and not model.can_all_get_to(earliest - 1)
 
   oldest_first = model.teams.keys()
   expect tale.next_to_play() == oldest_first.sorted_by(team => model.teams[team].clock)[0].name

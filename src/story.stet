@@ -24,6 +24,9 @@ pub data Event { label: Label, at: Minute }
 // A torch or a spell. It runs on its carrier's clock, and `ends` is never changed.
 pub data Effect { serial: Serial = Serial {}, label: Label, carrier: CharacterName, ends: Minute }
 
+// A group's latest `do` or `resume`. `effects` is what its characters carried as that began.
+pub data Stint { action_name: Text, began: Minute, effects: List<Effect> }
+
 // A timer that has just run out.
 pub type Ending = happened(Event) | expired(Effect)
 
@@ -42,6 +45,8 @@ pub type Story {
   pub readonly last_serial: Serial = Serial {},
   // Secret timers that have run out, perhaps while the game master had no terminal open.
   pub readonly reminders: List<Ending> = [],
+  // The actions that can still be wound back. Taking one out of here settles it.
+  pub readonly unsettled: Map<GroupName, Stint> = Map(),
 }
   claim @groups.size > 0
   claim every _, group in @characters { @groups.has(group) }
@@ -105,6 +110,18 @@ pub type Story {
   }
   claim every method except [start_effect, give_effect] {
     every effect in @effects { (old @effects).has(effect) }
+  }
+
+  // An unsettled action is the one that its group holds, if any, and has the members it began with.
+  claim every name, stint in @unsettled {
+    @groups.get(name) is some(group)
+      and stint.began <= group.now
+      and (group.held?.name else stint.action_name) == stint.action_name
+  }
+
+  // allow(slow-guard): each effect in the file is looked at once.
+  claim every name, stint in @unsettled {
+    every effect in stint.effects { @characters.get(effect.carrier) == name }
   }
 
   // A change that's refused leaves the story as it was.
@@ -208,7 +225,19 @@ pub fn Story.waiting_groups(self) -> List<GroupName> {
   @groups.keys().filter(name => @is_waiting(@groups[name]))
 }
 
-// Returns the story without the timers that are secret from this viewer.
+fn Story.carried_in(self, group: Str) -> List<Effect> {
+  @effects.filter(effect => @characters.get(effect.carrier) == group)
+}
+
+// Returns the earliest minute that a group can be wound back to, which may be its own.
+fn Story.floor_of(self, name: Str) -> Minute { @unsettled.get(name)?.began else @groups[name].now }
+
+// Returns the earliest minute that no group is stuck beyond.
+pub fn Story.earliest_interrupt(self) -> Minute {
+  @groups.keys().map(name => @floor_of(name)).max() else panic("a story always has a group")
+}
+
+// Returns the story without what's hidden from this viewer.
 pub fn Story.known_to(self, viewer: Viewer) -> Story {
   if viewer.is_master { return self }
   Story {
@@ -217,6 +246,7 @@ pub fn Story.known_to(self, viewer: Viewer) -> Story {
     effects: @effects.filter(effect => not effect.label.is_secret),
     last_serial: Serial { public: @last_serial.public },
     reminders: @reminders.filter(ending => not ending.is_secret()),
+    unsettled: Map(),
   }
 }
 
@@ -325,9 +355,13 @@ fn Story.advance(edit self, name: Str, action: Action) -> List<Ending> {
   claim if succeeds { result == (old self).endings_by(@groups) }
   claim if fails and @groups.has(name) { fails Refusal.past_the_last_minute }
 
-  goal = after(@group(name).now, action.left)
+  began = @group(name).now
+  goal = after(began, action.left)
+  stint = Stint { action_name: action.name, began, effects: @carried_in(name) }
   @groups = with_group(@groups, name, @outcome(action, goal))
-  take_expired(edit @effects, @characters, @groups) + take_reached(edit @events, @groups)
+  @unsettled[name] = stint
+  take_expired(edit @effects, @characters, @groups)
+    + take_reached(edit @events, edit @unsettled, @groups)
 }
 
 // Returns a group that has gone as far toward the action's end as the first event lets it.
@@ -382,8 +416,12 @@ fn soonest_first(effects: [Effect]) -> List<Effect> {
   sorted
 }
 
-// Removes the events that every group has reached.
-fn take_reached(edit events: List<Event>, groups: Map<GroupName, Group>) -> List<Ending> {
+// Removes the events that every group has reached. If there are any, every action is settled.
+fn take_reached(
+  edit events: List<Event>,
+  edit unsettled: Map<GroupName, Stint>,
+  groups: Map<GroupName, Group>,
+) -> List<Ending> {
   claim every event: Event {
     result.count_of(:happened(event)) == (old events).count_of(event) - events.count_of(event)
   }
@@ -393,6 +431,7 @@ fn take_reached(edit events: List<Event>, groups: Map<GroupName, Group>) -> List
 
   reached = events.filter(event => groups.all((_, group) => group.now >= event.at))
   events.retain(event => groups.any((_, group) => group.now < event.at))
+  if not reached.is_empty() { unsettled.clear() }
   reached.map(event => :happened(event))
 }
 
@@ -416,7 +455,7 @@ pub fn Story.schedule(edit self, event: Event) -> List<Ending> {
   leader = @groups.keys().max_by(name => @groups[name].now) else panic("a story always has a group")
   if @groups[leader].now > event.at { fail Refusal.already_passed(leader, @groups[leader].now) }
   @events.push(event)
-  take_reached(edit @events, @groups)
+  take_reached(edit @events, edit @unsettled, @groups)
 }
 
 // Of several events with this name, it cancels the one that was scheduled first.
@@ -500,6 +539,7 @@ pub fn Story.add_characters(edit self, newcomers: [CharacterName], group: Str) {
   }
 
   regroup(edit @characters, newcomers, group)
+  @unsettled.swap_remove(group)
 }
 
 // A group ends with its last member, unless it's the only one. It could never catch up otherwise.
@@ -521,13 +561,14 @@ pub fn Story.remove_character(edit self, character: Str) -> List<Ending> {
   group = copy @group_of(character)
   @effects.retain(effect => effect.carrier != character)
   @characters.retain((other, _) => other != character)
+  @unsettled.swap_remove(group)
   prove every effect in @effects { has_time_left(effect, @characters, @groups) }
   if @groups.size > 1 and @characters.all((_, other) => other != group) {
     prove every effect in @effects { @characters.get(effect.carrier) != group }
     @groups.retain((other, _) => other != group)
   }
 
-  take_reached(edit @events, @groups)
+  take_reached(edit @events, edit @unsettled, @groups)
 }
 
 // Starts a group with some of the members of another, at that one's minute.
@@ -560,6 +601,7 @@ pub fn Story.split(edit self, name: Str, leavers: [CharacterName]) {
   if @members(parent).all(member => leavers.has(member)) { fail Refusal.nobody_stays(parent) }
   @groups[name] = Group { now: @groups[parent].now }
   regroup(edit @characters, leavers, name)
+  @unsettled.swap_remove(parent)
 }
 
 // Moves everyone in `guests` into `hosts`, whose name the reunited group keeps.
@@ -592,6 +634,8 @@ pub fn Story.join(edit self, guests: Str, hosts: Str) {
   if @groups[guests].held is not none { fail Refusal.has_held_action(guests) }
   regroup(edit @characters, @members(guests), hosts)
   @groups.retain((other, _) => other != guests)
+  @unsettled.swap_remove(guests)
+  @unsettled.swap_remove(hosts)
 }
 
 // The movers are in this group, and everyone else is where they were.
