@@ -58,8 +58,9 @@ With no command, `play` and `master` stay connected: type a command on each line
 | The game master | |
 |-|-|
 | `add GROUP CHARACTER...`, `remove CHARACTER` | Bring characters in, or take one out |
+| `interrupt WHEN EVENT` | Set a shared event, first winding each group that's past WHEN back to it |
 | `cancel EVENT` | Call off a shared event |
-| `secret` before `start`, `stop`, `give`, `event` or `cancel` | The same, for a secret timer |
+| `secret` before `start`, `stop`, `give`, `event`, `interrupt` or `cancel` | The same, for a secret timer |
 | `dismiss` | Clear the secret timers that have run out, which `status` lists until then |
 | `undo` | Take back the latest change, up to 100 in this session. Those that players didn't hear of don't count toward the 100 |
 | `close` | Save, and end the session |
@@ -67,6 +68,27 @@ With no command, `play` and `master` stay connected: type a command on each line
 Write a TIME without spaces. If the word straight after a TIME or a `GROUP+TIME` is a TIME too, as in `start ann 1h 30m torch`, the command is refused: write `1h30m`, or else begin the name with another word. `1h 30 min` isn't caught, and is an hour with a name that begins "30 min". Any name may follow a clock time such as `2:00`.
 
 `add` and `split` refuse a new name that has an invisible character, meaning any that Unicode calls default-ignorable, such as a zero-width space. That includes the joiners and variation selectors in some emoji and scripts. It doesn't catch other characters that look blank, or letters that look alike. A name that's already in the campaign can still be used, and the rule doesn't apply to actions or timers.
+
+## Interrupting an action
+`event` refuses a minute that any group has passed. If party has searched until 0:30, and the scouts then blow up a keg at 0:05, use `interrupt`:
+
+    $ ./timekeeper master crypt interrupt scouts+0m the keg explodes
+    Coming at 0:05: the keg explodes
+    party is wound back to 0:05, with 25m of "search" to go.
+    ann's torch is back, and lasts until 0:15.
+    Every group has reached 0:05: the keg explodes
+    party may now resume or drop the last 25m of "search".
+    Next to play is party, at 0:05.
+
+The minutes that a group loses are held, along with any that it held already. Those that it dropped stay dropped. Its characters carry just what they carried at that minute of the action, so every `start`, `stop` and `give` in that group since the action is taken back. Players hear the winding back even if the event is secret. One `undo` takes back the whole interrupt.
+
+There are limits to how far back it goes:
+- Only a group's latest `do` or `resume` can be wound back, at most to the minute at which it began. It can be wound back more than once.
+- An action is *settled*, and can't be wound back, once its group gains or loses a member, or once any event happens, even a secret one or one that the action itself reached. Undoing the change that settled it unsettles it.
+- A group that has just split off has nothing to wind back.
+- What could be wound back before a `close` or a crash still can be afterward. But a campaign that was saved before there was an `interrupt` opens with its actions settled.
+
+If any group can't get back to WHEN, the whole command is refused, and the refusal names the earliest minute that would do.
 
 ## Who can connect
 Anyone who can enter the campaign's folder can use `players.sock`. A new folder is open to its owner and its group, so `chgrp` it to a group that the players are in, and `chmod g+rx` it if your umask is 077. The master's socket and the saved story are in `private/`, for the daemon's own user alone. **Players who share the game master's Unix account can read the secrets,** so give them another.

@@ -8,26 +8,27 @@ import ./viewer { Viewer }
 
 pub type Users = anyone | master
 
-pub table Verb | users: Users | operands: Str                      | purpose: Str {
-  status       | :anyone      | ""                                 | "show where everyone is in time"
-  next         | :anyone      | ""                                 | "say which group should play next"
-  do           | :anyone      | "GROUP TIME ACTION"                | "spend time: do party 10m search the crypt"
-  resume       | :anyone      | "GROUP"                            | "go on with an action that an event held"
-  drop         | :anyone      | "GROUP"                            | "give up the rest of that action"
-  split        | :anyone      | "NEW-GROUP CHARACTER..."           | "leave the others: split scouts ann bo"
-  join         | :anyone      | "GROUP OTHER-GROUP"                | "reunite, at the same minute: join scouts party"
-  start        | :anyone      | "CHARACTER TIME EFFECT"            | "start a torch or a spell: start ann 1h torch"
-  stop         | :anyone      | "CHARACTER EFFECT"                 | "end one early"
-  give         | :anyone      | "GIVER RECEIVER EFFECT"            | "hand one over: give ann bo torch"
-  event        | :anyone      | "WHEN EVENT"                       | "set a shared event: event scouts+5m the keg explodes"
-  help         | :anyone      | ""                                 | "show this list"
-  add          | :master      | "GROUP CHARACTER..."               | "bring characters in: add party ann bo cy"
-  remove       | :master      | "CHARACTER"                        | "take a character out of the story"
-  cancel       | :master      | "EVENT"                            | "call off a shared event"
-  secret       | :master      | "start|stop|give|event|cancel ..." | "the same, for a secret timer"
-  dismiss      | :master      | ""                                 | "clear the secret timers that have run out"
-  undo         | :master      | ""                                 | "take back this session's latest change"
-  close        | :master      | ""                                 | "save, and end this week's session"
+pub table Verb | users: Users | operands: Str            | purpose: Str {
+  status       | :anyone      | ""                       | "show where everyone is in time"
+  next         | :anyone      | ""                       | "say which group should play next"
+  do           | :anyone      | "GROUP TIME ACTION"      | "spend time: do party 10m search the crypt"
+  resume       | :anyone      | "GROUP"                  | "go on with an action that an event held"
+  drop         | :anyone      | "GROUP"                  | "give up the rest of that action"
+  split        | :anyone      | "NEW-GROUP CHARACTER..." | "leave the others: split scouts ann bo"
+  join         | :anyone      | "GROUP OTHER-GROUP"      | "reunite, at the same minute: join scouts party"
+  start        | :anyone      | "CHARACTER TIME EFFECT"  | "start a torch or a spell: start ann 1h torch"
+  stop         | :anyone      | "CHARACTER EFFECT"       | "end one early"
+  give         | :anyone      | "GIVER RECEIVER EFFECT"  | "hand one over: give ann bo torch"
+  event        | :anyone      | "WHEN EVENT"             | "set a shared event: event scouts+5m the keg explodes"
+  help         | :anyone      | ""                       | "show this list"
+  add          | :master      | "GROUP CHARACTER..."     | "bring characters in: add party ann bo cy"
+  remove       | :master      | "CHARACTER"              | "take a character out of the story"
+  interrupt    | :master      | "WHEN EVENT"             | "set one, and wind back the groups that are past it"
+  cancel       | :master      | "EVENT"                  | "call off a shared event"
+  secret       | :master      | "start|stop|give|event|interrupt|cancel ..." | "the same, for a secret timer"
+  dismiss      | :master      | ""                       | "clear the secret timers that have run out"
+  undo         | :master      | ""                       | "take back this session's latest change"
+  close        | :master      | ""                       | "save, and end this week's session"
 }
 
 pub type Command = nothing | help | status | next | undo | close | change(Change)
@@ -40,6 +41,7 @@ pub type Change =
   | stop(carrier: CharacterName, effect: Label)
   | give(giver: CharacterName, receiver: CharacterName, effect: Label)
   | schedule(time: When, event: Label)
+  | interrupt(time: When, event: Label)
   | cancel(event: Label)
   | split(group: GroupName, leavers: List<CharacterName>)
   | join(guests: GroupName, hosts: GroupName)
@@ -73,7 +75,9 @@ pub fn begins_with_secret(line: Str) -> Bool {
 pub fn parse(viewer: Viewer, line: [u8]) -> Command {
   // A player can't give one of the game master's commands, or name a secret timer.
   claim if succeeds and not viewer.is_master {
-    result is not :undo | :close | :change(:add(_, _) | :remove(_) | :cancel(_) | :dismiss)
+    result is not :undo
+      | :close
+      | :change(:add(_, _) | :remove(_) | :interrupt(_, _) | :cancel(_) | :dismiss)
   }
 
   claim if succeeds and not viewer.is_master and result is :change(change) {
@@ -106,7 +110,7 @@ pub fn parse(viewer: Viewer, line: [u8]) -> Command {
     (:close, []) => :close
     (:secret, [inner, ..]) => {
       timer_verb = Verb.from_name(inner.lower_ascii()) else fail Mistake.wrong_operands(:secret)
-      if timer_verb is not :start | :stop | :give | :event | :cancel {
+      if timer_verb is not :start | :stop | :give | :event | :interrupt | :cancel {
         fail Mistake.wrong_operands(:secret)
       }
 
@@ -114,7 +118,7 @@ pub fn parse(viewer: Viewer, line: [u8]) -> Command {
     }
 
     // Announcing "secret ambush" to the table couldn't be taken back.
-    (:event, [_, name, ..]) | (:start, [_, _, name, ..])
+    (:event | :interrupt, [_, name, ..]) | (:start, [_, _, name, ..])
       if viewer.is_master and name.equals_no_case_ascii("secret") => fail Mistake.misplaced_secret
     else => :change(parse_change(verb, operands, is_secret: false))
   }
@@ -146,6 +150,8 @@ fn parse_change(verb: Verb, operands: [Str], is_secret: Bool) -> Change {
       :give(parse_name(giver), parse_name(receiver), label_of(operands[2..], is_secret))
     (:event, [time, next, ..]) =>
       :schedule(parse_when(time, next), new_label(operands[1..], is_secret))
+    (:interrupt, [time, next, ..]) =>
+      :interrupt(parse_when(time, next), new_label(operands[1..], is_secret))
     (:cancel, [_, ..]) => :cancel(label_of(operands, is_secret))
     (:split, [group, _, ..]) => :split(parse_name(group), parse_names(operands[1..]))
     (:join, [guests, hosts]) => :join(parse_name(guests), parse_name(hosts))

@@ -32,7 +32,8 @@ test "each command is open to those that the README says" {
     "start a 1m b", "stop a b", "give a b c", "event 0:01 a",
   ]
   for_the_master = [
-    "add a b", "remove a", "cancel a", "secret cancel a", "dismiss", "undo", "close",
+    "add a b", "remove a", "interrupt 0:01 a", "cancel a", "secret cancel a", "dismiss", "undo",
+    "close",
   ]
   expect for_anyone.size + for_the_master.size == Verb.all.size
   for line in for_anyone { expect parse(player, line) == parse(Viewer.master(), line) }
@@ -46,6 +47,7 @@ test "a slip of the game master's doesn't make a secret public" {
   master = Viewer.master()
   expect parse(master, "secret do party 5m plot") fails Mistake.wrong_operands(:secret)
   expect parse(master, "event 0:30 secret ambush") fails Mistake.misplaced_secret
+  expect parse(master, "interrupt 0:30 secret ambush") fails Mistake.misplaced_secret
   expect parse(master, "start ann 5m Secret poison") fails Mistake.misplaced_secret
 }
 
@@ -56,14 +58,16 @@ const timed_commands: [Str] = [
   "do party ",
   "start ann ",
   "event party+",
+  "interrupt party+",
   "secret start ann ",
   "secret event party+",
+  "secret interrupt party+",
 ]
 
 fn time_in(change: Change) -> Int? {
   match change {
     :act(_, Action { left: span, .. }) | :start(_, span, _) => span
-    :schedule(:after(_, delay), _) => delay
+    :schedule(:after(_, delay), _) | :interrupt(:after(_, delay), _) => delay
     else => none
   }
 }

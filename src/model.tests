@@ -224,6 +224,9 @@ fn describe_news(news: [News]) -> List<Text> {
     :stopped(effect) => "stopped {describe_effect(effect)}"
     :given(giver, effect) => "{giver} gave {describe_effect(effect)}"
     :scheduled(event) => "scheduled {describe_event(event)}"
+    :wound_back(group, now, rest) => "wound {group} back to {now} with {rest.left} to go"
+    :lost(effect) => "lost {describe_effect(effect)}"
+    :regained(effect) => "regained {describe_effect(effect)}"
     :canceled(event) => "canceled {describe_event(event)}"
     :ended(ending) => "ended {describe_ending(ending)}"
     :split(group, leavers, now) => "split {group} {leavers.join(" ")} at {now}"

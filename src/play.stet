@@ -16,6 +16,9 @@ pub type News =
   | stopped(Effect)
   | given(giver: CharacterName, effect: Effect)
   | scheduled(Event)
+  | wound_back(group: GroupName, now: Minute, rest: Action)
+  | lost(Effect)
+  | regained(Effect)
   | canceled(Event)
   | ended(Ending)
   | split(group: GroupName, leavers: List<CharacterName>, now: Minute)
@@ -139,6 +142,7 @@ fn make(edit tale: Story, change: Change) -> List<News> {
       event = Event { label, at: minute_of(tale, time) }
       followed_by(:scheduled(event), tale.schedule(event))
     }
+    :interrupt(time, label) => interrupt(edit tale, Event { label, at: minute_of(tale, time) })
     :cancel(label) => [:canceled(tale.cancel(label))]
     :split(group, leavers) => {
       tale.split(group, leavers)
@@ -158,6 +162,25 @@ fn make(edit tale: Story, change: Change) -> List<News> {
       [:dismissed]
     }
   }
+}
+
+fn interrupt(edit tale: Story, event: Event) -> List<News> {
+  was = copy tale
+  tale.wind_back(event.at)
+  windings = was.groups.keys().flat_map(name => winding_news(was, tale, name))
+  endings = tale.schedule(event)
+  [News.scheduled(event)] + windings + endings.map(ending => News.ended(ending))
+}
+
+// Says what winding back has done to one group, if anything.
+fn winding_news(was: Story, is_now: Story, name: GroupName) -> List<News> {
+  group = is_now.groups[name]
+  if group.now == was.groups[name].now { return [] }
+  rest = group.held else panic("a group that's wound back holds the minutes that it lost")
+  (before, after) = (was.carried_in(name), is_now.carried_in(name))
+  [News.wound_back(name, group.now, rest)]
+    + before.filter(effect => not after.has(effect)).map(effect => News.lost(effect))
+    + after.filter(effect => not before.has(effect)).map(effect => News.regained(effect))
 }
 
 fn followed_by(take cause: News, endings: [Ending]) -> List<News> {

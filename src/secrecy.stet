@@ -46,9 +46,10 @@ pub spec fn is_secret(news: News) -> Bool {
   match news {
     :started(effect) | :stopped(effect) | :given(_, effect) | :ended(:expired(effect)) =>
       effect.label.is_secret
+    :lost(effect) | :regained(effect) => effect.label.is_secret
     :scheduled(event) | :canceled(event) | :ended(:happened(event)) => event.label.is_secret
     :dismissed => true
-    :acted(_, _, _) | :dropped(_, _) | :released(_, _) => false
+    :acted(_, _, _) | :dropped(_, _) | :released(_, _) | :wound_back(_, _, _) => false
     :split(_, _, _) | :joined(_, _, _) | :added(_, _) | :removed(_) => false
   }
 }
@@ -58,7 +59,7 @@ pub spec fn public_news(news: [News]) -> [News] { news.filter(item => not is_sec
 pub spec fn names_a_secret(change: Change) -> Bool {
   match change {
     :start(_, _, label) | :stop(_, label) | :give(_, _, label) => label.is_secret
-    :schedule(_, label) | :cancel(label) => label.is_secret
+    :schedule(_, label) | :interrupt(_, label) | :cancel(label) => label.is_secret
     :act(_, _) | :resume(_) | :drop(_) | :dismiss => false
     :split(_, _) | :join(_, _) | :add(_, _) | :remove(_) => false
   }

@@ -143,6 +143,7 @@ pub type Refusal =
   | nothing_is_held(GroupName)
   | still_waiting(GroupName)
   | already_passed(leader: GroupName, now: Minute)
+  | too_far_back(earliest: Minute)
   | no_such_event
   | no_such_effect(CharacterName)
   | past_the_last_minute
@@ -225,7 +226,7 @@ pub fn Story.waiting_groups(self) -> List<GroupName> {
   @groups.keys().filter(name => @is_waiting(@groups[name]))
 }
 
-fn Story.carried_in(self, group: Str) -> List<Effect> {
+pub fn Story.carried_in(self, group: Str) -> List<Effect> {
   @effects.filter(effect => @characters.get(effect.carrier) == group)
 }
 
@@ -456,6 +457,44 @@ pub fn Story.schedule(edit self, event: Event) -> List<Ending> {
   if @groups[leader].now > event.at { fail Refusal.already_passed(leader, @groups[leader].now) }
   @events.push(event)
   take_reached(edit @events, edit @unsettled, @groups)
+}
+
+// Takes each group that's past this minute back to it, as if an event there had held its action.
+pub fn Story.wind_back(edit self, minute: Minute) {
+  earliest = @earliest_interrupt()
+  if minute < earliest { fail Refusal.too_far_back(earliest) }
+  effects = @effects_at(minute)
+  @groups = @groups_at(minute)
+  @effects = effects
+  @reminders.retain(ending => not is_running_again(ending, effects))
+}
+
+fn Story.groups_at(self, minute: Minute) -> Map<GroupName, Group> {
+  var groups = copy @groups
+  for name, group in @groups {
+    if group.now <= minute { continue }
+    left = group.now - minute + (group.held?.left else 0)
+    groups[name] = Group { now: minute, held: Action { name: @unsettled[name].action_name, left } }
+  }
+
+  groups
+}
+
+fn Story.effects_at(self, minute: Minute) -> List<Effect> {
+  oldest_first(@groups.keys().flat_map(name => @carried_at(name, minute)))
+}
+
+// Returns what a group carried at this minute of its action, or what it has now if it isn't past
+// it.
+fn Story.carried_at(self, name: Str, minute: Minute) -> List<Effect> {
+  if @groups[name].now <= minute { return @carried_in(name) }
+  @unsettled[name].effects.filter(effect => effect.ends > minute)
+}
+
+fn oldest_first(effects: [Effect]) -> List<Effect> { effects.sorted_by(effect => effect.serial) }
+
+fn is_running_again(ending: Ending, effects: [Effect]) -> Bool {
+  ending is :expired(effect) and effects.has(effect)
 }
 
 // Of several events with this name, it cancels the one that was scheduled first.

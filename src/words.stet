@@ -87,6 +87,11 @@ fn news_line(news: News, viewer: Viewer) -> Text? {
     :given(giver, effect) =>
       "{giver}'s {try effect.label.shown_to(viewer)} passes to {effect.carrier}."
     :scheduled(event) => coming_line(event, viewer)
+    :wound_back(group, now, rest) =>
+      "{group} is wound back to {minute_text(now)}, with {rest_of(rest)} to go."
+    :lost(effect) => "{try effect_name(effect, viewer)} is taken back."
+    :regained(effect) =>
+      "{try effect_name(effect, viewer)} is back, and lasts until {minute_text(effect.ends)}."
     :canceled(event) => "Called off for {minute_text(event.at)}: {try event.label.shown_to(viewer)}"
     :ended(ending) => ending_line(ending, viewer)
     :split(group, leavers, now) => "{group} splits off at {minute_text(now)}: {leavers.join(", ")}."
@@ -153,6 +158,7 @@ pub fn explain_refusal(refusal: Refusal) -> Text {
     :still_waiting(group) => "{group} has to wait for the other groups to catch up"
     :already_passed(leader, now) =>
       "{leader} has already reached {minute_text(now)}, so an event can't come before that"
+    :too_far_back(earliest) => "a group can't be wound back that far, so an interrupt can't come before {minute_text(earliest)}"
     :no_such_event => "no such event is coming"
     :no_such_effect(carrier) => "{carrier} carries nothing by that name"
     :past_the_last_minute => "the story can't run for more than a million days"
