@@ -31,6 +31,7 @@
 - A group with a held action can't start another. If it splits, the action stays with those who remain.
 - An effect that runs out doesn't stop an action. Each timer that runs out is announced once: effects first, soonest first, and then events. One that an interrupt brings back is announced again when it runs out again.
 - An event may be set at the leading group's own minute. If every group is there, it happens at once. `event` refuses an earlier one, and names that minute.
+- If an interrupt takes every group to the minute at which an action began, that action is held whole, as the ticket's cases have it. So rule 10 takes the event as still to come when the action begins, where a real `event` at that minute would have happened at once.
 - In a WHEN, `GROUP+0m` is that group's own minute, before anything is wound back. So are `+0h` and `+0d`.
 - An interrupt's news begins with its `Coming at` line. Then each group that's wound back, in the order of `status`, gets a line, one for each effect that a character loses, and one for each that one regains, oldest first within each kind. The event's own lines come last, if it happens at once.
 - An effect that's back with its giver is both lost and regained. So is one that was stopped and started afresh, even with the same name and end. One that was handed over and handed back gets no line.

@@ -2,7 +2,7 @@
 import io
 import net
 import tasks
-import ./steps { Step }
+import ./steps { Step, Time, Timer }
 import server/scenarios {
   CommandResult, HostProcess, becomes_true, main_host, run_command, start_command,
 }
@@ -372,7 +372,8 @@ test "players are sent the same, whatever the secret timers are called" (later: 
     with scenarios {
   set_time_limit(120s)
   scenarios.run(main, autostart: false, () => {
-    session = steps.opening + later
+    interrupted = steps.under_way + [Step.interrupt_at(1, :secret_poison)]
+    session = each(steps.opening + later, interrupted + later)
     heard = overheard("one", session, "poison")
     expect heard == overheard("two", session, "the lich's curse")
     expect heard.contains("torch")
@@ -382,9 +383,8 @@ test "players are sent the same, whatever the secret timers are called" (later: 
 }
 
 // One campaign never gets the steps that are about a secret effect, or the undo of one.
-fn expect_secret_effects_to_go_unnoticed(later: [Step]) {
+fn expect_secret_effects_to_go_unnoticed(session: [Step]) {
   scenarios.run(main, autostart: false, () => {
-    session = steps.opening + later
     var cursed = Campaign.start("one"), plain = Campaign.start("two"), accepted = List<Step>()
     for step in session {
       was_accepted = cursed.send(step)
@@ -404,12 +404,20 @@ fn expect_secret_effects_to_go_unnoticed(later: [Step]) {
 test "players are sent the same, whether or not there are secret effects" (later: List<Step>)
     with scenarios {
   set_time_limit(120s)
-  expect_secret_effects_to_go_unnoticed(later)
+  expect_secret_effects_to_go_unnoticed(steps.opening + later)
+}
+
+test "nor does an interrupt show them one" (minute: Time, timer: Timer, later: List<Step>)
+    with scenarios {
+  set_time_limit(120s)
+  expect_secret_effects_to_go_unnoticed(
+    steps.under_way + [Step.interrupt_at(minute, timer)] + later
+  )
 }
 
 test "players can't tell a secret effect from how far undo goes back" with scenarios {
   filler = each(Step.dismiss, Step.start(:cy, 1, :lamp))
-  expect_secret_effects_to_go_unnoticed(List.filled(each(94, 97), filler))
+  expect_secret_effects_to_go_unnoticed(steps.opening + List.filled(each(94, 97), filler))
 }
 
 test "a terminal that stops reading is cut off, and holds nobody up" with scenarios {

@@ -5,21 +5,22 @@ import system { FakeDisk }
 import ./label { Label }
 import ./play { News }
 import ./session { Session }
-import ./steps { Hero, Step, Team, Timer }
-import ./story { Effect, Ending, Event, Story }
+import ./steps { Hero, Length, Step, Team, Time, Timer }
+import ./story { Action, Effect, Ending, Event, Group, Story }
 import ./viewer { Viewer }
 
 with Fs, Disk, FileInfo, FileControl = FakeDisk.new()
 
-data Countdown { hero: Hero, timer: Timer, left: Int }
+data Countdown { birth: Int, hero: Hero, timer: Timer, left: Int }
 data Progress { clock: Int = 0, to_go: Int = 0, was_released: Bool = false }
 
 data Model {
   teams: Map<Team, Progress> = Map.of_pairs([(Team.party, Progress {})]),  // oldest first
   heroes: Map<Hero, Team> = Map(),
   countdowns: List<Countdown> = [],
+  births: Int = 0,
   events: List<(Int, Timer)> = [],
-  reminders: List<Text> = [],
+  reminders: List<(Text, Int?)> = [],  // with the birth of each that was a countdown
   // What each team carried at each minute of its latest action, until that's settled.
   trails: Map<Team, Map<Int, List<Countdown>>> = Map(),
   news: List<Text> = [],  // of the step that led here
@@ -37,7 +38,7 @@ fn Model.after(take self, step: Step) -> Model? {
 
   for (minute, timer) in copy @events {
     if @are_all_at(minute) {
-      @announce_end(timer, "{timer} at {minute}")
+      @announce_end(timer, "{timer} at {minute}", none)
       @trails.clear()
     }
   }
@@ -104,7 +105,8 @@ fn Model.take_step(edit self, step: Step) -> Text? {
     }
     :start(hero, left, timer) => {
       if not @heroes.has(hero) { return none }
-      countdown = Countdown { hero, timer, left }
+      @births += 1
+      countdown = Countdown { birth: @births, hero, timer, left }
       @countdowns.push(countdown)
       "started {@describe(countdown)}"
     }
@@ -120,6 +122,8 @@ fn Model.take_step(edit self, step: Step) -> Text? {
     }
     :event(team, delay, timer) => @schedule((try @teams.get(team)).clock + delay, timer)
     :event_at(minute, timer) => @schedule(minute, timer)
+    :interrupt(team, delay, timer) => @interrupt((try @teams.get(team)).clock + delay, timer)
+    :interrupt_at(minute, timer) => @interrupt(minute, timer)
     :cancel(timer) => {
       (minute, _) = @events.remove(try @events.find_where(event => event.1 == timer))
       "canceled {timer} at {minute}"
@@ -138,6 +142,33 @@ fn Model.schedule(edit self, minute: Int, timer: Timer) -> Text? {
   "scheduled {timer} at {minute}"
 }
 
+fn Model.interrupt(edit self, minute: Int, timer: Timer) -> Text? {
+  if not @can_all_get_to(minute) { return none }
+  for team in @teams.keys() {
+    if @teams[team].clock > minute { @wind_back(team, minute) }
+  }
+
+  @schedule(minute, timer)
+}
+
+fn Model.wind_back(edit self, team: Team, minute: Int) {
+  (had, has) = (@carried_by(team), copy @trails[team][minute])
+  losses = lacking(had, from: has).map(countdown => "lost {@describe(countdown)}")
+  to_go = @teams[team].to_go + @teams[team].clock - minute
+  @teams[team] = Progress { clock: minute, to_go }
+  @countdowns = (lacking(@countdowns, from: had) + has).sorted_by(countdown => countdown.birth)
+  @reminders.retain(reminder => not has.any(countdown => countdown.birth == reminder.1))
+  gains = lacking(has, from: had).map(countdown => "regained {@describe(countdown)}")
+  @news += ["wound {team} back to {minute} with {to_go} to go"] + losses + gains
+}
+
+// Returns those countdowns that aren't in the same hands in the other list.
+fn lacking(countdowns: [Countdown], from: [Countdown]) -> List<Countdown> {
+  countdowns.filter(
+    one => not from.any(other => (other.birth, other.hero) == (one.birth, one.hero))
+  )
+}
+
 fn Model.run(edit self, team: Team) -> Text {
   length = @teams[team].to_go
   @teams[team].was_released = false
@@ -150,7 +181,7 @@ fn Model.run(edit self, team: Team) -> Text {
     }
 
     for countdown in @countdowns.filter(countdown => countdown.left == 0) {
-      @announce_end(countdown.timer, @describe(countdown))
+      @announce_end(countdown.timer, @describe(countdown), countdown.birth)
     }
 
     @countdowns.retain(countdown => countdown.left > 0)
@@ -170,9 +201,9 @@ fn Model.can_all_get_to(self, minute: Int) -> Bool {
   )
 }
 
-fn Model.announce_end(edit self, timer: Timer, description: Text) {
+fn Model.announce_end(edit self, timer: Timer, description: Text, birth: Int?) {
   @news.push("ended {description}")
-  if timer is :secret_poison { @reminders.push(description) }
+  if timer is :secret_poison { @reminders.push((description, birth)) }
 }
 
 fn Model.has_public_news(self) -> Bool {
@@ -248,7 +279,8 @@ fn compare(tale: Story, model: Model) {
   expect serials == Set.of(serials).keys().sorted()
   expect tale.events.map(event => describe_event(event))
     == model.events.map(event => "{event.1} at {event.0}")
-  expect tale.reminders.map(ending => describe_ending(ending)) == model.reminders
+  expect tale.reminders.map(ending => describe_ending(ending))
+    == model.reminders.map(reminder => reminder.0)
 
   earliest = tale.earliest_interrupt()
   expect model.can_all_get_to(earliest) and not model.can_all_get_to(earliest - 1)
@@ -261,9 +293,10 @@ fn open_session() -> Session {
   Session.open(io.Folder.open_to_edit(".")) catch e { panic("{e}") }
 }
 
-test "the story and its news agree with the model, and so does its file" (later: List<Step>) {
+fn expect_to_agree(session: [Step]) {
+  Fs.files.clear()
   var evening = open_session(), model = Model {}, past = List<Model>()
-  for step in steps.opening + later {
+  for step in session {
     outcome = evening.carry_out(Viewer.master(), step.line())
     if step is :undo {
       if past.pop() is some(earlier) {
@@ -286,4 +319,66 @@ test "the story and its news agree with the model, and so does its file" (later:
     compare(open_session().story, model)
     expect open_session().story == evening.story
   }
+}
+
+test "the story and its news agree with the model, and so does its file" (later: List<Step>) {
+  expect_to_agree(steps.opening + later)
+}
+
+test "they agree when actions under way are interrupted" (
+  before: List<Step>,
+  minute: Time,
+  timer: Timer,
+  later: List<Step>,
+) {
+  expect_to_agree(steps.under_way + before + [Step.interrupt_at(minute, timer)] + later)
+}
+
+// Returns the story that the game master's steps lead to. Any that's refused changes nothing.
+fn story_after(session: [Step]) -> Story {
+  Fs.files.clear()
+  var evening = open_session()
+  for step in session { _ = evening.carry_out(Viewer.master(), step.line()) }
+  evening.story
+}
+
+type Handling = start(Hero, Length, Timer) | stop(Hero, Timer) | give(Hero, Hero, Timer)
+
+fn Handling.step(self) -> Step {
+  match self {
+    :start(hero, length, timer) => :start(hero, length, timer)
+    :stop(hero, timer) => :stop(hero, timer)
+    :give(giver, receiver, timer) => :give(giver, receiver, timer)
+  }
+}
+
+// This needs no model. It plays the same action both ways round.
+test "a group that's wound back is as if the event had been set before its action" (
+  before: List<Handling>,
+  since: List<Handling>,
+) {
+  var setup: List<Step> = [:add(:party, :ann), :add(:party, :bo), :add(:party, :cy)]
+  has_straggler = each(false, true)
+  if has_straggler { setup.push(:split(:scouts, :cy)) }
+  setup += before.map(handling => handling.step()) + [Step.act(:party, 1)]
+  action = Step.act(:party, 4)
+  minute: Time = each(1, 2, 3, 4)
+
+  // Scouts isn't wound back, so what cy does there would stand.
+  meddling = since
+    .map(handling => handling.step())
+    .filter(step => not (has_straggler and step.line().contains(" cy ")))
+  wound = story_after(setup + [action] + meddling + [Step.interrupt_at(minute, :lamp)])
+
+  // If every group is there already, the event would have come and gone before the action began.
+  // The action is held whole all the same.
+  holds_nothing = minute == 1 and not has_straggler
+  setup.push(:event_at(minute, :lamp))
+  if not holds_nothing { setup.push(action) }
+  foreseen = story_after(setup)
+  expect wound.groups["party"]
+    == Group { now: minute, held: Action { name: "dig", left: 5 - minute } }
+  expect holds_nothing or wound.groups == foreseen.groups
+  expect wound.effects == foreseen.effects
+  expect wound.events == foreseen.events and wound.reminders == foreseen.reminders
 }

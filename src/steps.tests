@@ -20,6 +20,8 @@ pub type Step =
   | give(Hero, Hero, Timer)
   | event(Team, Delay, Timer)
   | event_at(Time, Timer)
+  | interrupt(Team, Delay, Timer)
+  | interrupt_at(Time, Timer)
   | cancel(Timer)
   | dismiss
   | undo
@@ -33,6 +35,28 @@ pub const opening: [Step] = [
   :start(:bo, 3, :secret_poison),
   :split(:scouts, :ann),
   :event(:party, 3, :secret_poison),
+]
+
+// Drawn steps seldom give an interrupt much to wind back. After these, party is at 0:03 and scouts
+// at 0:02, both can go back to 0:00, and effects have run out, stopped, started and changed hands.
+pub const under_way: [Step] = [
+  :add(:party, :ann),
+  :add(:party, :bo),
+  :add(:party, :cy),
+  :split(:scouts, :ann),
+  :start(:bo, 3, :torch),
+  :start(:ann, 4, :torch),
+  :start(:cy, 2, :secret_poison),
+  :start(:ann, 2, :lamp),
+  :start(:cy, 4, :torch),
+  :start(:bo, 4, :secret_poison),
+  :start(:bo, 4, :lamp),
+  :act(:party, 3),
+  :act(:scouts, 2),
+  :give(:cy, :bo, :torch),
+  :stop(:bo, :lamp),
+  :start(:bo, 1, :lamp),
+  :start(:cy, 3, :secret_poison),
 ]
 
 pub fn Step.line(self, secret_name: Str = "poison") -> Text {
@@ -49,6 +73,8 @@ pub fn Step.line(self, secret_name: Str = "poison") -> Text {
     :give(giver, receiver, timer) => timer.line("give {giver} {receiver}", secret_name)
     :event(team, delay, timer) => timer.line("event {team}+{delay}m", secret_name)
     :event_at(minute, timer) => timer.line("event 0:0{minute}", secret_name)
+    :interrupt(team, delay, timer) => timer.line("interrupt {team}+{delay}m", secret_name)
+    :interrupt_at(minute, timer) => timer.line("interrupt 0:0{minute}", secret_name)
     :cancel(timer) => timer.line("cancel", secret_name)
     :dismiss => "dismiss"
     :undo => "undo"
@@ -61,6 +87,7 @@ pub fn Step.is_about_a_secret_effect(self) -> Bool {
 
 pub fn Step.is_the_masters(self) -> Bool {
   self is :add(_, _) | :remove(_) | :cancel(_) | :dismiss | :undo
+    or self is :interrupt(_, _, _) | :interrupt_at(_, _)
     or self is :event(_, _, :secret_poison) | :event_at(_, :secret_poison)
     or @is_about_a_secret_effect()
 }
