@@ -651,3 +651,92 @@ test "a new name can't have an invisible character" with scenarios {
     expect first_line_of("master camp add party zoë 李") == "party gains zoë, 李."
   })
 }
+
+fn as_master(lines: Str) -> Text { run_command("master camp", input: "{lines}\n").stdout }
+
+const split_party = "add party ann bo cy\nsplit scouts cy"
+
+test "players hear a secret interrupt's winding back, and nothing of its secrets" with scenarios {
+  with_daemon(_ => {
+    _ = as_master(split_party)
+    listener = start_command("play camp")
+    scenarios.wait(1s)
+    is_cursed = each(true, false)
+    if is_cursed {
+      _ = as_master("secret start ann 5m charm\nsecret start bo 20m poison")
+    }
+
+    _ = as_master("do party 30m search")
+    if is_cursed {
+      _ = as_master("secret start ann 1h curse")
+      expect as_master("status").count("Reminder") == 2
+    }
+
+    answer = as_master("secret interrupt 0:10 ambush")
+    if is_cursed {
+      expect answer == """
+        Coming at 0:10: ambush [secret]
+        party is wound back to 0:10, with 20m of "search" to go.
+        ann's curse [secret] is taken back.
+        bo's poison [secret] is back, and lasts until 0:20.
+        Next to play is scouts, at 0:00.
+
+        """
+      expect as_master("status").lines().filter(line => line.starts_with("Reminder"))
+        == ["Reminder: ann's charm [secret] runs out at 0:05."]
+    }
+
+    scenarios.wait(1s)
+    expect listener.stdout() == """
+      * party spends 30m on "search", and is at 0:30.
+      * Next to play is scouts, at 0:00.
+      * party is wound back to 0:10, with 20m of "search" to go.
+      * Next to play is scouts, at 0:00.
+
+      """
+  })
+}
+
+test "an action can still be wound back after a crash or a close" with scenarios {
+  with_daemon(process => {
+    _ = as_master("{split_party}\nstart ann 15m torch\ndo party 30m search")
+    if each(true, false) { process.signal(:kill) } else { _ = as_master("close") }
+    _ = process.wait_for_exit(5s)
+    _ = start_daemon()
+    expect as_master("interrupt 0:05 roar").contains("party is wound back to 0:05")
+    expect as_master("status").contains("ann: torch (10m left)")
+  })
+}
+
+// The version before `interrupt` saved this, after the same commands.
+const settled_campaign = `{"groups":{"party":{"now":30},"scouts":{"now":0}},"characters":{"ann":"party","bo":"party","cy":"scouts"},"events":[],"effects":[],"reminders":[]}`
+
+test "a campaign that an earlier version saved opens with its actions settled" with scenarios {
+  with_daemon(process => {
+    _ = as_master("close")
+    expect process.wait_for_exit(5s) == 0
+    scenarios.write_file("camp/private/story.json", settled_campaign)
+    _ = start_daemon()
+    expect as_master("interrupt 0:05 roar")
+      == "refused: a group can't be wound back that far, so an interrupt can't come before 0:30\n"
+    _ = as_master("do party 10m walk")
+    expect as_master("interrupt 0:35 roar")
+      .contains(`party is wound back to 0:35, with 5m of "walk" to go.`)
+  })
+}
+
+test "an interrupt that races with an action leaves it held, whichever is first" with scenarios {
+  with_daemon(_ => {
+    _ = as_master("{split_party}\nstart ann 15m torch")
+    _ = simulate(only: [], () => tasks.map_index(2, at => if at == 0 {
+      exchange("do party 30m search\n")
+    } else {
+      exchange("interrupt 0:05 roar\n", "camp/private/master.sock")
+    }))
+
+    expect as_master("status").starts_with("""
+      party is at 0:05, waiting for the others, with 25m of "search" to go
+        ann: torch (10m left)
+      """)
+  })
+}

@@ -687,3 +687,24 @@ test "an effect that's back is as old as it ever was, even beside another group'
     Next to play is party, at 0:10.
     """)
 }
+
+test "an effect that only looks the same is another one, and one that was handed back isn't" {
+  setup: [Str] = [
+    "split scouts cy",
+    "start ann 1h torch",
+    "start bo 1h lamp",
+    "do party 30m search",
+    "stop ann torch",
+    "start ann 30m torch",
+    "give bo ann lamp",
+    "give ann bo lamp",
+  ]
+  replay(setup, """
+    GM> interrupt 0:10 roar
+    Coming at 0:10: roar
+    party is wound back to 0:10, with 20m of "search" to go.
+    ann's torch is taken back.
+    ann's torch is back, and lasts until 1:00.
+    Next to play is scouts, at 0:00.
+    """)
+}
