@@ -88,7 +88,7 @@ There are limits to how far back it goes:
 - A group that has just split off has nothing to wind back.
 - What could be wound back before a `close` or a crash still can be afterward. But a campaign that was saved before there was an `interrupt` opens with its actions settled.
 
-If any group can't get back to WHEN, the whole command is refused, and the refusal names the earliest minute that would do.
+If any group can't get back to WHEN, the whole command is refused, and the refusal names the earliest minute that would do. It's also refused if it would leave more than 1,000 public timers running.
 
 ## Who can connect
 Anyone who can enter the campaign's folder can use `players.sock`. A new folder is open to its owner and its group, so `chgrp` it to a group that the players are in, and `chmod g+rx` it if your umask is 077. The master's socket and the saved story are in `private/`, for the daemon's own user alone. **Players who share the game master's Unix account can read the secrets,** so give them another.

@@ -90,11 +90,12 @@ fn plan_change(tale: Story, change: Change) -> Plan {
     return :refuse(words.explain_refusal(refusal))
   }
 
-  if draft.public_timer_count() > max_public_timers {
+  if draft.public_timer_count() <= max_public_timers { return :change(draft, news) }
+  if tale.public_timer_count() >= max_public_timers {
     return :refuse("{max_public_timers} timers are running already")
   }
 
-  :change(draft, news)
+  :refuse("with those that would be back, more than {max_public_timers} timers would be running")
 }
 
 spec fn has_followed(planned: Plan, outcome: Outcome, was: Story, is_now: Story) -> Bool {

@@ -55,6 +55,20 @@ echo "secret event 9:00 one more" | master > /dev/null
 expect_same "$(play do party 1h rest | grep -c 'runs out at 2:00')" 1000
 expect_same "$(master undo | grep -c 'runs out at 2:00')" 1001
 
+# The largest interrupt takes them all away, and brings as many back. Scouts stays behind, so the
+# event has to wait, and is one more timer unless it's secret.
+play split scouts ann > /dev/null
+play do party 1h rest > /dev/null
+yes "start bo 1h $name" | head -n 1000 | play > /dev/null
+expect_same "$(master interrupt 1:30 roar | head -n 1)" "refused: 1000 timers are running already"
+echo "secret interrupt 1:30 roar" | master > news
+expect_same "$(grep -c 'is taken back' news) $(grep -c 'is back, and lasts until 2:00' news)" \
+  "1000 1000"
+expect_same "$(master undo | grep -c "^Taken back: bo's")" 2000
+expect_same "$(play do party 1h rest | grep -c 'runs out at 3:00')" 1000
+expect_same "$(master interrupt 2:30 roar | head -n 1)" \
+  "refused: with those that would be back, more than 1000 timers would be running"
+
 kill -TERM "$daemon"
 wait "$daemon"
 daemon=
