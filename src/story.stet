@@ -54,21 +54,21 @@ pub type Story {
   // There's always time to finish a held action.
   claim every _, group in @groups { group.now + (group.held?.left else 0) <= last_minute }
 
-  // Only an action moves a clock, whether it's a group's or a character's.
-  claim every method except [act, resume, advance] {
+  // Only an action or a winding back moves a clock, whether it's a group's or a character's.
+  claim every method except [act, resume, advance, wind_back] {
     every name, group in old @groups { not @groups.has(name) or @groups[name].now == group.now }
   }
-  claim every method except [act, resume, advance] {
+  claim every method except [act, resume, advance, wind_back] {
     every character, _ in old @characters {
       not @characters.has(character) or @clock_of(character) == (old self).clock_of(character)
     }
   }
 
-  // A held action stays whole until it's resumed or dropped, or its group ends.
-  claim every method except [resume, advance, drop_action, remove_character] {
+  // A held action stays whole until it's resumed, dropped or wound back, or its group ends.
+  claim every method except [resume, advance, wind_back, drop_action, remove_character] {
     every name, group in old @groups { group.held is none or @groups.get(name) == group }
   }
-  claim every method except [act, resume, advance] {
+  claim every method except [act, resume, advance, wind_back] {
     every name, group in @groups { group.held is none or (old @groups).get(name) == group }
   }
 
@@ -103,12 +103,12 @@ pub type Story {
 
   // No effect outlasts its time, and none runs out early.
   claim every effect in @effects { @clock_of(effect.carrier) is some(now) and now < effect.ends }
-  claim every method except [stop_effect, give_effect, remove_character] {
+  claim every method except [stop_effect, give_effect, remove_character, wind_back] {
     every effect in old @effects {
       @effects.has(effect) or @clock_of(effect.carrier) is some(now) and now >= effect.ends
     }
   }
-  claim every method except [start_effect, give_effect] {
+  claim every method except [start_effect, give_effect, wind_back] {
     every effect in @effects { (old @effects).has(effect) }
   }
 
@@ -122,6 +122,30 @@ pub type Story {
   // allow(slow-guard): each effect in the file is looked at once.
   claim every name, stint in @unsettled {
     every effect in stint.effects { @characters.get(effect.carrier) == name }
+  }
+
+  // What's kept of an action stays as it was until the action is settled, or the next one begins.
+  claim every method except [act, resume, advance] {
+    every name, stint in @unsettled { (old @unsettled).get(name) == stint }
+  }
+
+  // An action is settled once its group gains or loses a member.
+  claim every method {
+    every name, _ in @unsettled {
+      every character: Text {
+        (@characters.get(character) == name) == ((old @characters).get(character) == name)
+      }
+    }
+  }
+
+  // Once an event has happened, no later change takes a group back before it.
+  claim every method except [cancel] {
+    every event in old @events { @events.has(event) or @is_settled_up_to(event.at) }
+  }
+  claim every method {
+    every minute: Int {
+      not (old self).is_settled_up_to(minute) or @is_settled_up_to(minute)
+    }
   }
 
   // A change that's refused leaves the story as it was.
@@ -233,8 +257,22 @@ pub fn Story.carried_in(self, group: Str) -> List<Effect> {
 // Returns the earliest minute that a group can be wound back to, which may be its own.
 fn Story.floor_of(self, name: Str) -> Minute { @unsettled.get(name)?.began else @groups[name].now }
 
-// Returns the earliest minute that no group is stuck beyond.
+// Every group has reached this minute, and none can be wound back to before it.
+spec fn Story.is_settled_up_to(self, minute: Int) -> Bool {
+  (every _, group in @groups { minute <= group.now })
+    and every _, stint in @unsettled { minute <= stint.began }
+}
+
+// Each group that's past this minute got there by an action that's unsettled.
+pub spec fn Story.can_wind_back_to(self, minute: Int) -> Bool {
+  every name, group in @groups {
+    group.now <= minute or @unsettled.get(name) is some(stint) and stint.began <= minute
+  }
+}
+
 pub fn Story.earliest_interrupt(self) -> Minute {
+  claim every minute: Int { @can_wind_back_to(minute) == (minute >= result) }
+
   @groups.keys().map(name => @floor_of(name)).max() else panic("a story always has a group")
 }
 
@@ -286,6 +324,7 @@ pub fn Story.act(edit self, name: Str, action: Action) -> List<Ending> {
       and group.held is none
       and group.now + action.left <= last_minute)
   claim if succeeds { has_advanced(old self, self, name, action) }
+  claim if succeeds { has_kept(old self, self, name, action) }
   claim if succeeds { lists_what_ended(result, old self, self) }
 
   if @group(name).held is not none { fail Refusal.has_held_action(name) }
@@ -299,7 +338,9 @@ pub fn Story.resume(edit self, name: Str) -> List<Ending> {
       and group.held is not none
       and every event in @events { event.at != group.now })
   claim if succeeds {
-    (old @groups)[name].held is some(action) and has_advanced(old self, self, name, action)
+    (old @groups)[name].held is some(action)
+      and has_advanced(old self, self, name, action)
+      and has_kept(old self, self, name, action)
   }
 
   claim if succeeds { lists_what_ended(result, old self, self) }
@@ -338,6 +379,19 @@ spec fn has_advanced(was: Story, is_now: Story, name: Str, action: Action) -> Bo
     and every other, group in was.groups { other == name or is_now.groups.get(other) == group }
 }
 
+// Unless an event has just happened, the action is unsettled, with the minute and the effects that
+// the group began it with, and the other groups' actions are as they were.
+spec fn has_kept(was: Story, is_now: Story, name: Str, action: Action) -> Bool {
+  if is_now.events.size < was.events.size { return is_now.unsettled.size == 0 }
+  stint = is_now.unsettled.get(name) else return false
+  stint.action_name == action.name
+    and was.groups.get(name)?.now == stint.began
+    and stint.effects == was.effects.filter(effect => was.characters.get(effect.carrier) == name)
+    and every other: Text {
+      other == name or is_now.unsettled.get(other) == was.unsettled.get(other)
+    }
+}
+
 // Each timer that has left the story is in the list, once, and no other is. Two timers may be alike
 // in every way, so this counts them.
 spec fn lists_what_ended(endings: [Ending], was: Story, is_now: Story) -> Bool {
@@ -353,6 +407,7 @@ spec fn lists_what_ended(endings: [Ending], was: Story, is_now: Story) -> Bool {
 fn Story.advance(edit self, name: Str, action: Action) -> List<Ending> {
   claim if succeeds { lists_what_ended(result, old self, self) }
   claim if succeeds { has_passed_time(old self, self, name, action) }
+  claim if succeeds { has_kept(old self, self, name, action) }
   claim if succeeds { result == (old self).endings_by(@groups) }
   claim if fails and @groups.has(name) { fails Refusal.past_the_last_minute }
 
@@ -409,11 +464,11 @@ fn take_expired(
 
 // Effects that end together stay in the order that they were started in.
 fn soonest_first(effects: [Effect]) -> List<Effect> {
-  claim result == insertion_sorted(effects)
+  claim result == insertion_sorted(effects, effect => effect.ends)
   claim is_permutation(result, effects)
 
   sorted = effects.sorted_by(effect => effect.ends)
-  proof only_stable_order(sorted, effects)
+  proof only_stable_order(sorted, effects, effect => effect.ends)
   sorted
 }
 
@@ -429,6 +484,11 @@ fn take_reached(
 
   claim every ending in result { ending is :happened(_) }
   claim events == still_coming(old events, groups) and result == happenings(old events, groups)
+  claim if events.size < old events.size {
+    unsettled.size == 0
+  } else {
+    identical(unsettled, old unsettled)
+  }
 
   reached = events.filter(event => groups.all((_, group) => group.now >= event.at))
   events.retain(event => groups.any((_, group) => group.now < event.at))
@@ -442,6 +502,7 @@ pub fn Story.schedule(edit self, event: Event) -> List<Ending> {
     @events.has(event) or every _, group in @groups { group.now == event.at }
   }
 
+  claim if succeeds { @events.has(event) or @is_settled_up_to(event.at) }
   claim if succeeds {
     every other: Event {
       result.count_of(:happened(other))
@@ -461,6 +522,17 @@ pub fn Story.schedule(edit self, event: Event) -> List<Ending> {
 
 // Takes each group that's past this minute back to it, as if an event there had held its action.
 pub fn Story.wind_back(edit self, minute: Minute) {
+  claim succeeds == (old self).can_wind_back_to(minute)
+  claim if fails {
+    fails Refusal.too_far_back(named) and named == (old self).earliest_interrupt()
+  }
+
+  claim if succeeds { have_wound_back(old self, @groups, minute) }
+  claim if succeeds { carry_as_at(old self, @effects, minute) }
+  claim @events == old @events and identical(@unsettled, old @unsettled)
+  claim if succeeds { @reminders == still_over(old @reminders, @effects) }
+  claim if succeeds { has_gone_back(old self, self, minute) }
+
   earliest = @earliest_interrupt()
   if minute < earliest { fail Refusal.too_far_back(earliest) }
   effects = @effects_at(minute)
@@ -469,9 +541,111 @@ pub fn Story.wind_back(edit self, minute: Minute) {
   @reminders.retain(ending => not is_running_again(ending, effects))
 }
 
+spec fn have_wound_back(was: Story, groups: Map<GroupName, Group>, minute: Int) -> Bool {
+  groups.keys() == was.groups.keys()
+    and every name, group in groups { has_wound_back(was, name, group, minute) }
+}
+
+// If the group was past the minute, it's now there, and holds the time that it lost as well as any
+// that it held. Otherwise it's as it was.
+spec fn has_wound_back(was: Story, name: Str, end: Group, minute: Int) -> Bool {
+  start = was.groups.get(name) else return false
+  if start.now <= minute { return end == start }
+  end.now == minute
+    and end.held is some(rest)
+    and minute + rest.left == start.now + (start.held?.left else 0)
+    and was.unsettled.get(name)?.action_name == rest.name
+}
+
+// A character who was past the minute has just the effects that they began the action with, and
+// that last beyond that minute. Any other has just what they had.
+spec fn carry_as_at(was: Story, effects: [Effect], minute: Int) -> Bool {
+  every effect: Effect { effects.count_of(effect) == was.count_at(effect, minute) }
+}
+
+spec fn Story.count_at(self, effect: Effect, minute: Int) -> Int {
+  name = @characters.get(effect.carrier) else return 0
+  if @groups[name].now <= minute { return @effects.count_of(effect) }
+  stint = @unsettled.get(name) else return 0
+  if effect.ends > minute { stint.effects.count_of(effect) } else { 0 }
+}
+
+// A group that's wound back is as if the event had been waiting when its action began. `later` is
+// any story in which it has the same clock, members and action, whatever became of its effects
+// since. Nothing calls this. It's here to be proved.
+pub fn winding_back_is_like_waiting(
+  tale: Story,
+  name: Str,
+  action: Action,
+  later: Story,
+  event: Event,
+) -> ProofOnly<Bool> fails nothing {
+  claim result
+
+  var acted = copy tale, wound = copy later, warned = copy tale
+  _ = acted.act(name, action) catch _ { return proof_only(true) }
+  _ = warned.schedule(event) catch _ { return proof_only(true) }
+  wound.wind_back(event.at) catch _ { return proof_only(true) }
+  is_comparable = warned.events.has(event)
+    and acted.groups[name].now > event.at
+    and later.groups.get(name) == acted.groups.get(name)
+    and later.unsettled.get(name) == acted.unsettled.get(name)
+    and later.characters == acted.characters
+  if not is_comparable { return proof_only(true) }
+
+  var waited = copy warned
+  _ = waited.act(name, action) catch _ { return proof_only(false) }
+  prove every other in tale.events { other.at > event.at }
+  prove every other in warned.events { other.at >= event.at }
+  prove warned.groups.get(name) == tale.groups.get(name)
+  prove waited.groups[name].now == event.at
+  prove later.unsettled.has(name)
+  prove has_wound_back(later, name, wound.groups[name], event.at)
+  prove wound.groups.get(name) == waited.groups.get(name)
+  prove later.unsettled[name].effects == tale.load_of(name)
+  prove waited.effects == still_running(tale.effects, tale.characters, waited.groups)
+  prove every effect: Effect {
+    if tale.characters.get(effect.carrier) == name {
+      wound.effects.count_of(effect)
+        == if effect.ends > event.at { tale.effects.count_of(effect) } else { 0 }
+    }
+  }
+
+  prove every effect: Effect {
+    if tale.characters.get(effect.carrier) == name {
+      waited.effects.count_of(effect)
+        == if effect.ends > event.at { tale.effects.count_of(effect) } else { 0 }
+    }
+  }
+
+  proof_only(
+    wound.groups.get(name) == waited.groups.get(name) and every effect: Effect {
+      tale.characters.get(effect.carrier) != name
+        or wound.effects.count_of(effect) == waited.effects.count_of(effect)
+    }
+  )
+}
+
 fn Story.groups_at(self, minute: Minute) -> Map<GroupName, Group> {
+  proved require @can_wind_back_to(minute)
+  claim have_wound_back(self, result, minute)
+  claim identical(result, @wound_groups(@groups.keys(), minute))
+
+  names = @groups.keys()
   var groups = copy @groups
-  for name, group in @groups {
+  for at, name in names {
+    invariant identical(groups, @wound_groups(names[..at], minute))
+    invariant groups.keys() == names
+    invariant every other, start in @groups {
+      groups.get(other) is some(end)
+        and if names[..at].has(other) {
+          has_wound_back(self, other, end, minute)
+        } else {
+          end == start
+        }
+    }
+
+    group = @groups[name]
     if group.now <= minute { continue }
     left = group.now - minute + (group.held?.left else 0)
     groups[name] = Group { now: minute, held: Action { name: @unsettled[name].action_name, left } }
@@ -481,17 +655,47 @@ fn Story.groups_at(self, minute: Minute) -> Map<GroupName, Group> {
 }
 
 fn Story.effects_at(self, minute: Minute) -> List<Effect> {
-  oldest_first(@groups.keys().flat_map(name => @carried_at(name, minute)))
+  proved require @can_wind_back_to(minute)
+  claim carry_as_at(self, result, minute)
+  claim result == insertion_sorted(@loads_at(minute), effect => rank(effect))
+
+  carried = @groups.keys().flat_map(name => @carried_at(name, minute))
+  proof flat_map_same(
+    @groups.keys(),
+    name => @carried_at(name, minute),
+    @groups.keys(),
+    name => @load_at(name, minute),
+  )
+  prove carried == @loads_at(minute)
+  prove every effect: Effect { carried.count_of(effect) == @count_at(effect, minute) } by {
+    loads_are_counted(self, minute, effect)
+  }
+
+  oldest_first(carried)
 }
 
 // Returns what a group carried at this minute of its action, or what it has now if it isn't past
 // it.
 fn Story.carried_at(self, name: Str, minute: Minute) -> List<Effect> {
+  claim result == @load_at(name, minute)
+
   if @groups[name].now <= minute { return @carried_in(name) }
   @unsettled[name].effects.filter(effect => effect.ends > minute)
 }
 
-fn oldest_first(effects: [Effect]) -> List<Effect> { effects.sorted_by(effect => effect.serial) }
+fn oldest_first(effects: [Effect]) -> List<Effect> {
+  claim result == insertion_sorted(effects, effect => rank(effect))
+  claim is_permutation(result, effects)
+
+  sorted = effects.sorted_by(effect => effect.serial)
+  proof only_stable_order(sorted, effects, effect => rank(effect))
+  sorted
+}
+
+// The reminders of all but those effects that are running again.
+pub spec fn still_over(reminders: [Ending], effects: [Effect]) -> [Ending] {
+  reminders.filter(ending => not (ending is :expired(effect) and effects.has(effect)))
+}
 
 fn is_running_again(ending: Ending, effects: [Effect]) -> Bool {
   ending is :expired(effect) and effects.has(effect)

@@ -35,7 +35,7 @@ spec fn expiries(
   groups: Map<GroupName, Group>,
 ) -> [Ending] {
   expired = effects.filter(effect => not has_time_left(effect, characters, groups))
-  insertion_sorted(expired).map(effect => Ending.expired(effect))
+  insertion_sorted(expired, effect => effect.ends).map(effect => Ending.expired(effect))
 }
 
 spec fn still_coming(events: [Event], groups: Map<GroupName, Group>) -> [Event] {
@@ -48,25 +48,90 @@ pub spec fn happenings(events: [Event], groups: Map<GroupName, Group>) -> [Endin
     .map(event => Ending.happened(event))
 }
 
-// `soonest_first` is a stable sort, so leaving out the secret effects doesn't reorder the others.
-// That's shown for this insertion sort, which gives the same list as any other stable sort.
-pub spec fn insertion_sorted(effects: [Effect]) -> [Effect] {
-  claim result.size == effects.size
-  claim result.sorted((a, b) => a.ends < b.ends)
-
-  last = effects.last() else return []
-  earlier = insertion_sorted(effects[..effects.size - 1])
-  inserted(earlier, place_for(earlier, last.ends), last)
+// All that winding back does to the story.
+pub spec fn has_gone_back(was: Story, is_now: Story, minute: Minute) -> Bool {
+  identical(is_now.groups, was.wound_groups(was.groups.keys(), minute))
+    and identical(is_now.characters, was.characters)
+    and is_now.events == was.events
+    and is_now.effects == insertion_sorted(was.loads_at(minute), effect => rank(effect))
+    and is_now.last_serial == was.last_serial
+    and is_now.reminders == still_over(was.reminders, is_now.effects)
+    and identical(is_now.unsettled, was.unsettled)
 }
 
-// The place after every effect that ends by this minute.
-spec fn place_for(sorted: [Effect], ends: Int) -> Int {
+// The groups, once those with these names have been wound back.
+spec fn Story.wound_groups(self, names: [GroupName], minute: Minute) -> Map<GroupName, Group> {
+  name = names.last() else return @groups
+  earlier = @wound_groups(names[..names.size - 1], minute)
+  group = @wound_group(name, minute) else return earlier
+  with_group(earlier, name, group)
+}
+
+spec fn Story.wound_group(self, name: Str, minute: Minute) -> Group? {
+  group = try @groups.get(name)
+  if group.now <= minute { return none }
+  left = try Span.of(group.now - minute + (group.held?.left else 0))
+  Group { now: minute, held: Action { name: (try @unsettled.get(name)).action_name, left } }
+}
+
+pub spec fn Story.load_of(self, name: Str) -> [Effect] {
+  @effects.filter(effect => @characters.get(effect.carrier) == name)
+}
+
+spec fn Story.load_at(self, name: Str, minute: Int) -> [Effect] {
+  if (@groups.get(name)?.now else 0) <= minute { return @load_of(name) }
+  stint = @unsettled.get(name) else return []
+  stint.effects.filter(effect => effect.ends > minute)
+}
+
+spec fn Story.loads_at(self, minute: Int) -> [Effect] {
+  @groups.keys().flat_map(name => @load_at(name, minute))
+}
+
+pub proof fn count_in_one_piece<T: Exact>(
+  names: [Text],
+  piece: fn(Text) -> [T],
+  name: Text,
+  item: T,
+) {
+  require every other in names { other == name or piece(other).count_of(item) == 0 }
+  claim names.flat_map(piece).count_of(item) == names.count_of(name) * piece(name).count_of(item)
+}
+
+proof fn loads_are_counted(tale: Story, minute: Int, effect: Effect) {
+  claim tale.loads_at(minute).count_of(effect) == tale.count_at(effect, minute)
+
+  name = tale.characters.get(effect.carrier) else ""
+  prove tale.groups.keys().count_of(name) == Int(tale.groups.has(name))
+  prove if tale.groups.has(name) {
+    tale.load_at(name, minute).count_of(effect) == tale.count_at(effect, minute)
+  }
+
+  count_in_one_piece(tale.groups.keys(), other => tale.load_at(other, minute), name, effect)
+}
+
+// Puts the serials' order in one number.
+spec fn rank(effect: Effect) -> Int { effect.serial.public * (1 << 57) + effect.serial.secret }
+
+// `soonest_first` and `oldest_first` are stable sorts, so leaving out the secret effects doesn't
+// reorder the others. That's shown for this insertion sort, which gives the same list as they do.
+pub spec fn insertion_sorted(effects: [Effect], key: fn(Effect) -> Int) -> [Effect] {
+  claim result.size == effects.size
+  claim result.sorted((a, b) => key(a) < key(b))
+
+  last = effects.last() else return []
+  earlier = insertion_sorted(effects[..effects.size - 1], key)
+  inserted(earlier, place_for(earlier, key, key(last)), last)
+}
+
+// The place after every effect whose key is within this bound.
+spec fn place_for(sorted: [Effect], key: fn(Effect) -> Int, bound: Int) -> Int {
   claim 0 <= result <= sorted.size
-  claim every at in result..sorted.size { sorted[at].ends > ends }
-  claim result == 0 or sorted[result - 1].ends <= ends
+  claim every at in result..sorted.size { key(sorted[at]) > bound }
+  claim result == 0 or key(sorted[result - 1]) <= bound
 
   last = sorted.last() else return 0
-  if last.ends <= ends { sorted.size } else { place_for(sorted[..sorted.size - 1], ends) }
+  if key(last) <= bound { sorted.size } else { place_for(sorted[..sorted.size - 1], key, bound) }
 }
 
 spec fn inserted<T: Exact>(items: [T], place: Int, item: T) -> [T] {
@@ -83,53 +148,54 @@ spec fn inserted<T: Exact>(items: [T], place: Int, item: T) -> [T] {
 }
 
 // Where each of the sorted effects came from.
-spec fn sources(effects: [Effect]) -> [Int] {
-  spec sorted = insertion_sorted(effects)
+spec fn sources(effects: [Effect], key: fn(Effect) -> Int) -> [Int] {
+  spec sorted = insertion_sorted(effects, key)
   claim result.size == effects.size
   claim every at, source in result { 0 <= source < effects.size and sorted[at] == effects[source] }
   claim every source: Int { result.count_of(source) == Int(0 <= source < effects.size) }
   claim every later in 0..result.size {
     every at in 0..later {
-      result[at] < result[later] or sorted[at].ends < sorted[later].ends
+      result[at] < result[later] or key(sorted[at]) < key(sorted[later])
     }
   }
 
   last = effects.last() else return []
   rest = effects[..effects.size - 1]
-  inserted(sources(rest), place_for(insertion_sorted(rest), last.ends), rest.size)
+  inserted(sources(rest, key), place_for(insertion_sorted(rest, key), key, key(last)), rest.size)
 }
 
-proof fn only_stable_order(sorted: [Effect], effects: [Effect]) {
-  require sorted.sorted((a, b) => a.ends < b.ends)
-  require keeps_ties(sorted, effects, (a, b) => a.ends < b.ends)
-  claim sorted == insertion_sorted(effects)
+proof fn only_stable_order(sorted: [Effect], effects: [Effect], key: fn(Effect) -> Int) {
+  require sorted.sorted((a, b) => key(a) < key(b))
+  require keeps_ties(sorted, effects, (a, b) => key(a) < key(b))
+  claim sorted == insertion_sorted(effects, key)
 
   keeps_ties_by_indexes(
-    insertion_sorted(effects),
+    insertion_sorted(effects, key),
     effects,
-    sources(effects),
-    (a, b) => a.ends < b.ends,
+    sources(effects, key),
+    (a, b) => key(a) < key(b),
   )
-  stable_sorts_agree(sorted, insertion_sorted(effects), effects, (a, b) => a.ends < b.ends)
+  stable_sorts_agree(sorted, insertion_sorted(effects, key), effects, (a, b) => key(a) < key(b))
 }
 
-proof fn place_is_between(early: [Effect], late: [Effect], ends: Int) {
-  require every effect in early { effect.ends <= ends }
-  require every effect in late { effect.ends > ends }
-  claim place_for(early + late, ends) == early.size
+proof fn place_is_between(early: [Effect], late: [Effect], key: fn(Effect) -> Int, bound: Int) {
+  require every effect in early { key(effect) <= bound }
+  require every effect in late { key(effect) > bound }
+  claim place_for(early + late, key, bound) == early.size
 }
 
-proof fn sorting_ignores_secrets(effects: [Effect]) {
-  claim public_effects(insertion_sorted(effects)) == insertion_sorted(public_effects(effects))
+proof fn sorting_ignores_secrets(effects: [Effect], key: fn(Effect) -> Int) {
+  claim public_effects(insertion_sorted(effects, key))
+    == insertion_sorted(public_effects(effects), key)
 
   if effects.last() is some(last) {
     rest = effects[..effects.size - 1]
-    sorting_ignores_secrets(rest)
-    earlier = insertion_sorted(rest)
-    place = place_for(earlier, last.ends)
+    sorting_ignores_secrets(rest, key)
+    earlier = insertion_sorted(rest, key)
+    place = place_for(earlier, key, key(last))
     (early, late) = (public_effects(earlier[..place]), public_effects(earlier[place..]))
-    prove public_effects(insertion_sorted(effects)) == early + public_effects([last]) + late
-    place_is_between(early, late, last.ends)
+    prove public_effects(insertion_sorted(effects, key)) == early + public_effects([last]) + late
+    place_is_between(early, late, key, key(last))
   }
 }
 
@@ -158,8 +224,8 @@ proof fn expiry_ignores_secrets(
     effect => not effect.label.is_secret,
   )
   expired = effects.filter(effect => not has_time_left(effect, characters, groups))
-  sorting_ignores_secrets(expired)
-  public_expiries(insertion_sorted(expired))
+  sorting_ignores_secrets(expired, effect => effect.ends)
+  public_expiries(insertion_sorted(expired, effect => effect.ends))
 }
 
 proof fn public_expiries(effects: [Effect]) {
