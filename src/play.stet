@@ -33,10 +33,9 @@ pub fn apply(edit tale: Story, change: Change) -> List<News> {
     accounts_for_effects(result, change, (old tale).effects, tale.effects)
   }
 
-  // Each secret timer that runs out leaves one reminder, which stays until they're dismissed.
+  // Each secret timer that runs out leaves one reminder.
   claim if succeeds {
-    kept: [Ending] = if change is :dismiss { [] } else { (old tale).reminders }
-    tale.reminders == kept + secret_endings(result)
+    tale.reminders == kept_by(change, (old tale).reminders, tale.effects) + secret_endings(result)
   }
 
   already_free = free_to_resume(tale)
@@ -47,7 +46,7 @@ pub fn apply(edit tale: Story, change: Change) -> List<News> {
 
 fn leave_reminders(edit tale: Story, news: [News]) {
   claim tale.reminders == (old tale).reminders + secret_endings(news)
-  claim look_alike(tale, old tale)
+  claim look_alike(tale, old tale) and tale.effects == (old tale).effects
 
   for at, item in news {
     invariant tale.reminders == (old tale).reminders + secret_endings(news[..at])
@@ -87,12 +86,35 @@ spec fn accounts_for_effects(
     return every item in news { item is not :ended(:expired(_)) }
   }
 
+  if change is :interrupt(_, _) { return accounts_for_winding(news, was, is_now) }
   every effect: Effect {
     is_now.count_of(effect)
       == was.count_of(effect)
         + news.count_of(:started(effect))
         - news.count_of(:stopped(effect))
         - news.count_of(:ended(:expired(effect)))
+  }
+}
+
+// Each effect that's gone is said to be lost, each that's new to be regained, and none to run out.
+spec fn accounts_for_winding(news: [News], was: [Effect], is_now: [Effect]) -> Bool {
+  every effect: Effect {
+    is_accounted_for(effect, news, was, is_now) and news.count_of(:ended(:expired(effect))) == 0
+  }
+}
+
+spec fn is_accounted_for(effect: Effect, news: [News], was: [Effect], is_now: [Effect]) -> Bool {
+  news.count_of(:lost(effect)) == (if is_now.has(effect) { 0 } else { was.count_of(effect) })
+    and news.count_of(:regained(effect))
+      == (if was.has(effect) { 0 } else { is_now.count_of(effect) })
+}
+
+// A reminder stays until they're dismissed, or an interrupt brings its effect back.
+spec fn kept_by(change: Change, reminders: [Ending], effects: [Effect]) -> [Ending] {
+  match change {
+    :dismiss => []
+    :interrupt(_, _) => story.still_over(reminders, effects)
+    else => reminders
   }
 }
 
@@ -121,7 +143,7 @@ fn make(edit tale: Story, change: Change) -> List<News> {
   }
 
   claim if succeeds {
-    tale.reminders == if change is :dismiss { [] } else { (old tale).reminders }
+    tale.reminders == kept_by(change, (old tale).reminders, tale.effects)
   }
 
   match change {
@@ -165,15 +187,53 @@ fn make(edit tale: Story, change: Change) -> List<News> {
 }
 
 fn interrupt(edit tale: Story, event: Event) -> List<News> {
+  claim succeeds == (old tale).can_wind_back_to(event.at)
+  claim if fails {
+    fails Refusal.too_far_back(named) and named == (old tale).earliest_interrupt()
+  }
+
+  claim if succeeds { accounts_for_events(result, (old tale).events, tale.events) }
+  claim if succeeds {
+    accounts_for_winding(result, (old tale).effects, tale.effects)
+  }
+
+  claim if succeeds { story.has_gone_back(old tale, tale, event.at) }
+
   was = copy tale
   tale.wind_back(event.at)
-  windings = was.groups.keys().flat_map(name => winding_news(was, tale, name))
+  windings = windings_between(was, tale, event.at)
   endings = tale.schedule(event)
+  proof news_of_an_interrupt(event, windings, endings)
   [News.scheduled(event)] + windings + endings.map(ending => News.ended(ending))
+}
+
+fn windings_between(was: Story, is_now: Story, minute: Minute) -> List<News> {
+  proved require story.have_wound_back(was, is_now.groups, minute)
+    and story.carry_as_at(was, is_now.effects, minute)
+    and identical(was.characters, is_now.characters)
+  claim result == all_windings(was, is_now)
+  claim every item in result { item is :wound_back(_, _, _) | :lost(_) | :regained(_) }
+  claim accounts_for_winding(result, was.effects, is_now.effects)
+
+  names = was.groups.keys()
+  news = names.flat_map(name => winding_news(was, is_now, name))
+  proof flat_map_same(
+    names,
+    name => winding_news(was, is_now, name),
+    names,
+    name => winding_of(was, is_now, name),
+  )
+  prove every effect: Effect { is_accounted_for(effect, news, was.effects, is_now.effects) } by {
+    windings_are_counted(was, is_now, minute, effect)
+  }
+
+  news
 }
 
 // Says what winding back has done to one group, if anything.
 fn winding_news(was: Story, is_now: Story, name: GroupName) -> List<News> {
+  claim result == winding_of(was, is_now, name)
+
   group = is_now.groups[name]
   if group.now == was.groups[name].now { return [] }
   rest = group.held else panic("a group that's wound back holds the minutes that it lost")

@@ -541,7 +541,7 @@ pub fn Story.wind_back(edit self, minute: Minute) {
   @reminders.retain(ending => not is_running_again(ending, effects))
 }
 
-spec fn have_wound_back(was: Story, groups: Map<GroupName, Group>, minute: Int) -> Bool {
+pub spec fn have_wound_back(was: Story, groups: Map<GroupName, Group>, minute: Int) -> Bool {
   groups.keys() == was.groups.keys()
     and every name, group in groups { has_wound_back(was, name, group, minute) }
 }
@@ -559,7 +559,7 @@ spec fn has_wound_back(was: Story, name: Str, end: Group, minute: Int) -> Bool {
 
 // A character who was past the minute has just the effects that they began the action with, and
 // that last beyond that minute. Any other has just what they had.
-spec fn carry_as_at(was: Story, effects: [Effect], minute: Int) -> Bool {
+pub spec fn carry_as_at(was: Story, effects: [Effect], minute: Int) -> Bool {
   every effect: Effect { effects.count_of(effect) == was.count_at(effect, minute) }
 }
 

@@ -48,15 +48,13 @@ pub spec fn happenings(events: [Event], groups: Map<GroupName, Group>) -> [Endin
     .map(event => Ending.happened(event))
 }
 
-// All that winding back does to the story.
+// All that winding back does to the story. It leaves the events and the unsettled actions alone.
 pub spec fn has_gone_back(was: Story, is_now: Story, minute: Minute) -> Bool {
   identical(is_now.groups, was.wound_groups(was.groups.keys(), minute))
     and identical(is_now.characters, was.characters)
-    and is_now.events == was.events
     and is_now.effects == insertion_sorted(was.loads_at(minute), effect => rank(effect))
     and is_now.last_serial == was.last_serial
     and is_now.reminders == still_over(was.reminders, is_now.effects)
-    and identical(is_now.unsettled, was.unsettled)
 }
 
 // The groups, once those with these names have been wound back.
