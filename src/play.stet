@@ -198,6 +198,8 @@ fn interrupt(edit tale: Story, event: Event) -> List<News> {
   }
 
   claim if succeeds { story.has_gone_back(old tale, tale, event.at) }
+  claim if succeeds { story.has_set(old tale, tale, event) }
+  claim if succeeds { result == interrupt_news(old tale, tale, event) }
 
   was = copy tale
   tale.wind_back(event.at)

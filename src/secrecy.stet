@@ -2,7 +2,7 @@
 // comparing what they're told in any two stories that look alike.
 import ./commands { Change }
 import ./play { News }
-import ./story { Effect, Ending, Event, Story }
+import ./story { Effect, Ending, Event, GroupName, Stint, Story }
 
 // The two may differ in every secret name, in all of their secret effects and reminders, and in how
 // many secret events share a minute. A secret event holds groups, so its minute isn't hidden.
@@ -14,6 +14,20 @@ pub spec fn look_alike(one: Story, other: Story) -> Bool {
     and public_events(one.events) == public_events(other.events)
     and public_endings(one.reminders) == public_endings(other.reminders)
     and have_same_minutes(one.events, other.events)
+    and have_same_stints(one.unsettled, other.unsettled)
+}
+
+// The same actions are unsettled in both, and they began with the same public effects.
+pub spec fn have_same_stints(these: Map<GroupName, Stint>, those: Map<GroupName, Stint>) -> Bool {
+  every name: Text {
+    match (these.get(name), those.get(name)) {
+      (some(one), some(other)) => one.action_name == other.action_name
+        and one.began == other.began
+        and public_effects(one.effects) == public_effects(other.effects)
+      (none, none) => true
+      else => false
+    }
+  }
 }
 
 pub spec fn public_effects(effects: [Effect]) -> [Effect] {

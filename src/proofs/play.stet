@@ -35,8 +35,13 @@ pub spec fn agree(one: Attempt, other: Attempt) -> Bool {
   }
 }
 
+// Players hear an interrupt's winding back even if its event is secret, so that's covered too.
+pub spec fn is_covered(change: Change) -> Bool {
+  not names_a_secret(change) or change is :interrupt(_, _)
+}
+
 pub fn changes_keep_secrets(one: Story, other: Story, change: Change) {
-  proved require look_alike(one, other) and not names_a_secret(change)
+  proved require look_alike(one, other) and is_covered(change)
   claim if try_to_apply(one, change) returns first and try_to_apply(other, change) returns second {
     agree(first, second)
   }
@@ -85,7 +90,7 @@ spec fn follows_from(applied: Attempt, made: Attempt, was: Story) -> Bool {
 }
 
 proof fn refusals_agree(one: Story, other: Story, change: Change, refusal: Refusal) {
-  require look_alike(one, other) and not names_a_secret(change)
+  require look_alike(one, other) and is_covered(change)
   require try_to_make(one, change) returns _
     and try_to_make(one, change) is :refused(first)
     and first == refusal
@@ -94,6 +99,7 @@ proof fn refusals_agree(one: Story, other: Story, change: Change, refusal: Refus
   }
 
   story.same_groups_wait(one, other)
+  story.same_minutes_are_open(one, other)
 
   cases change
 }
@@ -110,7 +116,7 @@ spec fn Run.makes(self, change: Change) -> Bool {
 
 spec fn are_twins(one: Run, other: Run, change: Change) -> Bool {
   look_alike(one.before, other.before)
-    and not names_a_secret(change)
+    and is_covered(change)
     and one.makes(change)
     and other.makes(change)
 }
@@ -128,6 +134,12 @@ proof fn news_of_endings(cause: News, endings: [Ending]) {
 }
 
 // These only name the news that the code works out for a winding back.
+spec fn interrupt_news(was: Story, is_now: Story, event: Event) -> [News] {
+  [News.scheduled(event)]
+    + all_windings(was, is_now)
+    + story.happenings(was.events + [event], is_now.groups).map(ending => News.ended(ending))
+}
+
 spec fn all_windings(was: Story, is_now: Story) -> [News] {
   was.groups.keys().flat_map(name => winding_of(was, is_now, name))
 }
@@ -256,6 +268,111 @@ proof fn schedule_agrees(one: Run, other: Run, change: Change) {
   }
 }
 
+proof fn lacking_ignores_secrets(these: [Effect], those: [Effect]) {
+  claim public_effects(these.filter(effect => not those.has(effect)))
+    == public_effects(these).filter(effect => not public_effects(those).has(effect))
+
+  story.filters_commute(
+    these,
+    effect => not those.has(effect),
+    effect => not effect.label.is_secret,
+  )
+  filter_same(
+    public_effects(these),
+    effect => not those.has(effect),
+    effect => not public_effects(those).has(effect),
+  )
+}
+
+proof fn public_differences(effects: [Effect]) {
+  claim public_news(effects.map(effect => News.lost(effect)))
+    == public_effects(effects).map(effect => News.lost(effect))
+  claim public_news(effects.map(effect => News.regained(effect)))
+    == public_effects(effects).map(effect => News.regained(effect))
+}
+
+proof fn differences_ignore_secrets(before: [Effect], after: [Effect]) {
+  claim public_news(differences(before, after))
+    == differences(public_effects(before), public_effects(after))
+
+  lacking_ignores_secrets(before, after)
+  lacking_ignores_secrets(after, before)
+  public_differences(before.filter(effect => not after.has(effect)))
+  public_differences(after.filter(effect => not before.has(effect)))
+}
+
+proof fn winding_news_agrees(one: Run, other: Run, name: GroupName) {
+  require look_alike(one.before, other.before) and look_alike(one.after, other.after)
+  claim public_news(winding_of(one.before, one.after, name))
+    == public_news(winding_of(other.before, other.after, name))
+
+  story.loads_agree(one.before, other.before, name)
+  story.loads_agree(one.after, other.after, name)
+  differences_ignore_secrets(one.before.load_of(name), one.after.load_of(name))
+  differences_ignore_secrets(other.before.load_of(name), other.after.load_of(name))
+}
+
+proof fn public_interrupt_news(event: Event, windings: [News], endings: [Ending]) {
+  claim public_news([News.scheduled(event)] + windings + endings.map(ending => News.ended(ending)))
+    == public_news([News.scheduled(event)])
+      + public_news(windings)
+      + public_endings(endings).map(ending => News.ended(ending))
+
+  prove public_news(endings.map(ending => News.ended(ending)))
+    == public_endings(endings).map(ending => News.ended(ending))
+}
+
+spec fn Run.interrupts(self, event: Event) -> Bool {
+  opaque
+  story.has_gone_back(@before, @after, event.at)
+    and story.has_set(@before, @after, event)
+    and @news == interrupt_news(@before, @after, event)
+}
+
+proof fn interruptions_agree(one: Run, other: Run, event: Event) {
+  require look_alike(one.before, other.before) and one.interrupts(event) and other.interrupts(event)
+  claim end_alike(one, other)
+
+  story.windings_agree(one.before, other.before, one.after, other.after, event.at)
+  (these, those, groups) =
+    (one.before.events + [event], other.before.events + [event], one.after.groups)
+  story.happenings_ignore_secrets(these, those, groups)
+  prove look_alike(one.after, other.after)
+
+  names = one.before.groups.keys()
+  prove every name in names {
+    public_news(winding_of(one.before, one.after, name))
+      == public_news(winding_of(other.before, other.after, name))
+  } by {
+    winding_news_agrees(one, other, name)
+  }
+
+  story.pieces_agree(
+    names,
+    name => winding_of(one.before, one.after, name),
+    name => winding_of(other.before, other.after, name),
+    item => not secrecy.is_secret(item),
+  )
+  prove public_news(all_windings(one.before, one.after))
+    == public_news(all_windings(other.before, other.after))
+  public_interrupt_news(event, all_windings(one.before, one.after), story.happenings(these, groups))
+  public_interrupt_news(
+    event,
+    all_windings(other.before, other.after),
+    story.happenings(those, groups),
+  )
+}
+
+proof fn interrupt_agrees(one: Run, other: Run, change: Change) {
+  require are_twins(one, other, change) and change is :interrupt(_, _)
+  claim end_alike(one, other)
+
+  prove one.news.size > 0 and other.news.size > 0 and one.news[0] == other.news[0]
+  prove one.news[0] is :scheduled(_)
+
+  if one.news[0] is :scheduled(event) { interruptions_agree(one, other, event) }
+}
+
 proof fn remove_agrees(one: Run, other: Run, change: Change) {
   require are_twins(one, other, change) and change is :remove(_)
   claim end_alike(one, other)
@@ -310,6 +427,16 @@ proof fn cancel_agrees(one: Run, other: Run, change: Change) {
   }
 }
 
+proof fn regrouping_agrees(one: Run, other: Run, change: Change) {
+  require are_twins(one, other, change) and change is :split(_, _) | :join(_, _) | :add(_, _)
+  claim end_alike(one, other)
+
+  cases change
+  prove identical(one.after.groups, other.after.groups)
+  prove one.news == other.news
+  prove secrecy.have_same_stints(one.after.unsettled, other.after.unsettled)
+}
+
 proof fn runs_agree(one: Run, other: Run, change: Change) {
   require are_twins(one, other, change)
   claim end_alike(one, other)
@@ -317,6 +444,8 @@ proof fn runs_agree(one: Run, other: Run, change: Change) {
   cases change
   if change is :act(_, _) | :resume(_) { act_agrees(one, other, change) }
   if change is :schedule(_, _) { schedule_agrees(one, other, change) }
+  if change is :interrupt(_, _) { interrupt_agrees(one, other, change) }
+  if change is :split(_, _) | :join(_, _) | :add(_, _) { regrouping_agrees(one, other, change) }
   if change is :remove(_) { remove_agrees(one, other, change) }
   if change is :stop(_, _) { stop_agrees(one, other, change) }
   if change is :give(_, _, _) { give_agrees(one, other, change) }
@@ -324,7 +453,7 @@ proof fn runs_agree(one: Run, other: Run, change: Change) {
 }
 
 proof fn making_agrees(one: Story, other: Story, change: Change) {
-  require look_alike(one, other) and not names_a_secret(change)
+  require look_alike(one, other) and is_covered(change)
   claim if try_to_make(one, change) returns first and try_to_make(other, change) returns second {
     agree(first, second)
   }

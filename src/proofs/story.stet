@@ -12,6 +12,8 @@ pub spec fn has_passed_time(was: Story, is_now: Story, name: Str, action: Action
     and identical(is_now.groups, with_group(was.groups, name, was.outcome(action, goal)))
     and identical(is_now.characters, was.characters)
     and is_now.reminders == was.reminders
+    and is_now.last_serial == was.last_serial
+    and has_kept(was, is_now, name, action)
     and is_now.effects == still_running(was.effects, was.characters, is_now.groups)
     and is_now.events == still_coming(was.events, is_now.groups)
 }
@@ -245,11 +247,26 @@ pub proof fn happenings_ignore_secrets(
   claim public_events(still_coming(these, groups)) == public_events(still_coming(those, groups))
   claim have_same_minutes(still_coming(these, groups), still_coming(those, groups))
   claim public_endings(happenings(these, groups)) == public_endings(happenings(those, groups))
+  claim (still_coming(these, groups).size < these.size)
+    == (still_coming(those, groups).size < those.size)
 
+  one_happens_in_both(these, those, groups)
+  one_happens_in_both(those, these, groups)
   reaching_ignores_secrets(these, groups)
 
   // The other list has the same public events.
   reaching_ignores_secrets(those, groups)
+}
+
+proof fn one_happens_in_both(these: [Event], those: [Event], groups: Map<GroupName, Group>) {
+  require public_events(these) == public_events(those) and have_same_minutes(these, those)
+  claim if still_coming(these, groups).size < these.size {
+    still_coming(those, groups).size < those.size
+  }
+
+  prove every event in these {
+    any twin in those { twin.at == event.at }
+  }
 }
 
 proof fn reaching_ignores_secrets(events: [Event], groups: Map<GroupName, Group>) {
@@ -315,6 +332,120 @@ pub proof fn actions_agree(
   expiry_ignores_secrets(one.effects, characters, groups)
   expiry_ignores_secrets(other.effects, characters, groups)
   happenings_ignore_secrets(one.events, other.events, groups)
+  loads_agree(one, other, name)
+}
+
+pub proof fn loads_agree(one: Story, other: Story, name: Str) {
+  require identical(one.characters, other.characters)
+  require public_effects(one.effects) == public_effects(other.effects)
+  claim public_effects(one.load_of(name)) == public_effects(other.load_of(name))
+
+  characters = one.characters
+  filters_commute(
+    one.effects,
+    effect => characters.get(effect.carrier) == name,
+    effect => not effect.label.is_secret,
+  )
+  filters_commute(
+    other.effects,
+    effect => characters.get(effect.carrier) == name,
+    effect => not effect.label.is_secret,
+  )
+}
+
+proof fn loads_at_agree(one: Story, other: Story, name: Str, minute: Minute) {
+  require secrecy.look_alike(one, other)
+  claim public_effects(one.load_at(name, minute)) == public_effects(other.load_at(name, minute))
+
+  loads_agree(one, other, name)
+  if one.unsettled.get(name) is some(stint) and other.unsettled.get(name) is some(twin) {
+    filters_commute(
+      stint.effects,
+      effect => effect.ends > minute,
+      effect => not effect.label.is_secret,
+    )
+    filters_commute(
+      twin.effects,
+      effect => effect.ends > minute,
+      effect => not effect.label.is_secret,
+    )
+  }
+}
+
+// If a filter keeps the same of each piece, it keeps the same of the whole.
+pub proof fn pieces_agree<T: Exact>(
+  names: [Text],
+  piece: fn(Text) -> [T],
+  twin: fn(Text) -> [T],
+  is_kept: fn(T) -> Bool,
+) {
+  require every name in names {
+    identical(piece(name).filter(is_kept), twin(name).filter(is_kept))
+  }
+
+  claim identical(names.flat_map(piece).filter(is_kept), names.flat_map(twin).filter(is_kept))
+
+  if names.size > 0 { pieces_agree(names[..names.size - 1], piece, twin, is_kept) }
+}
+
+proof fn wound_groups_agree(one: Story, other: Story, names: [GroupName], minute: Minute) {
+  require identical(one.groups, other.groups)
+    and secrecy.have_same_stints(one.unsettled, other.unsettled)
+  claim identical(one.wound_groups(names, minute), other.wound_groups(names, minute))
+
+  if names.last() is some(name) {
+    wound_groups_agree(one, other, names[..names.size - 1], minute)
+    prove one.wound_group(name, minute) == other.wound_group(name, minute)
+  }
+}
+
+proof fn reminders_ignore_secrets(reminders: [Ending], effects: [Effect]) {
+  claim public_endings(still_over(reminders, effects))
+    == still_over(public_endings(reminders), public_effects(effects))
+}
+
+pub proof fn windings_agree(
+  one: Story,
+  other: Story,
+  one_after: Story,
+  other_after: Story,
+  minute: Minute,
+) {
+  require secrecy.look_alike(one, other)
+  require has_gone_back(one, one_after, minute) and has_gone_back(other, other_after, minute)
+  claim identical(one_after.groups, other_after.groups)
+  claim public_effects(one_after.effects) == public_effects(other_after.effects)
+  claim public_endings(one_after.reminders) == public_endings(other_after.reminders)
+
+  names = one.groups.keys()
+  wound_groups_agree(one, other, names, minute)
+  prove every name in names {
+    public_effects(one.load_at(name, minute)) == public_effects(other.load_at(name, minute))
+  } by {
+    loads_at_agree(one, other, name, minute)
+  }
+
+  pieces_agree(
+    names,
+    name => one.load_at(name, minute),
+    name => other.load_at(name, minute),
+    effect => not effect.label.is_secret,
+  )
+  prove public_effects(one.loads_at(minute)) == public_effects(other.loads_at(minute))
+  sorting_ignores_secrets(one.loads_at(minute), effect => rank(effect))
+  sorting_ignores_secrets(other.loads_at(minute), effect => rank(effect))
+  reminders_ignore_secrets(one.reminders, one_after.effects)
+  reminders_ignore_secrets(other.reminders, other_after.effects)
+}
+
+// All that setting an event does to the events and the unsettled actions.
+pub spec fn has_set(was: Story, is_now: Story, event: Event) -> Bool {
+  is_now.events == still_coming(was.events + [event], is_now.groups)
+    and if is_now.events.size <= was.events.size {
+      is_now.unsettled.size == 0
+    } else {
+      identical(is_now.unsettled, was.unsettled)
+    }
 }
 
 pub proof fn finds_public_effect(effects: [Effect], carrier: Str, label: Label, receiver: Text) {
@@ -380,4 +511,15 @@ pub proof fn same_groups_wait(one: Story, other: Story) {
     name => one.is_waiting(one.groups[name]),
     name => other.is_waiting(other.groups[name]),
   )
+}
+
+pub proof fn same_minutes_are_open(one: Story, other: Story) {
+  require secrecy.look_alike(one, other)
+  claim every minute: Int {
+    one.can_wind_back_to(minute) == other.can_wind_back_to(minute)
+  }
+
+  claim if one.earliest_interrupt() returns this and other.earliest_interrupt() returns that {
+    this == that
+  }
 }
