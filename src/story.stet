@@ -660,13 +660,6 @@ fn Story.effects_at(self, minute: Minute) -> List<Effect> {
   claim result == insertion_sorted(@loads_at(minute), effect => rank(effect))
 
   carried = @groups.keys().flat_map(name => @carried_at(name, minute))
-  proof flat_map_same(
-    @groups.keys(),
-    name => @carried_at(name, minute),
-    @groups.keys(),
-    name => @load_at(name, minute),
-  )
-  prove carried == @loads_at(minute)
   prove every effect: Effect { carried.count_of(effect) == @count_at(effect, minute) } by {
     loads_are_counted(self, minute, effect)
   }

@@ -14,8 +14,6 @@ pub fn try_to_apply(tale: Story, change: Change) -> Attempt {
   var draft = copy tale
   news = apply(edit draft, change) catch refusal { return :refused(refusal) }
   prove made is :made(earlier, _) and look_alike(draft, earlier)
-  prove made is :made(_, first_news)
-    and news == first_news + releases(free_to_resume(tale), free_to_resume(draft))
   :made(draft, news)
 }
 
@@ -277,11 +275,6 @@ proof fn lacking_ignores_secrets(these: [Effect], those: [Effect]) {
     effect => not those.has(effect),
     effect => not effect.label.is_secret,
   )
-  filter_same(
-    public_effects(these),
-    effect => not those.has(effect),
-    effect => not public_effects(those).has(effect),
-  )
 }
 
 proof fn public_differences(effects: [Effect]) {
@@ -296,7 +289,7 @@ proof fn differences_ignore_secrets(before: [Effect], after: [Effect]) {
     == differences(public_effects(before), public_effects(after))
 
   lacking_ignores_secrets(before, after)
-  lacking_ignores_secrets(after, before)
+  lacking_ignores_secrets(after, before)  // These are the ones that are regained.
   public_differences(before.filter(effect => not after.has(effect)))
   public_differences(after.filter(effect => not before.has(effect)))
 }
@@ -366,9 +359,6 @@ proof fn interruptions_agree(one: Run, other: Run, event: Event) {
 proof fn interrupt_agrees(one: Run, other: Run, change: Change) {
   require are_twins(one, other, change) and change is :interrupt(_, _)
   claim end_alike(one, other)
-
-  prove one.news.size > 0 and other.news.size > 0 and one.news[0] == other.news[0]
-  prove one.news[0] is :scheduled(_)
 
   if one.news[0] is :scheduled(event) { interruptions_agree(one, other, event) }
 }

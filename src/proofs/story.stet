@@ -250,6 +250,7 @@ pub proof fn happenings_ignore_secrets(
   claim (still_coming(these, groups).size < these.size)
     == (still_coming(those, groups).size < those.size)
 
+  // It has to hold each way round.
   one_happens_in_both(these, those, groups)
   one_happens_in_both(those, these, groups)
   reaching_ignores_secrets(these, groups)
@@ -305,7 +306,6 @@ proof fn first_match_is_kept<T: Exact>(
 
   (before, after) = (items[..at], items[at + 1..])
   prove identical(kept, before.filter(is_kept) + [items[at]] + after.filter(is_kept))
-  prove identical(items.without(at), before + after)
   prove identical(items.with_item_at(at, other), before + [other] + after)
 }
 
@@ -346,6 +346,8 @@ pub proof fn loads_agree(one: Story, other: Story, name: Str) {
     effect => characters.get(effect.carrier) == name,
     effect => not effect.label.is_secret,
   )
+
+  // The other story has the same public effects.
   filters_commute(
     other.effects,
     effect => characters.get(effect.carrier) == name,
@@ -395,7 +397,6 @@ proof fn wound_groups_agree(one: Story, other: Story, names: [GroupName], minute
 
   if names.last() is some(name) {
     wound_groups_agree(one, other, names[..names.size - 1], minute)
-    prove one.wound_group(name, minute) == other.wound_group(name, minute)
   }
 }
 
@@ -431,7 +432,6 @@ pub proof fn windings_agree(
     name => other.load_at(name, minute),
     effect => not effect.label.is_secret,
   )
-  prove public_effects(one.loads_at(minute)) == public_effects(other.loads_at(minute))
   sorting_ignores_secrets(one.loads_at(minute), effect => rank(effect))
   sorting_ignores_secrets(other.loads_at(minute), effect => rank(effect))
   reminders_ignore_secrets(one.reminders, one_after.effects)
