@@ -1,4 +1,5 @@
-// Lemmas that secret timers make no difference to what the story does with the public ones.
+// Lemmas that secret timers make no difference to what the story does with the public ones, and
+// that winding back neither drops an effect nor doubles one.
 part of story
 
 // These spec functions only name what the code works out, so that the lemmas can compare two runs.
