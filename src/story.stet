@@ -797,13 +797,13 @@ pub fn Story.remove_character(edit self, character: Str) -> List<Ending> {
   group = copy @group_of(character)
   @effects.retain(effect => effect.carrier != character)
   @characters.retain((other, _) => other != character)
-  @unsettled.swap_remove(group)
   prove every effect in @effects { has_time_left(effect, @characters, @groups) }
   if @groups.size > 1 and @characters.all((_, other) => other != group) {
     prove every effect in @effects { @characters.get(effect.carrier) != group }
     @groups.retain((other, _) => other != group)
   }
 
+  @unsettled.swap_remove(group)
   take_reached(edit @events, edit @unsettled, @groups)
 }
 
@@ -870,8 +870,7 @@ pub fn Story.join(edit self, guests: Str, hosts: Str) {
   if @groups[guests].held is not none { fail Refusal.has_held_action(guests) }
   regroup(edit @characters, @members(guests), hosts)
   @groups.retain((other, _) => other != guests)
-  @unsettled.swap_remove(guests)
-  @unsettled.swap_remove(hosts)
+  @unsettled.retain((other, _) => other != guests and other != hosts)
 }
 
 // The movers are in this group, and everyone else is where they were.

@@ -363,13 +363,21 @@ proof fn interrupt_agrees(one: Run, other: Run, change: Change) {
   if one.news[0] is :scheduled(event) { interruptions_agree(one, other, event) }
 }
 
+// This knows nothing of the timers, which keeps its proof quick.
+proof fn same_groups_remain(one: Run, other: Run, change: Change) {
+  require change is :remove(_) and one.makes(change) and other.makes(change)
+  require identical(one.before.groups, other.before.groups)
+  require identical(one.before.characters, other.before.characters)
+  claim identical(one.after.groups, other.after.groups)
+}
+
 proof fn remove_agrees(one: Run, other: Run, change: Change) {
   require are_twins(one, other, change) and change is :remove(_)
   claim end_alike(one, other)
 
   if change is :remove(character) {
     groups = one.after.groups
-    prove identical(other.after.groups, groups)
+    same_groups_remain(one, other, change)
     story.happenings_ignore_secrets(one.before.events, other.before.events, groups)
     news_of_endings(:removed(character), story.happenings(one.before.events, groups))
     news_of_endings(:removed(character), story.happenings(other.before.events, groups))
