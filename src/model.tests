@@ -282,6 +282,8 @@ fn compare(tale: Story, model: Model) {
   expect tale.reminders.map(ending => describe_ending(ending))
     == model.reminders.map(reminder => reminder.0)
 
+  expect tale.unsettled.map((name, stint) => "{name} {stint.began}").sorted()
+    == model.trails.map((team, trail) => "{team} {trail.key_at(0)}").sorted()
   earliest = tale.earliest_interrupt()
   expect model.can_all_get_to(earliest) and not model.can_all_get_to(earliest - 1)
 

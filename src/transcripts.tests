@@ -708,3 +708,13 @@ test "an effect that only looks the same is another one, and one that was handed
     Next to play is scouts, at 0:00.
     """)
 }
+
+test "a change in one group's members leaves another's action unsettled" {
+  change = each("split rear bo", "add party di", "remove bo")
+  replay(["split scouts cy", "do party 5m walk", "do scouts 25m climb", change], """
+    GM> interrupt 0:10 roar
+    Coming at 0:10: roar
+    scouts is wound back to 0:10, with 15m of "climb" to go.
+    Next to play is party, at 0:05.
+    """)
+}
