@@ -710,8 +710,16 @@ test "an effect that only looks the same is another one, and one that was handed
 }
 
 test "a change in one group's members leaves another's action unsettled" {
-  change = each("split rear bo", "add party di", "remove bo")
-  replay(["split scouts cy", "do party 5m walk", "do scouts 25m climb", change], """
+  change = each("split guard bo", "add party ed", "remove bo", "remove di", "join rear party")
+  setup: [Str] = [
+    "add party di",
+    "split scouts cy",
+    "do party 5m walk",
+    "split rear di",
+    "do scouts 25m climb",
+    change,
+  ]
+  replay(setup, """
     GM> interrupt 0:10 roar
     Coming at 0:10: roar
     scouts is wound back to 0:10, with 15m of "climb" to go.
