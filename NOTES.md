@@ -1,7 +1,7 @@
 # Notes
 
 ## Open questions
-- **May an interrupt bring back more public timers than the limit of 1,000?** Here it may not. It's refused whole, as any other change would be, even at a minute that every group could get back to. The game master can stop some other group's effects or cancel some events, and try again.
+- **Should a secret effect stop an `explore`?** The ticket has it stop for any effect that's carried in the group. But a stop with no cause would show players that there's a secret effect, and when it ended, against rule 5. So only a public effect stops one, even if the game master gave the command. A secret one runs out on the way, as it does in a `do`. To stop a group there, the game master can set a secret event at that minute, or `secret interrupt` afterward.
 
 ## Settled questions
 - A held action waits for `resume` or `drop`.
@@ -10,6 +10,7 @@
 - What a player can gather by watching the machine itself, short of a secret's name, is accepted.
 - `close` stays refused if the folder was deleted, even if it's made again. The game master has to copy out `status`, and end the daemon with a signal.
 - Rule 8 has one accepted exception. If a disk fails after a change's file is in place, and the daemon dies before any later save works, that refused change may be there next week.
+- An interrupt that would leave more than 1,000 public timers running is refused whole.
 
 ## Rules that always hold
 1. No group passes a shared event until every group has reached it.
@@ -23,13 +24,16 @@
 9. A campaign that an earlier version saved still opens, and every character, group, timer and held action in it can be used by the name that it has.
 10. A group that's wound back is exactly as if the event had been set before its action, less any minutes that it dropped: the same clock, held minutes, effects and time left on each.
 11. An interrupt never takes a group back before an event that has happened.
+12. An explore loses none of its minutes: those spent and those held add up to its TIME.
 
 ## Other rules
 - A new campaign has one empty group, `party`, at 0:00.
 - Playing next is advice: any group may act, and any player may act for any group. Of groups that tie, the oldest is named.
 - An action takes at least a minute. One that meets an event is spent up to that minute, and only the rest is held.
 - A group with a held action can't start another. If it splits, the action stays with those who remain.
-- An effect that runs out doesn't stop an action. Each timer that runs out is announced once: effects first, soonest first, and then events. One that an interrupt brings back is announced again when it runs out again.
+- An `explore` is also held at the first minute at which a public effect that's carried in its group runs out, unless it ends then. The group may resume or drop at once, unless an event is waiting at that minute. No effect stops an action that `do` began, or one that was saved before there was an `explore`.
+- The rest of an explore is still an explore, and so are minutes that an interrupt takes back from one, even after a `drop`. Each `resume` goes by what the group carries then.
+- Each timer that runs out is announced once: effects first, soonest first, and then events. One that an interrupt brings back is announced again when it runs out again.
 - An event may be set at the leading group's own minute. If every group is there, it happens at once. `event` refuses an earlier one, and names that minute.
 - If an interrupt takes every group to the minute at which an action began, that action is held whole, as the ticket's cases have it. So rule 10 takes the event as still to come when the action begins, where a real `event` at that minute would have happened at once.
 - In a WHEN, `GROUP+0m` is that group's own minute, before anything is wound back. So are `+0h` and `+0d`.
