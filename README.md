@@ -48,7 +48,8 @@ With no command, `play` and `master` stay connected: type a command on each line
 |-|-|
 | `status`, `next`, `help` | Show the clocks and timers, the group to play next, or the commands |
 | `do GROUP TIME ACTION` | Spend time. A TIME is written as `10m`, `1h30m` or `2d` |
-| `resume GROUP`, `drop GROUP` | Finish or give up an action that an event held |
+| `explore GROUP TIME ACTION` | The same, but stop when a torch or a spell runs out |
+| `resume GROUP`, `drop GROUP` | Go on with an action that was held, or give it up |
 | `split NEW-GROUP CHARACTER...` | Leave the others |
 | `join GROUP OTHER-GROUP` | Reunite, under the second name |
 | `start CHARACTER TIME EFFECT` | Light a torch or cast a spell |
@@ -68,6 +69,19 @@ With no command, `play` and `master` stay connected: type a command on each line
 Write a TIME without spaces. If the word straight after a TIME or a `GROUP+TIME` is a TIME too, as in `start ann 1h 30m torch`, the command is refused: write `1h30m`, or else begin the name with another word. `1h 30 min` isn't caught, and is an hour with a name that begins "30 min". Any name may follow a clock time such as `2:00`.
 
 `add` and `split` refuse a new name that has an invisible character, meaning any that Unicode calls default-ignorable, such as a zero-width space. That includes the joiners and variation selectors in some emoji and scripts. It doesn't catch other characters that look blank, or letters that look alike. A name that's already in the campaign can still be used, and the rule doesn't apply to actions or timers.
+
+## Stopping when a torch goes out
+`do` walks on in the dark. `explore` is just like it, but is also held at the first minute at which an effect that's carried in that group runs out:
+
+    $ ./timekeeper play crypt explore party 2h30m march
+    party is held at 1:00, with 1h30m of "march" to go.
+    ann's torch runs out at 1:00.
+    party may now resume or drop the last 1h30m of "march".
+    Next to play is scouts, at 0:00.
+
+The group can light another and `resume` at once, unless an event is waiting at that minute. Each `resume` stops again in the same way, going by what the group carries then. An effect that runs out just as the action ends holds nothing.
+
+**A secret effect never stops an explore,** since players would see that it was there. It runs out on the way, and the game master is told as usual.
 
 ## Interrupting an action
 `event` refuses a minute that any group has passed. If party has searched until 0:30, and the scouts then blow up a keg at 0:05, use `interrupt`:

@@ -12,7 +12,8 @@ pub table Verb | users: Users | operands: Str            | purpose: Str {
   status       | :anyone      | ""                       | "show where everyone is in time"
   next         | :anyone      | ""                       | "say which group should play next"
   do           | :anyone      | "GROUP TIME ACTION"      | "spend time: do party 10m search the crypt"
-  resume       | :anyone      | "GROUP"                  | "go on with an action that an event held"
+  explore      | :anyone      | "GROUP TIME ACTION"      | "the same, but stop when a torch or a spell runs out"
+  resume       | :anyone      | "GROUP"                  | "go on with an action that was held"
   drop         | :anyone      | "GROUP"                  | "give up the rest of that action"
   split        | :anyone      | "NEW-GROUP CHARACTER..." | "leave the others: split scouts ann bo"
   join         | :anyone      | "GROUP OTHER-GROUP"      | "reunite, at the same minute: join scouts party"
@@ -137,9 +138,10 @@ fn new_names(viewer: Viewer, words: [Str]) -> [Str] {
 
 fn parse_change(verb: Verb, operands: [Str], is_secret: Bool) -> Change {
   match (verb, operands) {
-    (:do, [group, span, next, ..]) => :act(parse_name(group), Action {
+    (:do | :explore, [group, span, next, ..]) => :act(parse_name(group), Action {
       name: operands[2..].join(" "),
       left: parse_span(span, next),
+      is_explore: verb is :explore,
     })
     (:resume, [group]) => :resume(parse_name(group))
     (:drop, [group]) => :drop(parse_name(group))

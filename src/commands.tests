@@ -11,6 +11,11 @@ expect parse(player, "do party 10m") fails Mistake.wrong_operands(:do)
 expect parse(player, "do party 10 search") fails Mistake.bad_span
 expect parse(player, "do refused: 10m search") fails Mistake.bad_name
 
+expect parse(player, "Explore party 1h the crypt")
+  == :change(:act("party", Action { name: "the crypt", left: 60, is_explore: true }))
+
+expect parse(player, "explore party 10m") fails Mistake.wrong_operands(:explore)
+
 test "a line that could take over a terminal is refused" {
   ending: [u8] = each("\u{1b}[2J".bytes, "\u{9b}2J".bytes, "\u{202e}".bytes, [0xff])
   expect parse(player, concat(["do party 1m wave ", ending])) fails Mistake.unprintable
@@ -28,8 +33,8 @@ expect parse(player, "secret stop ann poison") fails Mistake.masters_only
 
 test "each command is open to those that the README says" {
   for_anyone = [
-    "status", "next", "help", "do a 1m b", "resume a", "drop a", "split a b", "join a b",
-    "start a 1m b", "stop a b", "give a b c", "event 0:01 a",
+    "status", "next", "help", "do a 1m b", "explore a 1m b", "resume a", "drop a", "split a b",
+    "join a b", "start a 1m b", "stop a b", "give a b c", "event 0:01 a",
   ]
   for_the_master = [
     "add a b", "remove a", "interrupt 0:01 a", "cancel a", "secret cancel a", "dismiss", "undo",
@@ -46,6 +51,7 @@ test "each command is open to those that the README says" {
 test "a slip of the game master's doesn't make a secret public" {
   master = Viewer.master()
   expect parse(master, "secret do party 5m plot") fails Mistake.wrong_operands(:secret)
+  expect parse(master, "secret explore party 5m plot") fails Mistake.wrong_operands(:secret)
   expect parse(master, "event 0:30 secret ambush") fails Mistake.misplaced_secret
   expect parse(master, "interrupt 0:30 secret ambush") fails Mistake.misplaced_secret
   expect parse(master, "start ann 5m Secret poison") fails Mistake.misplaced_secret
@@ -56,6 +62,7 @@ expect parse(player, "split \u{a0} ann") fails Mistake.bad_name
 // Each command that takes a TIME, as far as that TIME.
 const timed_commands: [Str] = [
   "do party ",
+  "explore party ",
   "start ann ",
   "event party+",
   "interrupt party+",

@@ -12,10 +12,10 @@ import ./viewer { Viewer }
 pub type GroupName = Text
 pub type CharacterName = Text
 
-// `left` is how long the action has yet to run.
-pub data Action { name: Text, left: Span }
+// `left` is how long the action has yet to run. An explore also stops when an effect runs out.
+pub data Action { name: Text, left: Span, is_explore: Bool = false }
 
-// `held` is the rest of an action that an event stopped.
+// `held` is the rest of an action that was stopped short.
 pub data Group { now: Minute, held: Action? = none }
 
 // Something that's going to happen to everyone.
@@ -414,16 +414,16 @@ fn Story.advance(edit self, name: Str, action: Action) -> List<Ending> {
   began = @group(name).now
   goal = after(began, action.left)
   stint = Stint { action_name: action.name, began, effects: @carried_in(name) }
-  @groups = with_group(@groups, name, @outcome(action, goal))
+  @groups = with_group(@groups, name, @outcome(name, action, goal))
   @unsettled[name] = stint
   take_expired(edit @effects, @characters, @groups)
     + take_reached(edit @events, edit @unsettled, @groups)
 }
 
-// Returns a group that has gone as far toward the action's end as the first event lets it.
-fn Story.outcome(self, action: Action, goal: Minute) -> Group {
-  stop = @first_stop(goal)
-  held: Action? = if stop < goal { Action { name: action.name, left: goal - stop } } else { none }
+// Returns the group once it has gone as far toward the action's end as it can without stopping.
+fn Story.outcome(self, name: Str, action: Action, goal: Minute) -> Group {
+  stop = @first_stop(if action.is_explore { @first_expiry(name, goal) } else { goal })
+  held: Action? = if stop < goal { Action { ..action, left: goal - stop } } else { none }
   Group { now: stop, held }
 }
 
@@ -443,6 +443,13 @@ fn Story.first_stop(self, goal: Minute) -> Minute {
   claim result == goal or any event in @events { result == event.at }
 
   min(goal, @events.map(event => event.at).min() else goal)
+}
+
+// Returns the minute at which a group's first public effect runs out, or the goal if that's sooner.
+// To stop for a secret one would show players that it's there.
+fn Story.first_expiry(self, name: Str, goal: Minute) -> Minute {
+  public = @carried_in(name).filter(effect => not effect.label.is_secret)
+  min(goal, public.map(effect => effect.ends).min() else goal)
 }
 
 // Removes the effects whose time has run out.
