@@ -79,7 +79,7 @@ Write a TIME without spaces. If the word straight after a TIME or a `GROUP+TIME`
     party may now resume or drop the last 1h30m of "march".
     Next to play is scouts, at 0:00.
 
-The group can light another and `resume` at once, unless an event is waiting at that minute. Each `resume` stops again in the same way, going by what the group carries then. An effect that runs out just as the action ends holds nothing.
+The group can light another and `resume` at once, unless an event is waiting at that minute. The rest of an explore is still an explore, also after an interrupt or a restart. So each `resume` stops again in the same way, going by what the group carries then. An effect that runs out just as the action ends holds nothing.
 
 **A secret effect never stops an explore,** since players would see that it was there. It runs out on the way, and the game master is told as usual.
 
@@ -97,7 +97,7 @@ The group can light another and `resume` at once, unless an event is waiting at 
 The minutes that a group loses are held, along with any that it held already. Those that it dropped stay dropped. Its characters carry just what they carried at that minute of the action, so every `start`, `stop` and `give` in that group since the action is taken back. Players hear the winding back even if the event is secret. One `undo` takes back the whole interrupt.
 
 There are limits to how far back it goes:
-- Only a group's latest `do` or `resume` can be wound back, at most to the minute at which it began. It can be wound back more than once.
+- Only a group's latest `do`, `explore` or `resume` can be wound back, at most to the minute at which it began. It can be wound back more than once.
 - An action is *settled*, and can't be wound back, once its group gains or loses a member, or once any event happens, even a secret one or one that the action itself reached. Undoing the change that settled it unsettles it.
 - A group that has just split off has nothing to wind back.
 - What could be wound back before a `close` or a crash still can be afterward. But a campaign that was saved before there was an `interrupt` opens with its actions settled.

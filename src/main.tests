@@ -740,3 +740,27 @@ test "an interrupt that races with an action leaves it held, whichever is first"
       """)
   })
 }
+
+test "an explore is still one after an interrupt, and a crash or a close" with scenarios {
+  with_daemon(process => {
+    _ = as_master("{split_party}\nstart ann 20m torch\nexplore party 1h search")
+    expect as_master("interrupt 0:05 roar") == """
+      Coming at 0:05: roar
+      party is wound back to 0:05, with 55m of "search" to go.
+      ann's torch is back, and lasts until 0:20.
+      Next to play is scouts, at 0:00.
+
+      """
+    _ = as_master("do scouts 5m run")
+    if each(true, false) { process.signal(:kill) } else { _ = as_master("close") }
+    _ = process.wait_for_exit(5s)
+    _ = start_daemon()
+    expect first_line_of("play camp resume party")
+      == `party is held at 0:20, with 40m of "search" to go.`
+    _ = as_master("undo")
+    expect as_master("status").starts_with("""
+      party is at 0:05, free to resume, with 55m of "search" to go
+        ann: torch (15m left)
+      """)
+  })
+}

@@ -22,6 +22,7 @@ pub spec fn have_same_stints(these: Map<GroupName, Stint>, those: Map<GroupName,
   every name: Text {
     match (these.get(name), those.get(name)) {
       (some(one), some(other)) => one.action_name == other.action_name
+        and one.is_explore == other.is_explore
         and one.began == other.began
         and public_effects(one.effects) == public_effects(other.effects)
       (none, none) => true

@@ -24,8 +24,9 @@ pub data Event { label: Label, at: Minute }
 // A torch or a spell. It runs on its carrier's clock, and `ends` is never changed.
 pub data Effect { serial: Serial = Serial {}, label: Label, carrier: CharacterName, ends: Minute }
 
-// A group's latest `do` or `resume`. `effects` is what its characters carried as that began.
-pub data Stint { action_name: Text, began: Minute, effects: List<Effect> }
+// A group's latest `do`, `explore` or `resume`. `effects` is what its characters carried as that
+// began.
+pub data Stint { action_name: Text, is_explore: Bool = false, began: Minute, effects: List<Effect> }
 
 // A timer that has just run out.
 pub type Ending = happened(Event) | expired(Effect)
@@ -35,6 +36,11 @@ pub fn Ending.is_secret(self) -> Bool {
     :happened(event) => event.label.is_secret
     :expired(effect) => effect.label.is_secret
   }
+}
+
+// Returns the stint's action, with this much to go.
+fn Stint.action(self, left: Span) -> Action {
+  Action { name: @action_name, left, is_explore: @is_explore }
 }
 
 pub type Story {
@@ -413,7 +419,13 @@ fn Story.advance(edit self, name: Str, action: Action) -> List<Ending> {
 
   began = @group(name).now
   goal = after(began, action.left)
-  stint = Stint { action_name: action.name, began, effects: @carried_in(name) }
+  stint = Stint {
+    action_name: action.name,
+    is_explore: action.is_explore,
+    began,
+    effects: @carried_in(name),
+  }
+
   @groups = with_group(@groups, name, @outcome(name, action, goal))
   @unsettled[name] = stint
   take_expired(edit @effects, @characters, @groups)
@@ -655,7 +667,7 @@ fn Story.groups_at(self, minute: Minute) -> Map<GroupName, Group> {
     group = @groups[name]
     if group.now <= minute { continue }
     left = group.now - minute + (group.held?.left else 0)
-    groups[name] = Group { now: minute, held: Action { name: @unsettled[name].action_name, left } }
+    groups[name] = Group { now: minute, held: @unsettled[name].action(left) }
   }
 
   groups

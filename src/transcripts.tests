@@ -891,3 +891,36 @@ test "a secret effect doesn't stop an explore, whoever gives the command" {
     Next to play is party, at 0:10.
     """)
 }
+
+test "minutes that are wound back from an explore are an explore, even after a drop" {
+  setup: [Str] = ["split scouts cy", "start ann 20m torch", "explore party 1h search"]
+  replay(setup + ["start ann 30m lamp", "resume party", "drop party", "interrupt 0:30 roar"], """
+    > start bo 5m spark
+    bo's spark lasts until 0:35.
+    Next to play is scouts, at 0:00.
+    GM> cancel roar
+    Called off for 0:30: roar
+    party may now resume or drop the last 20m of "search".
+    Next to play is scouts, at 0:00.
+    > resume party
+    party is held at 0:35, with 15m of "search" to go.
+    bo's spark runs out at 0:35.
+    party may now resume or drop the last 15m of "search".
+    Next to play is scouts, at 0:00.
+    """)
+}
+
+test "minutes that are wound back from a do aren't an explore, even straight after one" {
+  setup: [Str] = [
+    "start ann 20m torch",
+    "explore party 5m search",
+    "do party 1h search",
+    "interrupt 0:10 roar",
+  ]
+  replay(setup, """
+    > resume party
+    party spends 55m on "search", and is at 1:05.
+    ann's torch runs out at 0:20.
+    Next to play is party, at 1:05.
+    """)
+}

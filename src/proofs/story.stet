@@ -72,7 +72,7 @@ spec fn Story.wound_group(self, name: Str, minute: Minute) -> Group? {
   group = try @groups.get(name)
   if group.now <= minute { return none }
   left = try Span.of(group.now - minute + (group.held?.left else 0))
-  Group { now: minute, held: Action { name: (try @unsettled.get(name)).action_name, left } }
+  Group { now: minute, held: (try @unsettled.get(name)).action(left) }
 }
 
 pub spec fn Story.load_of(self, name: Str) -> [Effect] {
