@@ -654,6 +654,14 @@ test "a new name can't have an invisible character" with scenarios {
 
 fn as_master(lines: Str) -> Text { run_command("master camp", input: "{lines}\n").stdout }
 
+// Closes the session, and starts another from this story file.
+fn reopen_with(process: HostProcess, saved: Str) {
+  _ = as_master("close")
+  expect process.wait_for_exit(5s) == 0
+  scenarios.write_file("camp/private/story.json", saved)
+  _ = start_daemon()
+}
+
 const split_party = "add party ann bo cy\nsplit scouts cy"
 
 test "players hear a secret interrupt's winding back, and nothing of its secrets" with scenarios {
@@ -713,10 +721,7 @@ const settled_campaign = `{"groups":{"party":{"now":30},"scouts":{"now":0}},"cha
 
 test "a campaign that an earlier version saved opens with its actions settled" with scenarios {
   with_daemon(process => {
-    _ = as_master("close")
-    expect process.wait_for_exit(5s) == 0
-    scenarios.write_file("camp/private/story.json", settled_campaign)
-    _ = start_daemon()
+    reopen_with(process, settled_campaign)
     expect as_master("interrupt 0:05 roar")
       == "refused: a group can't be wound back that far, so an interrupt can't come before 0:30\n"
     _ = as_master("do party 10m walk")
@@ -762,5 +767,42 @@ test "an explore is still one after an interrupt, and a crash or a close" with s
       party is at 0:05, free to resume, with 55m of "search" to go
         ann: torch (15m left)
       """)
+  })
+}
+
+test "an explore that's wound back only after a crash is still one" with scenarios {
+  with_daemon(process => {
+    _ = as_master("add party ann\nstart ann 20m torch\nexplore party 1h search\ndrop party")
+    process.signal(:kill)
+    _ = process.wait_for_exit(5s)
+    _ = start_daemon()
+    _ = as_master("interrupt 0:05 roar\nstart ann 5m spark")
+    expect first_line_of("play camp resume party")
+      == `party is held at 0:10, with 10m of "search" to go.`
+  })
+}
+
+// The version before `explore` saved the first of these after `event 0:10 bell`,
+// `start ann 20m torch` and `do party 1h rest`, and the second after `do scouts 10m run` as well.
+const waiting_campaign = `{"groups":{"party":{"now":10,"held":{"name":"rest","left":50}},"scouts":{"now":0}},"characters":{"ann":"party","bo":"party","cy":"scouts"},"events":[{"label":{"text":"bell","is_secret":false},"at":10}],"effects":[{"serial":{"public":1,"secret":0},"label":{"text":"torch","is_secret":false},"carrier":"ann","ends":20}],"last_serial":{"public":1,"secret":0},"reminders":[],"unsettled":{"party":{"action_name":"rest","began":0,"effects":[{"serial":{"public":1,"secret":0},"label":{"text":"torch","is_secret":false},"carrier":"ann","ends":20}]}}}`
+const released_campaign = `{"groups":{"party":{"now":10,"held":{"name":"rest","left":50}},"scouts":{"now":10}},"characters":{"ann":"party","bo":"party","cy":"scouts"},"events":[],"effects":[{"serial":{"public":1,"secret":0},"label":{"text":"torch","is_secret":false},"carrier":"ann","ends":20}],"last_serial":{"public":1,"secret":0},"reminders":[],"unsettled":{}}`
+
+test "an action that an earlier version saved never stops for an effect" with scenarios {
+  with_daemon(process => {
+    reopen_with(process, released_campaign)
+    expect as_master("resume party") == """
+      party spends 50m on "rest", and is at 1:00.
+      ann's torch runs out at 0:20.
+      Next to play is scouts, at 0:10.
+
+      """
+  })
+}
+
+test "nor does it once it's wound back" with scenarios {
+  with_daemon(process => {
+    reopen_with(process, waiting_campaign)
+    _ = as_master("cancel bell\ninterrupt 0:05 roar\ndo scouts 5m run")
+    expect first_line_of("play camp resume party") == `party spends 55m on "rest", and is at 1:00.`
   })
 }
