@@ -17,6 +17,7 @@ data Progress { clock: Int = 0, to_go: Int = 0, was_released: Bool = false }
 data Model {
   teams: Map<Team, Progress> = Map.of_pairs([(Team.party, Progress {})]),  // oldest first
   heroes: Map<Hero, Team> = Map(),
+  is_exploring: Map<Team, Bool> = Map(),  // whether `explore` began each team's latest action
   countdowns: List<Countdown> = [],
   births: Int = 0,
   events: List<(Int, Timer)> = [],
@@ -59,8 +60,9 @@ fn Model.after(take self, step: Step) -> Model? {
 // Returns the news of the step itself, or none if it should be refused.
 fn Model.take_step(edit self, step: Step) -> Text? {
   match step {
-    :act(team, length) => {
+    :act(team, length) | :explore(team, length) => {
       if (try @teams.get(team)).to_go > 0 { return none }
+      @is_exploring[team] = step is :explore(_, _)
       @teams[team].to_go = length
       @run(team)
     }
@@ -180,12 +182,16 @@ fn Model.run(edit self, team: Team) -> Text {
       if @heroes[countdown.hero] == team { countdown.left -= 1 }
     }
 
-    for countdown in @countdowns.filter(countdown => countdown.left == 0) {
+    run_out = @countdowns.filter(countdown => countdown.left == 0)
+    for countdown in run_out {
       @announce_end(countdown.timer, @describe(countdown), countdown.birth)
     }
 
     @countdowns.retain(countdown => countdown.left > 0)
     @trails[team][@teams[team].clock] = @carried_by(team)
+    if @is_exploring[team] and run_out.any(countdown => countdown.timer is not :secret_poison) {
+      break
+    }
   }
 
   "{team} tried {length}, and is at {@teams[team].clock} with {@teams[team].to_go} to go"
@@ -271,6 +277,10 @@ fn describe_news(news: [News]) -> List<Text> {
 fn compare(tale: Story, model: Model) {
   expect tale.groups.map((name, group) => "{name} {group.now} {group.held?.left else 0}")
     == model.teams.map((name, team) => "{name} {team.clock} {team.to_go}")
+  expect tale.groups.filter_map((name, group) => "{name} {(try group.held).is_explore}")
+    == model.teams
+      .filter((_, team) => team.to_go > 0)
+      .map((name, _) => "{name} {model.is_exploring[name]}")
   expect tale.characters.map((hero, team) => "{hero} {team}").sorted()
     == model.heroes.map((hero, team) => "{hero} {team}").sorted()
   expect tale.effects.map(effect => "{describe_effect(effect)}, {tale.time_left(effect)} left")
@@ -336,6 +346,16 @@ test "they agree when actions under way are interrupted" (
   expect_to_agree(steps.under_way + before + [Step.interrupt_at(minute, timer)] + later)
 }
 
+test "they agree when explores are stopped, resumed and interrupted" (
+  before: List<Step>,
+  minute: Time,
+  timer: Timer,
+  later: List<Step>,
+) {
+  resumes: List<Step> = [:resume(:party), :resume(:scouts)]
+  expect_to_agree(steps.exploring + before + [Step.interrupt_at(minute, timer)] + resumes + later)
+}
+
 // Returns the story that the game master's steps lead to. Any that's refused changes nothing.
 fn story_after(session: [Step]) -> Story {
   Fs.files.clear()
@@ -383,4 +403,18 @@ test "a group that's wound back is as if the event had been set before its actio
   expect holds_nothing or wound.groups == foreseen.groups
   expect wound.effects == foreseen.effects
   expect wound.events == foreseen.events and wound.reminders == foreseen.reminders
+}
+
+// Nor does this. Each stop takes a minute at least, so three resumes finish any explore.
+test "an explore that's resumed to its end comes to the same as a do" (
+  before: List<Handling>,
+  length: Length,
+) {
+  setup = steps.opening + [Step.cancel(:secret_poison)] + before.map(handling => handling.step())
+  done = story_after(setup + [Step.act(:party, length)])
+  explored =
+    story_after(setup + [Step.explore(:party, length)] + List.filled(3, Step.resume(:party)))
+  expect explored.groups["party"] == Group { now: length }
+  expect explored.groups == done.groups
+  expect explored.effects == done.effects and explored.reminders == done.reminders
 }

@@ -9,6 +9,7 @@ pub type Time = Int where 0 <= it <= 6
 
 pub type Step =
   | act(Team, Length)
+  | explore(Team, Length)
   | resume(Team)
   | drop(Team)
   | split(Team, Hero)
@@ -59,9 +60,27 @@ pub const under_way: [Step] = [
   :start(:cy, 3, :secret_poison),
 ]
 
+// Nor do they often stop an explore. After these, a lamp has stopped party at 0:02, past a secret
+// effect's end, and another has stopped scouts at 0:01. Both have more effects to run out.
+pub const exploring: [Step] = [
+  :add(:party, :ann),
+  :add(:party, :bo),
+  :add(:party, :cy),
+  :split(:scouts, :ann),
+  :start(:bo, 1, :secret_poison),
+  :start(:cy, 2, :lamp),
+  :start(:bo, 3, :torch),
+  :start(:ann, 1, :lamp),
+  :start(:ann, 2, :secret_poison),
+  :start(:ann, 3, :torch),
+  :explore(:party, 4),
+  :explore(:scouts, 4),
+]
+
 pub fn Step.line(self, secret_name: Str = "poison") -> Text {
   match self {
     :act(team, length) => "do {team} {length}m dig"
+    :explore(team, length) => "explore {team} {length}m dig"
     :resume(team) => "resume {team}"
     :drop(team) => "drop {team}"
     :split(team, hero) => "split {team} {hero}"
