@@ -415,6 +415,11 @@ test "nor does an interrupt show them one" (minute: Time, timer: Timer, later: L
   )
 }
 
+test "nor does an explore" (later: List<Step>) with scenarios {
+  set_time_limit(120s)
+  expect_secret_effects_to_go_unnoticed(steps.exploring + [Step.resume(:scouts)] + later)
+}
+
 test "players can't tell a secret effect from how far undo goes back" with scenarios {
   filler = each(Step.dismiss, Step.start(:cy, 1, :lamp))
   expect_secret_effects_to_go_unnoticed(steps.opening + List.filled(each(94, 97), filler))
@@ -804,5 +809,22 @@ test "nor does it once it's wound back" with scenarios {
     reopen_with(process, waiting_campaign)
     _ = as_master("cancel bell\ninterrupt 0:05 roar\ndo scouts 5m run")
     expect first_line_of("play camp resume party") == `party spends 55m on "rest", and is at 1:00.`
+  })
+}
+
+test "terminals that resume an explore at the same time each take it one stop on" with scenarios {
+  with_daemon(_ => {
+    _ = as_master("add party ann\nstart ann 10m candle\nstart ann 20m torch\nstart ann 30m lamp")
+    expect run_command("play camp explore party 1h search").exit_code == 0
+    replies = simulate(only: [], () => tasks.map_index(4, _ => exchange("resume party\n")))
+    answers = replies.filter_map(
+      reply => "{try reply.lines().first_where(line => not line.starts_with("* "))}"
+    )
+    expect answers.sorted() == [
+      `party is held at 0:20, with 40m of "search" to go.`,
+      `party is held at 0:30, with 30m of "search" to go.`,
+      `party spends 30m on "search", and is at 1:00.`,
+      "refused: party has no held action",
+    ]
   })
 }

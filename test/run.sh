@@ -69,6 +69,13 @@ expect_same "$(play do party 1h rest | grep -c 'runs out at 3:00')" 1000
 expect_same "$(master interrupt 2:30 roar | head -n 1)" \
   "refused: with those that would be back, more than 1000 timers would be running"
 
+# The longest explore, with each of the most timers making a stop of its own.
+echo "secret cancel one more" | master > /dev/null
+for minute in $(seq 1000); do echo "start bo ${minute}m ${name%0000}"; done | play > /dev/null
+{ echo "explore party 999999d wander"; yes "resume party" | head -n 1000; } | play > news
+expect_same "$(grep -c 'is held at' news) $(grep -c 'runs out at' news)" "1000 1000"
+expect_same "$(play status | head -n 1)" "party is at 999999d03:00"
+
 kill -TERM "$daemon"
 wait "$daemon"
 daemon=
