@@ -123,6 +123,7 @@ pub type Story {
     @groups.get(name) is some(group)
       and stint.began <= group.now
       and (group.held?.name else stint.action_name) == stint.action_name
+      and (group.held?.is_explore else stint.is_explore) == stint.is_explore
   }
 
   // allow(slow-guard): each effect in the file is looked at once.
@@ -332,6 +333,7 @@ pub fn Story.act(edit self, name: Str, action: Action) -> List<Ending> {
   claim if succeeds { has_advanced(old self, self, name, action) }
   claim if succeeds { has_kept(old self, self, name, action) }
   claim if succeeds { lists_what_ended(result, old self, self) }
+  claim if succeeds and action.is_explore { is_never_in_the_dark(old self, self, name) }
 
   if @group(name).held is not none { fail Refusal.has_held_action(name) }
   @advance(name, action)
@@ -350,6 +352,9 @@ pub fn Story.resume(edit self, name: Str) -> List<Ending> {
   }
 
   claim if succeeds { lists_what_ended(result, old self, self) }
+  claim if succeeds and (old @groups)[name].held?.is_explore == true {
+    is_never_in_the_dark(old self, self, name)
+  }
 
   action = copy @held_action(name)
   if @is_waiting(@group(name)) { fail Refusal.still_waiting(name) }
@@ -373,16 +378,35 @@ pub fn Story.drop_action(edit self, name: Str) -> Action {
   action
 }
 
-// The group has spent part of the action and holds the rest. Only an event stops it short, and no
-// other group has moved.
+// The group has spent part of the action and holds the rest, and no other group has moved. Only an
+// event stops it short, or in an explore the end of a public effect that it carried. An explore
+// goes past no such end.
 spec fn has_advanced(was: Story, is_now: Story, name: Str, action: Action) -> Bool {
   start = was.groups.get(name) else return false
   end = is_now.groups.get(name) else return false
   end.now + (end.held?.left else 0) == start.now + action.left
     and start.now <= end.now
     and (end.held?.name else action.name) == action.name
-    and (end.held is none or any event in was.events { event.at == end.now })
+    and (end.held?.is_explore else action.is_explore) == action.is_explore
+    and (end.held is none
+      or (any event in was.events { event.at == end.now })
+      or action.is_explore
+        and any effect in was.effects { was.is_seen_in(effect, name) and effect.ends == end.now })
+    and (not action.is_explore
+      or every effect in was.effects { not was.is_seen_in(effect, name) or end.now <= effect.ends })
     and every other, group in was.groups { other == name or is_now.groups.get(other) == group }
+}
+
+// The effect is public, and is carried in this group.
+spec fn Story.is_seen_in(self, effect: Effect, name: Str) -> Bool {
+  not effect.label.is_secret and @characters.get(effect.carrier) == name
+}
+
+// If a public effect is gone, the group hasn't walked a minute without it.
+spec fn is_never_in_the_dark(was: Story, is_now: Story, name: Str) -> Bool {
+  every effect in public_effects(was.effects) {
+    is_now.effects.has(effect) or is_now.groups.get(name)?.now == effect.ends
+  }
 }
 
 // Unless an event has just happened, the action is unsettled, with the minute and the effects that
@@ -391,6 +415,7 @@ spec fn has_kept(was: Story, is_now: Story, name: Str, action: Action) -> Bool {
   if is_now.events.size < was.events.size { return is_now.unsettled.size == 0 }
   stint = is_now.unsettled.get(name) else return false
   stint.action_name == action.name
+    and stint.is_explore == action.is_explore
     and was.groups.get(name)?.now == stint.began
     and stint.effects == was.effects.filter(effect => was.characters.get(effect.carrier) == name)
     and every other: Text {
@@ -460,6 +485,11 @@ fn Story.first_stop(self, goal: Minute) -> Minute {
 // Returns the minute at which a group's first public effect runs out, or the goal if that's sooner.
 // To stop for a secret one would show players that it's there.
 fn Story.first_expiry(self, name: Str, goal: Minute) -> Minute {
+  claim result <= goal
+    and every effect in @effects { not @is_seen_in(effect, name) or result <= effect.ends }
+  claim result == goal
+    or any effect in @effects { @is_seen_in(effect, name) and result == effect.ends }
+
   public = @carried_in(name).filter(effect => not effect.label.is_secret)
   min(goal, public.map(effect => effect.ends).min() else goal)
 }
@@ -574,6 +604,7 @@ spec fn has_wound_back(was: Story, name: Str, end: Group, minute: Int) -> Bool {
     and end.held is some(rest)
     and minute + rest.left == start.now + (start.held?.left else 0)
     and was.unsettled.get(name)?.action_name == rest.name
+    and was.unsettled.get(name)?.is_explore == rest.is_explore
 }
 
 // A character who was past the minute has just the effects that they began the action with, and

@@ -328,12 +328,17 @@ pub proof fn actions_agree(
   // A secret event stops the action at the same minute in both.
   prove every goal: Minute { one.first_stop(goal) == other.first_stop(goal) }
 
+  // A secret effect stops it in neither.
+  loads_agree(one, other, name)
+  prove every goal: Minute {
+    one.first_expiry(name, goal) == other.first_expiry(name, goal)
+  }
+
   (characters, groups) = (one_after.characters, one_after.groups)
   prove identical(other_after.groups, groups)
   expiry_ignores_secrets(one.effects, characters, groups)
   expiry_ignores_secrets(other.effects, characters, groups)
   happenings_ignore_secrets(one.events, other.events, groups)
-  loads_agree(one, other, name)
 }
 
 pub proof fn loads_agree(one: Story, other: Story, name: Str) {
