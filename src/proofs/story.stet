@@ -335,7 +335,6 @@ pub proof fn actions_agree(
   }
 
   (characters, groups) = (one_after.characters, one_after.groups)
-  prove identical(other_after.groups, groups)
   expiry_ignores_secrets(one.effects, characters, groups)
   expiry_ignores_secrets(other.effects, characters, groups)
   happenings_ignore_secrets(one.events, other.events, groups)
