@@ -115,7 +115,8 @@ The sockets speak plain lines. Each reply ends with `ok` or `refused: REASON`, a
 ### The story
 These are in src/story.stet, and hold for every story. Reading a command, passing it to these rules and wording the result are only tested, in part against a minute-by-minute model. So is which names count as the same, and which timer is the oldest.
 - No group is ever past an event that's still to come. An event stays until every group is at its minute, and no longer, unless it's called off. `cancel` takes the oldest event of that name, and no other.
-- Apart from an interrupt, only doing or resuming an action moves a clock, and only that group's. An action is held only at an event, and loses none of its minutes. The rest stays held until it's resumed, dropped or added to by an interrupt, or its group's last member is removed.
+- Apart from an interrupt, only beginning or resuming an action moves a clock, and only that group's. An action that `do` began is held only at an event. No action, explore or not, loses any of its minutes. The rest stays held until it's resumed, dropped or added to by an interrupt, or its group's last member is removed.
+- An explore is held only at an event, or where a public effect that its group carried runs out. It goes past no such minute, so the group never walks on once one is gone. The same goes for each `resume`, since the rest of an explore is an explore, and the rest of a `do` isn't.
 - The group that's named to play next is the furthest behind. It can resume its held action, or else start any action that ends within the million days, and its clock then moves on. A held action can always be dropped, and can be resumed exactly when no event is waiting at its group's minute.
 - Two groups can reunite exactly when they're at the same minute and the one that joins has no held action. A split succeeds exactly when the name is free, the leavers are in one group and someone stays. Each moves just those characters, into the group that was named.
 - An effect starts with the time that it was given, and runs out exactly when its carrier's clock reaches its end. Splitting, reuniting and handing over leave every effect's remaining time as it was. `stop` and `give` touch only the carrier's oldest effect of that name, and `give` changes only who carries it. `remove` takes only that character's effects.
@@ -123,10 +124,10 @@ These are in src/story.stet, and hold for every story. Reading a command, passin
 ### Interrupts
 These are in src/story.stet too.
 - Winding back succeeds exactly when each group that's past WHEN has an unsettled action that began by then. A refusal names the earliest minute that would do. The limit on timers comes after that, and is only tested.
-- Each group that was past WHEN is then at WHEN, and holds the minutes that it lost as well as any that it held. Its characters carry exactly the effects that they began the action with and that last beyond WHEN. The other groups, their effects and the events are as they were.
+- Each group that was past WHEN is then at WHEN, and holds the minutes that it lost as well as any that it held. They're an explore exactly if the action was. Its characters carry exactly the effects that they began the action with and that last beyond WHEN. The other groups, their effects and the events are as they were.
 - So the group has the same clock, held action and effects as if the event had been waiting when its action began, whatever was started, stopped or handed over since. That comparison is proved for a first winding back with nothing dropped, where the event could have been set beforehand and would have waited. The point above covers every case.
 - Once an event has happened, no interrupt takes a group back before it.
-- An action is unsettled once it's done or resumed, unless that makes an event happen. It's settled once its group gains or loses a member.
+- An action is unsettled once it's begun or resumed, unless that makes an event happen. It's settled once its group gains or loses a member.
 
 That nothing but such a change or an event settles an action, and that an effect that's back is as old as it was, are only tested against the model.
 
@@ -139,7 +140,7 @@ The rest of the news, such as who may now resume, is only tested against the mod
 
 ### Secrets
 Two stories *look alike* if they differ only in their secret timers and reminders, including the secret effects that an interrupt could bring back, and have secret events at the same minutes (src/secrecy.stet).
-- Whatever line a player sends, two stories that look alike give the same reply, `status` and refusals included, and then still look alike. So no reply depends on a secret timer's name, or on whether there's a secret effect. This leaves out a reply whose save fails, and says nothing of how long a reply takes.
+- Whatever line a player sends, two stories that look alike give the same reply, `status` and refusals included, and then still look alike. So no reply depends on a secret timer's name, or on whether there's a secret effect, and nor does where an explore stops. This leaves out a reply whose save fails, and says nothing of how long a reply takes.
 - A player can't give the game master's commands, or a command about a secret timer.
 - The same interrupt, secret or not, brings players the same news in two stories that look alike, and they then still look alike.
 - When the game master starts, stops or hands over a secret effect, the news has nothing for players, and the story looks as it did. No news of a secret timer has a line for a player, even when it's taken back.
