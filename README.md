@@ -112,46 +112,62 @@ Every user of the machine can read a running program's command line, so a `secre
 The sockets speak plain lines. Each reply ends with `ok` or `refused: REASON`, and news begins with `* `.
 
 ## What's proved
+The proofs cover the rules for changing the story, what's kept from players, and when a change is saved. These are only tested:
+- Reading a command and passing it to the right rule. That includes that `secret` makes a timer secret, which names count as the same, and which timer is the oldest.
+- That the words are right, in a reply, in the news or in `status`. The story and its news are tested against a minute-by-minute model.
+- The daemon's loop, which decides who is the game master and sends each terminal its own lines. Another user's connection is tested with simulated credentials.
+- The command line, the sockets, permissions, lock, signals and limits.
+
+A command that the rules below allow is still refused if it can't be saved, or would leave more than 1,000 public timers running. And `undo` can take back any change, even an event that has happened.
+
 ### The story
-These are in src/story.stet, and hold for every story. Reading a command, passing it to these rules and wording the result are only tested, in part against a minute-by-minute model. So is which names count as the same, and which timer is the oldest.
+These hold for every story (src/story.stet).
 - No group is ever past an event that's still to come. An event stays until every group is at its minute, and no longer, unless it's called off. `cancel` takes the oldest event of that name, and no other.
-- Apart from an interrupt, only beginning or resuming an action moves a clock, and only that group's. An action that `do` began is held only at an event. No action, explore or not, loses any of its minutes. The rest stays held until it's resumed, dropped or added to by an interrupt, or its group's last member is removed.
-- An explore is held only at an event, or where a public effect that its group carried runs out. It goes past no such minute, so the group never walks on once one is gone. The same goes for each `resume`, since the rest of an explore is an explore, and the rest of a `do` isn't.
-- The group that's named to play next is the furthest behind. It can resume its held action, or else start any action that ends within the million days, and its clock then moves on. A held action can always be dropped, and can be resumed exactly when no event is waiting at its group's minute.
+- Apart from an interrupt, only beginning or resuming an action moves a clock, and only that group's.
+- No action loses any of its minutes. What isn't spent stays held until it's resumed or dropped, or its group's last member is removed.
+- A `do` is held only at an event. An `explore` is held only at an event, or where a public effect that its group carries runs out, and it goes past no such minute. A `resume` follows the same rule as the action that it goes on with.
+- The group that's named to play next is the furthest behind, and it can move: it can resume its held action, or else start any that ends within the million days.
+- A held action can always be dropped. It can be resumed exactly when no event is waiting at its group's minute.
 - Two groups can reunite exactly when they're at the same minute and the one that joins has no held action. A split succeeds exactly when the name is free, the leavers are in one group and someone stays. Each moves just those characters, into the group that was named.
-- An effect starts with the time that it was given, and runs out exactly when its carrier's clock reaches its end. Splitting, reuniting and handing over leave every effect's remaining time as it was. `stop` and `give` touch only the carrier's oldest effect of that name, and `give` changes only who carries it. `remove` takes only that character's effects.
+- An effect starts with the time that it was given, and runs out exactly when its carrier's clock reaches its end. Splitting, reuniting and handing over leave every effect's remaining time as it was.
+- `stop` and `give` touch only the carrier's oldest effect of that name, and `give` changes only who carries it. `remove` takes only that character's effects.
 
 ### Interrupts
 These are in src/story.stet too.
-- Winding back succeeds exactly when each group that's past WHEN has an unsettled action that began by then. A refusal names the earliest minute that would do. The limit on timers comes after that, and is only tested.
-- Each group that was past WHEN is then at WHEN, and holds the minutes that it lost as well as any that it held. They're an explore exactly if the action was. Its characters carry exactly the effects that they began the action with and that last beyond WHEN. The other groups, their effects and the events are as they were.
-- So the group has the same clock, held action and effects as if the event had been waiting when its action began, whatever was started, stopped or handed over since. That comparison is proved for a first winding back with nothing dropped, where the event could have been set beforehand and would have waited. The point above covers every case.
+- Winding back succeeds exactly when each group that's past WHEN has an unsettled action that began by then. A refusal names the earliest minute that would do.
+- Each group that was past WHEN is then at WHEN. It holds the minutes that it lost, and any that it held already. They're an explore exactly if the action was.
+- Its characters carry exactly the effects that they began the action with and that last beyond WHEN. The other groups, their effects and the events are as they were.
+- So the group has the same clock, held action and effects as if the event had been waiting when its action began. This comparison is proved only for an action's first winding back, with nothing dropped, and an event that would really have waited. The two points above cover every case.
 - Once an event has happened, no interrupt takes a group back before it.
-- An action is unsettled once it's begun or resumed, unless that makes an event happen. It's settled once its group gains or loses a member.
-
-That nothing but such a change or an event settles an action, and that an effect that's back is as old as it was, are only tested against the model.
+- An action is unsettled once it's begun or resumed, unless that makes an event happen. It's settled once its group gains or loses a member. That nothing else but an event settles it is only tested.
 
 ### The news
-- Each timer that runs out is in that change's news exactly once, and no other timer is said to have. Each item that a viewer may see gets one line.
-- An interrupt's news names each effect that a character no longer carries as lost, each that they carry anew as regained, and no other.
+These are in src/play.stet and src/words.stet.
+- Each timer that runs out is in that change's news exactly once, and no other timer is said to have run out.
+- An interrupt's news lists just the effects that characters have lost and regained.
+- Each piece of news gets one line for anyone who may see it.
 - Each secret timer that runs out leaves one reminder, which stays until `dismiss`, or until an interrupt brings that effect back.
 
-The rest of the news, such as who may now resume, is only tested against the model. So is the order of the news.
+The rest of the news, such as who may now resume, is only tested. So is its order.
 
 ### Secrets
-Two stories *look alike* if they differ only in their secret timers and reminders, including the secret effects that an interrupt could bring back, and have secret events at the same minutes (src/secrecy.stet).
-- Whatever line a player sends, two stories that look alike give the same reply, `status` and refusals included, and then still look alike. So no reply depends on a secret timer's name, or on whether there's a secret effect, and nor does where an explore stops. This leaves out a reply whose save fails, and says nothing of how long a reply takes.
+Two stories *look alike* if they differ only in their secret timers and reminders, and have secret events at the same minutes (src/secrecy.stet). The minute of a secret event isn't hidden: it holds groups, and players can see that.
+- Whatever line a player sends, two stories that look alike give the same reply, and then still look alike. So no reply, `status` or refusal depends on a secret timer's name, or on whether there's a secret effect. Nor does where an explore stops. This leaves out a reply whose save fails, and how long a reply takes.
 - A player can't give the game master's commands, or a command about a secret timer.
 - The same interrupt, secret or not, brings players the same news in two stories that look alike, and they then still look alike.
-- When the game master starts, stops or hands over a secret effect, the news has nothing for players, and the story looks as it did. No news of a secret timer has a line for a player, even when it's taken back.
+- When the game master starts, stops or hands over a secret effect, players hear nothing, and the story looks as it did.
+- No news of a secret timer has a line for a player, even when it's taken back.
 
-The proofs stop at the daemon's loop, and don't say that `secret` makes a timer secret. That it does, that the loop sends each terminal its own wording, and that whole sessions give nothing away, with the game master's commands and undos among them, are only tested. Those tests compare all that players get in drawn sessions whose secrets have other names, or that have no secret effects. The compiler keeps a timer's name private to src/label.stet, and lets only the daemon's loop say who the master is.
+Each of those is about one command. That a whole session gives nothing away, with `secret event`, `secret cancel` and `undo` among its commands, is only tested. Those tests compare all that players get when the secrets have other names, or when there are no secret effects. The compiler also keeps a timer's name private to src/label.stet, and lets only the daemon's loop say who the game master is.
 
 ### Saving
-- The session's story changes only if that same story has been saved, and a change whose save fails leaves the session as it was.
-- `close`, like a change or an undo, is accepted only once the story as it then stands has been saved. A refused command leaves the session's story and its undo history as they were.
-- An undo puts back the whole story from before the latest change. The latest 100 changes that players heard of are kept for it, however many secret ones come between.
-- A story file that can't be read is never taken for a missing one.
-- The JSON that's saved reads back as an equal story. That it keeps the order of the groups, that the effects in an earlier version's file keep their ages, and that the file outlasts a kill or a power cut, are only tested.
+These are in src/session.stet and src/save.stet.
+- A change, an undo or `close` is accepted only once the story as it then stands has been saved.
+- A refused command leaves the session's story and its undo history as they were, even if it was the save that failed. In that case the file may have the change until a later save works.
+- An undo puts back the whole story from before the latest change. Secret changes don't use up the limit on how far back it goes. That the limit is 100, and that the `undo` command makes an undo, are only tested.
+- The JSON that's saved reads back as an equal story. That it keeps the order of the groups is only tested.
+- If the system reports an error in reading the story file, the daemon doesn't start a new campaign in its place.
 
-The compiler checks that a running daemon saves only through a folder that it holds open. That the `undo` command makes an undo, that the daemon takes no command after an accepted `close`, and that no other terminal hears of a refusal are only tested. So are the command line, the sockets, permissions, lock, signals and other limits. Another user's connection is tested with simulated credentials. The saved story is checked against the rules each time it's loaded.
+The rest of opening a campaign is only tested: that it goes on from the story in its file, that a damaged file stops the daemon and is left as it is, and that an earlier version's file still opens. So is that the file outlasts a kill or a power cut, that no command is taken after an accepted `close`, and that no other terminal hears of a refusal.
+
+The saved story is checked against the rules each time it's loaded. The compiler checks that a running daemon saves only through a folder that it holds open.
