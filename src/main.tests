@@ -828,3 +828,28 @@ test "terminals that resume an explore at the same time each take it one stop on
     ]
   })
 }
+
+test "players hear nothing of a slip that has secret in the wrong place" with scenarios {
+  with_daemon(_ => {
+    _ = as_master("{split_party}\ndo party 30m search")
+    before = as_master("status")
+    listener = start_command("play camp")
+    scenarios.wait(1s)
+    for slip in [
+      "event 9:00 secret: ambush",
+      "event 9:00 ambush secret",
+      "event scouts+1h Secret, ambush",
+      "start bo 10m (secret) poison",
+      "start bo 10m poison --SECRET",
+      "interrupt 0:05 the roof falls (secret).",
+    ] {
+      expect as_master(slip) == "refused: to keep a timer secret, begin the command with secret\n"
+    }
+
+    expect as_master("status") == before and before.starts_with("party is at 0:30\n")
+    expect as_master("secret event 2:00 secret: ambush")
+      .starts_with("Coming at 2:00: secret: ambush [secret]\n")
+    scenarios.wait(1s)
+    expect listener.stdout() == ""
+  })
+}

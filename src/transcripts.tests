@@ -418,6 +418,29 @@ test "a public timer can't be named so that it looks secret" {
     """)
 }
 
+test "a public timer may have secret in its name, if that isn't the game master's slip" {
+  replay(["split scouts cy"], """
+    GM> event 1:00 the secret door opens
+    Coming at 1:00: the secret door opens
+    Next to play is party, at 0:00.
+    GM> event 1:00 secretary arrives
+    Coming at 1:00: secretary arrives
+    Next to play is party, at 0:00.
+    GM> start bo 1h secret-door sense
+    bo's secret-door sense lasts until 1:00.
+    Next to play is party, at 0:00.
+    > start ann 1h keep a secret
+    ann's keep a secret lasts until 1:00.
+    Next to play is party, at 0:00.
+    GM> give ann bo keep a secret
+    ann's keep a secret passes to bo.
+    Next to play is party, at 0:00.
+    GM> stop bo keep a secret
+    bo's keep a secret ends early.
+    Next to play is party, at 0:00.
+    """)
+}
+
 table Scrap | text: Str {
   word      | "ambush"
   space     | " "
