@@ -57,6 +57,64 @@ test "a slip of the game master's doesn't make a secret public" {
   expect parse(master, "start ann 5m Secret poison") fails Mistake.misplaced_secret
 }
 
+table Stem | text: Str    | says_secret: Bool {
+  lower    | "secret"     | true
+  capital  | "Secret"     | true
+  mixed    | "sECReT"     | true
+  long_s   | "ſecret"     | true
+  other    | "ambush"     | false
+  longer   | "secretary"  | false
+  joined   | "top-secret" | false
+  broken   | "sec.ret"    | false
+  numbered | "secret2"    | false
+  quoted   | "“secret”"   | false
+  missing  | ""           | false
+}
+
+const marks = "!\"#$%&'()*+,-./:;<=>?@[\\]^_`\{|}~"
+
+type Mark = Int where 0 <= it < 32
+
+// A word of a timer's name, with ASCII punctuation at either end.
+data Word { before: List<Mark>, stem: Stem, after: List<Mark> }
+
+fn Word.text(self) -> Text {
+  concat([@before.map(at => marks[at]), @stem.text, @after.map(at => marks[at])]).utf8_lossy()
+}
+
+fn is_refused_as_a_slip(viewer: Viewer, line: Str) -> Bool {
+  _ = parse(viewer, line) catch mistake { return mistake is :misplaced_secret }
+  false
+}
+
+test "a slip is the master's new public timer with secret at either end of its name" (
+  drawn: List<Word>,
+) {
+  words = drawn.filter(word => not word.text().is_empty())
+  if words.is_empty() { return }
+  name = words.map(word => word.text()).join(" ")
+  is_slip = words[0].stem.says_secret or words[words.size - 1].stem.says_secret
+  master = Viewer.master()
+  for command in ["start ann 1h", "event 1:00", "event party+1h", "interrupt 1:00"] {
+    expect is_refused_as_a_slip(master, "{command} {name}") == is_slip
+    expect not is_refused_as_a_slip(player, "{command} {name}")
+    expect parse(master, "secret {command} {name}") succeeds
+  }
+
+  for command in ["stop ann", "give ann bo", "cancel", "do party 1h", "explore party 1h"] {
+    expect parse(master, "{command} {name}") succeeds
+  }
+}
+
+test "each mark of ASCII punctuation is ignored in a slip, and no letter or digit is" {
+  for code in 0x21..0x7f {
+    char = Char(u8(code))
+    for name in ["{char}secret ambush", "secret{char} ambush", "ambush {char}secret{char}"] {
+      expect is_refused_as_a_slip(Viewer.master(), "event 1:00 {name}") == marks.bytes.has(u8(code))
+    }
+  }
+}
+
 expect parse(player, "split \u{a0} ann") fails Mistake.bad_name
 
 // Each command that takes a TIME, as far as that TIME.
