@@ -42,7 +42,7 @@
 - An effect that's back is as old as it ever was. A secret one loses its reminder until it runs out again.
 - A split has to leave someone behind. A removed character's effects go with them, and a group ends with its last member, unless it's the only group.
 - Names ignore case, and those of groups and characters are single words, shown in lower case, with ß as ss. Of timers that share a name, a command takes the oldest.
-- The game master can't start a public timer whose first word is "secret", since that's probably a slip. Nobody can start one with "[secret]" in its name, since the game master would take it for a secret one.
+- Nobody can start a public timer with "[secret]" in its name, since the game master would take it for a secret one. If that's the first or last word of the game master's, it's refused as a slip.
 - A change that can't be saved is refused. If the daemon stops before another save works, that change may still be there afterward, as may one that was never answered.
 - A damaged story file stops the daemon from starting, and is left as it is. So does another daemon on the same folder, or a story file that's a link.
 - A running daemon stays with its folder if that's moved, and refuses `close` and every change if it's deleted. It never reads the story again, so stop it before restoring a backup.

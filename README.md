@@ -68,6 +68,8 @@ With no command, `play` and `master` stay connected: type a command on each line
 
 Write a TIME without spaces. If the word straight after a TIME or a `GROUP+TIME` is a TIME too, as in `start ann 1h 30m torch`, the command is refused: write `1h30m`, or else begin the name with another word. `1h 30 min` isn't caught, and is an hour with a name that begins "30 min". Any name may follow a clock time such as `2:00`.
 
+To keep a timer secret, begin the command with `secret`. The game master's public `start`, `event` or `interrupt` is refused as a slip if the first or last word of its name is "secret", ignoring case and any ASCII punctuation at either end of the word, as in `event 9:00 secret: ambush` or `start bo 10m poison (secret)`. **Other slips aren't caught:** every player hears `event 9:00 a secret ambush` or `event 9:00 secert ambush`. The rule doesn't apply to a player's command, and a timer that has such a name can still be stopped, given or called off.
+
 `add` and `split` refuse a new name that has an invisible character, meaning any that Unicode calls default-ignorable, such as a zero-width space. That includes the joiners and variation selectors in some emoji and scripts. It doesn't catch other characters that look blank, or letters that look alike. A name that's already in the campaign can still be used, and the rule doesn't apply to actions or timers.
 
 ## Stopping when a torch goes out

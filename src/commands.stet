@@ -120,9 +120,16 @@ pub fn parse(viewer: Viewer, line: [u8]) -> Command {
 
     // Announcing "secret ambush" to the table couldn't be taken back.
     (:event | :interrupt, [_, name, ..]) | (:start, [_, _, name, ..])
-      if viewer.is_master and name.equals_no_case_ascii("secret") => fail Mistake.misplaced_secret
+      if viewer.is_master and (says_secret(name) or says_secret(words[words.size - 1])) =>
+        fail Mistake.misplaced_secret
     else => :change(parse_change(verb, operands, is_secret: false))
   }
+}
+
+const punctuation = ascii_set_where(c => c is '!'..='/' | ':'..='@' | '['..='`' | '{'..='~')
+
+fn says_secret(word: Str) -> Bool {
+  unicode.equals_no_case(word.trim_chars(punctuation), "secret")
 }
 
 // The words that name a new character or group. Any other name may have an invisible character,

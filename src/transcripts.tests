@@ -411,7 +411,9 @@ test "of timers that share a name, a command takes the oldest, and never one tha
 
 test "a public timer can't be named so that it looks secret" {
   replay([], """
-    GM> event 1:00 ambush [secret]
+    GM> start bo 10m poison [secret]
+    refused: to keep a timer secret, begin the command with secret
+    GM> event 1:00 ambush [secret] at the ford
     refused: only a command that begins with secret can mark a timer [secret]
     > start ann 1h poison [Secret]
     refused: only a command that begins with secret can mark a timer [secret]
