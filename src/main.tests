@@ -853,3 +853,18 @@ test "players hear nothing of a slip that has secret in the wrong place" with sc
     expect listener.stdout() == ""
   })
 }
+
+test "cancel and secret cancel each take the soonest event of their own kind" with scenarios {
+  with_daemon(_ => {
+    _ = as_master(split_party)
+    _ = as_master("secret event 3:00 patrol\nsecret event 0:30 patrol\nevent 1:00 patrol")
+    expect first_line_of("master camp cancel patrol") == "Called off for 1:00: patrol"
+    expect as_master("cancel patrol") == "refused: no such event is coming\n"
+    listener = start_command("play camp")
+    scenarios.wait(1s)
+    expect as_master("secret cancel patrol")
+      == "Called off for 0:30: patrol [secret]\nNext to play is party, at 0:00.\n"
+    scenarios.wait(1s)
+    expect listener.stdout() == ""
+  })
+}

@@ -409,6 +409,28 @@ test "of timers that share a name, a command takes the oldest, and never one tha
     """)
 }
 
+test "cancel takes the soonest event of that name, and of those the one that was set first" {
+  setup: [Str] = [
+    "split scouts cy",
+    "event 2:00 patrol",
+    "event 1:00 Patrol",
+    "event 1:00 patrol",
+    "do party 3h march",
+  ]
+  replay(setup, """
+    GM> cancel patrol
+    Called off for 1:00: Patrol
+    Next to play is scouts, at 0:00.
+    GM> cancel patrol
+    Called off for 1:00: patrol
+    party may now resume or drop the last 2h of "march".
+    Next to play is scouts, at 0:00.
+    GM> resume party
+    party is held at 2:00, with 1h of "march" to go.
+    Next to play is scouts, at 0:00.
+    """)
+}
+
 test "a public timer can't be named so that it looks secret" {
   replay([], """
     GM> start bo 10m poison [secret]
