@@ -127,7 +127,9 @@ fn Model.take_step(edit self, step: Step) -> Text? {
     :interrupt(team, delay, timer) => @interrupt((try @teams.get(team)).clock + delay, timer)
     :interrupt_at(minute, timer) => @interrupt(minute, timer)
     :cancel(timer) => {
-      (minute, _) = @events.remove(try @events.find_where(event => event.1 == timer))
+      (minute, _) =
+        copy try @events.sorted_by(event => event.0).first_where(event => event.1 == timer)
+      @events.remove(try @events.find((minute, timer)))
       "canceled {timer} at {minute}"
     }
     :dismiss => {

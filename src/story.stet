@@ -744,12 +744,24 @@ fn is_running_again(ending: Ending, effects: [Effect]) -> Bool {
   ending is :expired(effect) and effects.has(effect)
 }
 
-// Of several events with this name, it cancels the one that was scheduled first.
+// The event has this name, and none of the others that have it comes sooner.
+spec fn is_soonest(event: Event, events: [Event], label: Label) -> Bool {
+  event.label.matches(label)
+    and every other in events { not other.label.matches(label) or event.at <= other.at }
+}
+
+// Of several events with this name, it cancels the soonest. Of those that tie, it's the one that
+// was scheduled first.
 pub fn Story.cancel(edit self, label: Label) -> Event {
-  spec found = (old @events).find_where(event => event.label.matches(label))
-  claim succeeds == (found is not none)
-  claim if succeeds and found is some(at) {
-    result == (old @events)[at] and @events == (old @events).without(at)
+  spec found = (old @events).find_where(event => is_soonest(event, old @events, label))
+  claim succeeds == any event in old @events { event.label.matches(label) }
+  claim if succeeds {
+    found is some(at) and result == (old @events)[at] and @events == (old @events).without(at)
+  }
+
+  // No event of that name is left to come before the one that was called off.
+  claim if succeeds {
+    every event in @events { not event.label.matches(label) or result.at <= event.at }
   }
 
   claim @effects == old @effects

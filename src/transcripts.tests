@@ -431,6 +431,40 @@ test "cancel takes the soonest event of that name, and of those the one that was
     """)
 }
 
+type Hour = Int where 1 <= it <= 3
+
+table Spelling | text: Str {
+  lower        | "patrol"
+  capital      | "Patrol"
+  other        | "bell"
+}
+
+fn events_in_status(edit evening: Session) -> List<Text> {
+  reply(edit evening, Viewer.master(), "status")
+    .filter_map(line => "{try line.strip_prefix("Coming at ")}")
+}
+
+test "cancel calls off just the first event of that name and kind that status lists" (
+  events: List<(Hour, Spelling, Bool)>,
+) {
+  Fs.files.clear()
+  var evening = Session.open(io.Folder.open_to_edit(".")) catch e { panic("{e}") }
+  for (hour, name, is_secret) in events {
+    line = "{if is_secret { "secret " } else { "" }}event {hour}:00 {name.text}"
+    expect evening.carry_out(Viewer.master(), line) is :changed(_)
+  }
+
+  (command, ending) = each(("cancel PATROL", "patrol"), ("secret cancel PATROL", "patrol [secret]"))
+  var listed = events_in_status(edit evening)
+  while listed.find_where(line => line.lower_ascii().ends_with(ending)) is some(first) {
+    expect reply(edit evening, Viewer.master(), command)[0]
+      == "Called off for {listed.remove(first)}"
+    expect events_in_status(edit evening) == listed
+  }
+
+  expect reply(edit evening, Viewer.master(), command) == ["refused: no such event is coming"]
+}
+
 test "a public timer can't be named so that it looks secret" {
   replay([], """
     GM> start bo 10m poison [secret]
