@@ -25,6 +25,7 @@
 10. A group that's wound back is exactly as if the event had been set before its action, less any minutes that it dropped: the same clock, held minutes, effects and time left on each.
 11. An interrupt never takes a group back before an event that has happened.
 12. An explore loses none of its minutes: those spent and those held add up to its TIME.
+13. `cancel` calls off exactly one event: the first of that name and kind that the game master's `status` lists.
 
 ## Other rules
 - A new campaign has one empty group, `party`, at 0:00.
@@ -41,7 +42,7 @@
 - An effect that's back with its giver is both lost and regained. So is one that was stopped and started afresh, even with the same name and end. One that was handed over and handed back gets no line.
 - An effect that's back is as old as it ever was. A secret one loses its reminder until it runs out again.
 - A split has to leave someone behind. A removed character's effects go with them, and a group ends with its last member, unless it's the only group.
-- Names ignore case, and those of groups and characters are single words, shown in lower case, with ß as ss. Of timers that share a name, a command takes the oldest.
+- Names ignore case, and those of groups and characters are single words, shown in lower case, with ß as ss. Of effects that share a name, `stop` and `give` take the oldest.
 - Nobody can start a public timer with "[secret]" in its name, since the game master would take it for a secret one. If that's the first or last word of the game master's, it's refused as a slip.
 - A change that can't be saved is refused. If the daemon stops before another save works, that change may still be there afterward, as may one that was never answered.
 - A damaged story file stops the daemon from starting, and is left as it is. So does another daemon on the same folder, or a story file that's a link.

@@ -60,7 +60,7 @@ With no command, `play` and `master` stay connected: type a command on each line
 |-|-|
 | `add GROUP CHARACTER...`, `remove CHARACTER` | Bring characters in, or take one out |
 | `interrupt WHEN EVENT` | Set a shared event, first winding each group that's past WHEN back to it |
-| `cancel EVENT` | Call off a shared event |
+| `cancel EVENT` | Call off the soonest public event of that name. Of those at one minute, it takes the one that was set first |
 | `secret` before `start`, `stop`, `give`, `event`, `interrupt` or `cancel` | The same, for a secret timer |
 | `dismiss` | Clear the secret timers that have run out, which `status` lists until then |
 | `undo` | Take back the latest change, up to 100 in this session. Those that players didn't hear of don't count toward the 100 |
@@ -115,7 +115,7 @@ The sockets speak plain lines. Each reply ends with `ok` or `refused: REASON`, a
 
 ## What's proved
 The proofs cover the rules for changing the story, what's kept from players, and when a change is saved. These are only tested:
-- Reading a command and passing it to the right rule. That includes that `secret` makes a timer secret, which names count as the same, and which timer is the oldest.
+- Reading a command and passing it to the right rule. That includes that `secret` makes a timer secret, which names count as the same, and which effect is the oldest.
 - That the words are right, in a reply, in the news or in `status`. The story and its news are tested against a minute-by-minute model.
 - The daemon's loop, which decides who is the game master and sends each terminal its own lines. Another user's connection is tested with simulated credentials.
 - The command line, the sockets, permissions, lock, signals and limits.
@@ -124,7 +124,7 @@ A command that the rules below allow is still refused if it can't be saved, or w
 
 ### The story
 These hold for every story (src/story.stet).
-- No group is ever past an event that's still to come. An event stays until every group is at its minute, and no longer, unless it's called off. `cancel` takes the oldest event of that name, and no other.
+- No group is ever past an event that's still to come. An event stays until every group is at its minute, and no longer, unless it's called off. `cancel` takes the soonest event of that name and kind, public or secret, and no other. Of those at one minute, it takes the first in the story's list. That events are kept in the order that they were set, and that `status` lists that one first, are only tested.
 - Apart from an interrupt, only beginning or resuming an action moves a clock, and only that group's.
 - No action loses any of its minutes. What isn't spent stays held until it's resumed or dropped, or its group's last member is removed.
 - A `do` is held only at an event. An `explore` is held only at an event, or where a public effect that its group carries runs out, and it goes past no such minute. A `resume` follows the same rule as the action that it goes on with.

@@ -766,9 +766,10 @@ pub fn Story.cancel(edit self, label: Label) -> Event {
 
   claim @effects == old @effects
 
-  @events.remove(
-    @events.find_where(event => event.label.matches(label)) else fail Refusal.no_such_event
-  )
+  times = @events.filter(event => event.label.matches(label)).map(event => event.at)
+  soonest = times.min() else fail Refusal.no_such_event
+  place = @events.find_where(event => event.at == soonest and event.label.matches(label))
+  @events.remove(place else panic("an event of this name comes at that minute"))
 }
 
 pub fn Story.start_effect(edit self, carrier: Str, label: Label, span: Span) -> Effect {

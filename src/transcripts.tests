@@ -378,7 +378,7 @@ test "help lists the game master's commands only for the game master" {
     == "add remove interrupt cancel secret dismiss undo close"
 }
 
-test "of timers that share a name, a command takes the oldest, and never one that's secret" {
+test "a command takes the oldest effect or the soonest event, and never one that's secret" {
   setup: [Str] = [
     "secret start ann 5m torch",
     "start ann 2h torch",
@@ -396,7 +396,7 @@ test "of timers that share a name, a command takes the oldest, and never one tha
     ann's Torch passes to bo.
     Next to play is party, at 0:00.
     GM> cancel bell
-    Called off for 0:30: bell
+    Called off for 0:20: bell
     Next to play is party, at 0:00.
     GM> status
     party is at 0:00
@@ -404,7 +404,7 @@ test "of timers that share a name, a command takes the oldest, and never one tha
       bo: Torch (1h left)
       cy
     Coming at 0:10: bell [secret]
-    Coming at 0:20: bell
+    Coming at 0:30: bell
     Next to play is party, at 0:00.
     """)
 }

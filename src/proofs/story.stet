@@ -485,18 +485,22 @@ pub proof fn finds_public_event(events: [Event], label: Label) {
 
   require not label.is_secret
 
-  claim if events.find_where(event => event.label.matches(label)) is some(at) {
-    public.find_where(event => event.label.matches(label)) is some(place)
+  claim if events.find_where(event => is_soonest(event, events, label)) is some(at) {
+    public.find_where(event => is_soonest(event, public, label)) is some(place)
       and public[place] == events[at]
       and public_events(events.without(at)) == public.without(place)
       and have_same_minutes(events.without(at), events)
   }
 
-  if events.find_where(event => event.label.matches(label)) is some(at) {
+  if events.find_where(event => is_soonest(event, events, label)) is some(at) {
+    prove every event in events {
+      is_soonest(event, events, label) == is_soonest(event, public, label)
+    }
+
     first_match_is_kept(
       events,
       event => not event.label.is_secret,
-      event => event.label.matches(label),
+      event => is_soonest(event, public, label),
       at,
       events[at],
     )
