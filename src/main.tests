@@ -868,3 +868,37 @@ test "cancel and secret cancel each take the soonest event of their own kind" wi
     expect listener.stdout() == ""
   })
 }
+
+test "a new name is refused if it would be in the form in which it's shown" with scenarios {
+  with_daemon(_ => {
+    listener = seat_the_party()
+    for (sender, line) in [
+      ("play", "split who\u{37e} bo"),
+      ("master", "split who; bo"),
+      ("master", "add party x\u{1fef}"),
+      ("master", "add party cy x`"),
+    ] {
+      expect run_command("{sender} camp", input: "{line}\n").stdout
+        == "refused: a name is one word of letters, digits, hyphens, underscores and apostrophes\n"
+    }
+
+    expect_nothing_to_have_happened(listener)
+    expect first_line_of("master camp add party Ζωή") == "party gains ζωή."
+    expect first_line_of("master camp remove ζωή") == "ζωή leaves the story."
+  })
+}
+
+// An earlier version saved this, after `split who<U+037E> bo`, `add party x<U+1FEF>` and
+// `event 9:00 secret: ambush`. <G> stands for a backtick.
+const misnamed_campaign = `{"groups":{"party":{"now":0},"scouts":{"now":0},"who;":{"now":0}},"characters":{"ann":"party","bo":"who;","cy":"scouts","x<G>":"party"},"events":[{"label":{"text":"secret: ambush","is_secret":false},"at":540}],"effects":[],"last_serial":{"public":0,"secret":0},"reminders":[],"unsettled":{}}`
+
+test "a saved name is taken as it's shown, and as it was first typed" with scenarios {
+  with_daemon(process => {
+    reopen_with(process, misnamed_campaign.replace("<G>", "`"))
+    expect as_master("do who; 10m run").starts_with("who; spends 10m on \"run\", and is at 0:10.\n")
+    expect as_master("do who\u{37e} 5m run")
+      .starts_with("who; spends 5m on \"run\", and is at 0:15.\n")
+    expect as_master("remove x{each("`", "\u{1fef}")}").starts_with("x` leaves the story.\n")
+    expect as_master("cancel secret: ambush").starts_with("Called off for 9:00: secret: ambush\n")
+  })
+}
