@@ -26,6 +26,7 @@
 11. An interrupt never takes a group back before an event that has happened.
 12. An explore loses none of its minutes: those spent and those held add up to its TIME.
 13. `cancel` calls off exactly one event: the first of that name and kind that the game master's `status` lists.
+14. Every group and character can be used by the name that `status` shows.
 
 ## Other rules
 - A new campaign has one empty group, `party`, at 0:00.
@@ -43,6 +44,7 @@
 - An effect that's back is as old as it ever was. A secret one loses its reminder until it runs out again.
 - A split has to leave someone behind. A removed character's effects go with them, and a group ends with its last member, unless it's the only group.
 - Names ignore case, and those of groups and characters are single words, shown in lower case, with ß as ss. Of effects that share a name, `stop` and `give` take the oldest.
+- A name with `;` or a backtick is looked up like any other, since a saved campaign may have it. Only a new one is refused as a bad name.
 - Nobody can start a public timer with "[secret]" in its name, since the game master would take it for a secret one. If that's the first or last word of the game master's, it's refused as a slip.
 - A change that can't be saved is refused. If the daemon stops before another save works, that change may still be there afterward, as may one that was never answered.
 - A damaged story file stops the daemon from starting, and is left as it is. So does another daemon on the same folder, or a story file that's a link.

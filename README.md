@@ -72,6 +72,8 @@ To keep a timer secret, begin the command with `secret`. The game master's publi
 
 `add` and `split` refuse a new name that has an invisible character, meaning any that Unicode calls default-ignorable, such as a zero-width space. That includes the joiners and variation selectors in some emoji and scripts. It doesn't catch other characters that look blank, or letters that look alike. A name that's already in the campaign can still be used, and the rule doesn't apply to actions or timers.
 
+They also refuse a new name if they'd refuse it in the form in which it's shown. A Greek question mark (U+037E) is shown as `;` and a varia (U+1FEF) as a backtick, so a new name can't have either. Where a saved campaign has such a name, every command takes it as shown, and as it was first typed. A few characters take more bytes as they're shown, and the command has to fit in 1,023 bytes that way too.
+
 ## Stopping when a torch goes out
 `do` walks on in the dark. `explore` is just like it, but is also held at the first minute at which an effect that's carried in that group runs out:
 

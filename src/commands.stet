@@ -2,6 +2,7 @@
 import unicode
 import ./label { Label, secret_mark }
 import ./minutes { Minute, Span }
+import ./protocol
 import ./secrecy { names_a_secret }
 import ./story { Action, CharacterName, GroupName }
 import ./viewer { Viewer }
@@ -61,6 +62,7 @@ pub type Mistake =
   | wrong_operands(Verb)
   | bad_name
   | invisible_in_name
+  | name_too_long
   | bad_span
   | spaced_span
   | bad_time
@@ -99,6 +101,7 @@ pub fn parse(viewer: Viewer, line: [u8]) -> Command {
     fail Mistake.unprintable
   }
 
+  check_as_shown(new_names(viewer, words), words)
   first = words.first() else return :nothing
   verb = Verb.from_name(first.lower_ascii()) else fail Mistake.unknown_verb
   if not verb.is_open_to(viewer) { fail Mistake.masters_only }
@@ -132,14 +135,24 @@ fn says_secret(word: Str) -> Bool {
   unicode.equals_no_case(word.trim_chars(punctuation), "secret")
 }
 
-// The words that name a new character or group. Any other name may have an invisible character,
-// since a saved campaign's may.
+// The words that name a new character or group. Any other name may be a saved campaign's, which
+// earlier versions were less strict about.
 fn new_names(viewer: Viewer, words: [Str]) -> [Str] {
   [first, _, _, ..] = words else return []
   match Verb.from_name(first.lower_ascii()) {
     some(:add) if Verb.add.is_open_to(viewer) => words[2..]
     some(:split) => words[1..2]
     else => []
+  }
+}
+
+// People will type a new name as it's shown, so its command has to be acceptable in that form too.
+fn check_as_shown(names: [Str], words: [Str]) {
+  shown = names.map(name => unicode.name_key(name))
+  if shown.any(name => name.find_in(saved_marks) is not none) { fail Mistake.bad_name }
+  growth = shown.sum(name => name.size) - names.sum(name => name.size)
+  if growth > 0 and words.join(" ").size + growth >= protocol.max_line_bytes {
+    fail Mistake.name_too_long
   }
 }
 
@@ -184,11 +197,17 @@ fn new_label(words: [Str], is_secret: Bool) -> Label {
 
 fn parse_names(words: [Str]) -> List<Text> { Set.of(words.map(word => parse_name(word))).keys() }
 
+// Only a saved campaign's names have these. They're how U+037E and U+1FEF are shown.
+const saved_marks = ascii_set(";`")
+
 // Names are kept in lower case, so that nobody has to remember how one was typed. They have no
 // punctuation that could make a line pass for the end of a reply.
 fn parse_name(word: Str) -> Text {
-  is_valid = word.char_list()
-    .all(char => Int(char) > 127 or char is 'a'..='z' | 'A'..='Z' | '0'..='9' | '-' | '_' | '\'')
+  is_valid = word.bytes.all(
+    byte => byte > 127
+      or byte is 'a'..='z' | 'A'..='Z' | '0'..='9' | '-' | '_' | '\''
+      or saved_marks.has(byte)
+  )
   if not is_valid or unicode.trim(word) != word { fail Mistake.bad_name }
   unicode.name_key(word)
 }

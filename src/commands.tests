@@ -185,7 +185,8 @@ test "a new name may have any other character beyond ASCII that isn't a space or
   if Int(char) > 127
       and not char.is_space()
       and not char.is_unsafe_to_print()
-      and not unicode.is_default_ignorable(char) {
+      and not unicode.is_default_ignorable(char)
+      and char is not '\u{37e}' | '\u{1fef}' {
     expect parse(Viewer.master(), each("add party a{char}", "split a{char} bo")) succeeds
   }
 }

@@ -136,6 +136,7 @@ pub fn explain_mistake(mistake: Mistake) -> Text {
     :wrong_operands(verb) => "write it as: {verb.usage()}"
     :bad_name => "a name is one word of letters, digits, hyphens, underscores and apostrophes"
     :invisible_in_name => "a new name has an invisible character in it, so type it afresh"
+    :name_too_long => "that line would be too long with its new names as they're shown"
     :bad_span => "write a length of time as 10m, 1h30m or 2d"
     :spaced_span =>
       "write a time without spaces, as 1h30m, or else begin the name with another word"
