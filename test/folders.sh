@@ -1,0 +1,50 @@
+#!/bin/sh
+# Serves a campaign with the built program, $PROGRAM, by each way of writing its folder's path.
+set -eu
+
+daemon=
+trap '[ -z "$daemon" ] || kill "$daemon"' EXIT
+
+expect_same() {
+  [ "$1" = "$2" ] || { printf 'expected:\n%s\nbut got:\n%s\n' "$2" "$1"; exit 1; }
+}
+
+# Each of these takes the folder to work in, and then the campaign's path from there.
+serve() {
+  : > daemon.err
+  (cd "$1" && exec "$PROGRAM" serve "$2") 2> daemon.err &
+  daemon=$!
+  for _ in $(seq 200); do
+    if [ -s daemon.err ]; then break; fi
+    sleep 0.05
+  done
+  expect_same "serve $2 in $1: $(cat daemon.err)" "serve $2 in $1: ready"
+}
+
+close() {
+  (cd "$1" && "$PROGRAM" master "$2" close)
+  wait "$daemon"
+  daemon=
+}
+
+members() { (cd "$1" && "$PROGRAM" play "$2" status) | sed -n 's/^  //p'; }
+
+expect_to_be_taken() {
+  expect_same "$(cd "$1" && timeout 10 "$PROGRAM" serve "$2" 2>&1 || echo "exit $?")" \
+    "timekeeper: another daemon is keeping this campaign's time
+exit 1"
+}
+
+serve . crypt
+"$PROGRAM" master crypt add party ann > /dev/null
+close . crypt
+
+serve crypt .
+expect_same "$(members crypt .)" ann
+expect_to_be_taken . crypt
+close crypt .
+
+mkdir empty
+serve empty .
+expect_same "$("$PROGRAM" play empty status | head -n 1)" "party is at 0:00"
+close empty .
