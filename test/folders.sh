@@ -39,12 +39,24 @@ serve . crypt
 "$PROGRAM" master crypt add party ann > /dev/null
 close . crypt
 
-serve crypt .
-expect_same "$(members crypt .)" ann
-expect_to_be_taken . crypt
-close crypt .
+# However the path is written, it opens the one campaign, and keeps out a daemon by any other path.
+ln -s crypt link
+mkdir other
+ways="crypt:. crypt:./ crypt:./. crypt:../crypt crypt:private/.. crypt/private:.. crypt/private:../
+  crypt/private:./.. .:crypt .:crypt/ .:crypt/. .:crypt/./ .:crypt//. .:./crypt .:other/../crypt
+  .:crypt/private/.. .:crypt/./private/.. .:other/./../crypt .:link .:link/. link:."
+for way in $ways ".:$PWD/crypt/."; do
+  serve "${way%%:*}" "${way#*:}"
+  expect_same "$(members . crypt) $(members "${way%%:*}" "${way#*:}")" "ann ann"
+  for rival in $ways; do expect_to_be_taken "${rival%%:*}" "${rival#*:}"; done
+  close "${way%%:*}" "${way#*:}"
+done
 
-mkdir empty
-serve empty .
-expect_same "$("$PROGRAM" play empty status | head -n 1)" "party is at 0:00"
-close empty .
+# An empty folder gets a new campaign.
+for way in empty:. empty:./ empty/below:.. .:empty/.; do
+  rm -rf empty
+  mkdir -p empty "${way%%:*}"
+  serve "${way%%:*}" "${way#*:}"
+  expect_same "$("$PROGRAM" play empty status | head -n 1)" "party is at 0:00"
+  close "${way%%:*}" "${way#*:}"
+done
