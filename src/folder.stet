@@ -18,7 +18,11 @@ pub data Home { top: io.Folder, private: io.Folder, lock: io.Lock }
 
 // Makes the folder if it's new.
 pub fn occupy(folder: Path) -> Home {
-  file_details.make_folder(folder, 0o750) catch io.Error { reason: :exists, .. } {}
+  // To make a folder whose path ends in `.` or `..` is an error, even if it's there.
+  if not io.exists(folder) {
+    file_details.make_folder(folder, 0o750) catch io.Error { reason: :exists, .. } {}
+  }
+
   io.make_private_folders(private_folder(folder))
   lock = io.lock("{private_folder(folder)}/lock", 0s) catch io.Error { reason: :busy, .. } {
     fail error.other("another daemon is keeping this campaign's time")
