@@ -902,3 +902,15 @@ test "a saved name is taken as it's shown, and as it was first typed" with scena
     expect as_master("cancel secret: ambush").starts_with("Called off for 9:00: secret: ambush\n")
   })
 }
+
+test "a path that begins with @ is refused, and works with ./ before it" with scenarios {
+  scenarios.run(main, autostart: false, () => {
+    answer = run_command(each("serve @z", "master @z add party bo", "play @z status"))
+    expect answer.exit_code == 2 and answer.stderr.ends_with("so write ./@z\n")
+    expect not main_host().run_function(() => io.exists("./@z") catch e { panic("{e}") })
+    process = start_command("serve ./@z")
+    expect becomes_true(5s, () => process.stderr() == "ready\n")
+    expect run_command("master ./@z add party ann bo").exit_code == 0
+    expect run_command("play ./@z status").stdout == opening_status
+  })
+}
