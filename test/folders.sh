@@ -60,3 +60,25 @@ for way in empty:. empty:./ empty/below:.. .:empty/.; do
   expect_same "$("$PROGRAM" play empty status | head -n 1)" "party is at 0:00"
   close "${way%%:*}" "${way#*:}"
 done
+
+# A path may begin with any punctuation but @. One that begins with a dash or a slash means
+# something else.
+for mark in '!' '"' '#' '$' % '&' "'" '(' ')' '*' + , . : ';' '<' = '>' '?' '[' '\' ']' ^ _ '`' \
+    '{' '|' '}' '~' ./@; do
+  serve . "${mark}z"
+  "$PROGRAM" master "${mark}z" add party ann > /dev/null
+  expect_same "$(members . "${mark}z")" ann
+  close . "${mark}z"
+done
+
+mkdir @home
+for path in @ @y @z @home/crypt; do
+  for mode in serve play master; do
+    expect_same "$(timeout 10 "$PROGRAM" $mode $path < /dev/null 2>&1 || echo "exit $?")" \
+      "timekeeper: a folder's path can't begin with @, so write ./$path
+exit 2"
+  done
+done
+expect_same "$(echo @*) $(ls @home)" "@home @z "
+serve . ./@home/crypt
+close . ./@home/crypt
