@@ -40,6 +40,8 @@ Then, from other terminals:
 
 Next week, `serve crypt` goes on from there. If the story can't be saved, `close` is refused and every terminal stays connected, so you can read `status`, or put the disk right and close again. SIGTERM, SIGHUP and Ctrl-C end the session whether or not it can be saved, and the daemon exits with 1 if it can't.
 
+A folder's path can't begin with `@`. All three commands refuse it with exit 2, so write `./@z` for `@z`.
+
 Every word after a command's first is sent as typed, even if it begins with a dash, so `-h`, `--help` and `--` work only before the command.
 
 With no command, `play` and `master` stay connected: type a command on each line, and see what the others do, marked with `*`. They exit with 1 if a command was refused, with 2 for a wrong command line, and with 3 if the daemon couldn't be reached or went away.

@@ -2,6 +2,7 @@ import cli
 import error
 import io
 import sockets
+import system
 import ./client { Link }
 import ./commands
 import ./daemon
@@ -67,9 +68,18 @@ fn talk(connect: fn() -> Link fails error.Error, after_folder: cli.Rest) -> u8 {
   if link.was_refused { 1 } else { 0 }
 }
 
+// The limits in package.stet allow no socket in a folder whose path begins with @, which is how an
+// abstract socket is written.
+fn refuse_at_sign(path: Str) -> u8 {
+  shown = system.unquoted_line(path)
+  io.report(2, "timekeeper: a folder's path can't begin with @, so write ./{shown}")
+}
+
 fn main() -> u8 {
   mode = cli.read<Timekeeper>("timekeeper") catch e { return cli.report(e) }
   match mode {
+    :serve(campaign) | :play(campaign, _) | :master(campaign, _)
+      if campaign.text().starts_with("@") => refuse_at_sign(campaign.text())
     :serve(campaign) => serve(campaign.path())
     :play(campaign, command) => talk(() => Link.as_player(campaign.path()), command)
     :master(campaign, command) => talk(() => Link.as_master(campaign.path()), command)
