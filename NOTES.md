@@ -1,7 +1,7 @@
 # Notes
 
 ## Open questions
-- **Should a secret effect stop an `explore`?** The ticket has it stop for any effect that's carried in the group. But a stop with no cause would show players that there's a secret effect, and when it ended, against rule 5. So only a public effect stops one, even if the game master gave the command. A secret one runs out on the way, as it does in a `do`. To stop a group there, the game master can set a secret event at that minute, or `secret interrupt` afterward.
+- **Should a name have a limit on its length?** It has none but the line's, so rule 14 fails for a name of about 1,000 bytes: `add` or `split` may have room for it where a longer command doesn't. An earlier version may also have saved one that's too long for any line as it's shown, since a few characters take up to three times the bytes that way. That one can be used only as it was first typed.
 
 ## Settled questions
 - A held action waits for `resume` or `drop`.
@@ -11,6 +11,14 @@
 - `close` stays refused if the folder was deleted, even if it's made again. The game master has to copy out `status`, and end the daemon with a signal.
 - Rule 8 has one accepted exception. If a disk fails after a change's file is in place, and the daemon dies before any later save works, that refused change may be there next week.
 - An interrupt that would leave more than 1,000 public timers running is refused whole.
+- A secret effect never stops an `explore`, whoever gives the command, since players would see that it was there. To stop a group at its end, the game master can set a secret event at that minute, or `secret interrupt` afterward.
+- `start ann 1h 30 min torch` lasts an hour, and is called "30 min torch".
+- A public timer can be made to look secret, with an invisible character inside "[secret]".
+- A name may look blank, like another, or like two, as with a no-break space or a Cyrillic letter.
+- A group's second action puts its first out of an interrupt's reach, even if the second spends no minute.
+- An interrupt takes back a secret effect that was started since the action, and leaves no reminder of it.
+- A relative path to the folder may have only 85 bytes.
+- `play` and `master` carry out a last line of input that has no ending.
 
 ## Rules that always hold
 1. No group passes a shared event until every group has reached it.
@@ -49,6 +57,6 @@
 - A change that can't be saved is refused. If the daemon stops before another save works, that change may still be there afterward, as may one that was never answered.
 - A damaged story file stops the daemon from starting, and is left as it is. So does another daemon on the same folder, or a story file that's a link.
 - A running daemon stays with its folder if that's moved, and refuses `close` and every change if it's deleted. It never reads the story again, so stop it before restoring a backup.
-- A line may have 1,024 bytes, counting its ending. So a command may have 1,023, or 1,022 before a CR LF, and a longer one is refused. A line with no ending is ignored.
+- A line may have 1,024 bytes, counting its ending. So a command may have 1,023, or 1,022 before a CR LF, and a longer one is refused. On a socket, a line with no ending is ignored.
 - A line with control characters is refused, except that a tab, a form feed or a CR counts as a space.
 - There may be 1,000 public timers, and 64 terminals on each socket. A terminal that leaves 4 MB unread is cut off. A story ends at a million days.

@@ -40,11 +40,11 @@ Then, from other terminals:
 
 Next week, `serve crypt` goes on from there. If the story can't be saved, `close` is refused and every terminal stays connected, so you can read `status`, or put the disk right and close again. SIGTERM, SIGHUP and Ctrl-C end the session whether or not it can be saved, and the daemon exits with 1 if it can't.
 
-A folder's path can't begin with `@`. All three commands refuse it with exit 2, so write `./@z` for `@z`.
+A relative path to the folder may have 85 bytes, not counting a `./` at its start, since a socket's path is limited. An absolute one may be longer. A folder's path can't begin with `@`. All three commands refuse it with exit 2, so write `./@z` for `@z`.
 
 Every word after a command's first is sent as typed, even if it begins with a dash, so `-h`, `--help` and `--` work only before the command.
 
-With no command, `play` and `master` stay connected: type a command on each line, and see what the others do, marked with `*`. They exit with 1 if a command was refused, with 2 for a wrong command line, and with 3 if the daemon couldn't be reached or went away.
+With no command, `play` and `master` stay connected: type a command on each line, and see what the others do, marked with `*`. They carry out a last line of input even if it has no ending, so a file that's cut short has its last piece done. They exit with 1 if a command was refused, with 2 for a wrong command line, and with 3 if the daemon couldn't be reached or went away.
 
 | Anyone | |
 |-|-|
@@ -87,7 +87,7 @@ They also refuse a new name if they'd refuse it in the form in which it's shown.
 
 The group can light another and `resume` at once, unless an event is waiting at that minute. The rest of an explore is still an explore, also after an interrupt or a restart. So each `resume` stops again in the same way, going by what the group carries then. An effect that runs out just as the action ends holds nothing.
 
-**A secret effect never stops an explore,** since players would see that it was there. It runs out on the way, and the game master is told as usual.
+**A secret effect never stops an explore,** whoever gives the command, since players would see that it was there. It runs out on the way, and the game master is told as usual.
 
 ## Interrupting an action
 `event` refuses a minute that any group has passed. If party has searched until 0:30, and the scouts then blow up a keg at 0:05, use `interrupt`:
@@ -119,7 +119,7 @@ The sockets speak plain lines. Each reply ends with `ok` or `refused: REASON`, a
 
 ## What's proved
 The proofs cover the rules for changing the story, what's kept from players, and when a change is saved. These are only tested:
-- Reading a command and passing it to the right rule. That includes that `secret` makes a timer secret, which names count as the same, and which effect is the oldest.
+- Reading a command and passing it to the right rule. That includes that `secret` makes a timer secret, which slips and names are refused, which names count as the same, and which effect is the oldest.
 - That the words are right, in a reply, in the news or in `status`. The story and its news are tested against a minute-by-minute model.
 - The daemon's loop, which decides who is the game master and sends each terminal its own lines. Another user's connection is tested with simulated credentials.
 - The command line, the sockets, permissions, lock, signals and limits.

@@ -106,6 +106,13 @@ test "the client's exit code says whether its commands were accepted" with scena
   })
 }
 
+test "the client carries out a last line that has no ending" with scenarios {
+  with_daemon(_ => {
+    expect run_command("{each("play", "master")} camp", input: "do party 1m dig").exit_code == 0
+    expect first_line_of_status() == "party is at 0:01"
+  })
+}
+
 test "an open client ends quietly with the session, and says so if the daemon dies" with scenarios {
   with_daemon(process => {
     player = start_command("play camp")

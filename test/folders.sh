@@ -82,3 +82,10 @@ done
 expect_same "$(echo @*) $(ls @home)" "@home @z "
 serve . ./@home/crypt
 close . ./@home/crypt
+
+# The longest relative path.
+longest=$(printf '%085d' 0)
+serve . "$longest"
+close . "./$longest"
+expect_same "$(timeout 10 "$PROGRAM" serve "${longest}0" 2>&1 | grep -o 'path is too long')" \
+  "path is too long"
