@@ -493,6 +493,7 @@ pub proof fn finds_public_event(events: [Event], label: Label) {
   }
 
   if events.find_where(event => is_soonest(event, events, label)) is some(at) {
+    // No secret event has this name, so none can come sooner.
     prove every event in events {
       is_soonest(event, events, label) == is_soonest(event, public, label)
     }
