@@ -1,7 +1,7 @@
 # Notes
 
 ## Open questions
-- **Should a name have a limit on its length?** It has none but the line's, so rule 14 fails for a name of about 1,000 bytes: `add` or `split` may have room for it where a longer command doesn't. An earlier version may also have saved one that's too long for any line as it's shown, since a few characters take up to three times the bytes that way. That one can be used only as it was first typed.
+None.
 
 ## Settled questions
 - A held action waits for `resume` or `drop`.
@@ -34,7 +34,7 @@
 11. An interrupt never takes a group back before an event that has happened.
 12. An explore loses none of its minutes: those spent and those held add up to its TIME.
 13. `cancel` calls off exactly one event: the first of that name and kind that the game master's `status` lists.
-14. Every group and character can be used by the name that `status` shows.
+14. Every group and character can be used by the name that `status` shows, in any command that fits on a line.
 
 ## Other rules
 - A new campaign has one empty group, `party`, at 0:00.
@@ -52,6 +52,7 @@
 - An effect that's back is as old as it ever was. A secret one loses its reminder until it runs out again.
 - A split has to leave someone behind. A removed character's effects go with them, and a group ends with its last member, unless it's the only group.
 - Names ignore case, and those of groups and characters are single words, shown in lower case, with ß as ss. Of effects that share a name, `stop` and `give` take the oldest.
+- A name has no limit on its length but the line's. A saved one that's too long for a line as it's shown works as it was first typed.
 - A name with `;` or a backtick is looked up like any other, since a saved campaign may have it. Only a new one is refused as a bad name.
 - Nobody can start a public timer with "[secret]" in its name, since the game master would take it for a secret one. If that's the first or last word of the game master's, it's refused as a slip.
 - A change that can't be saved is refused. If the daemon stops before another save works, that change may still be there afterward, as may one that was never answered.
