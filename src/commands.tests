@@ -48,6 +48,23 @@ test "each command is open to those that the README says" {
   }
 }
 
+test "of two mistakes in a line, the one that ranks first is named" {
+  too_long = "\u{1d160}".repeat(85)
+  master = Viewer.master()
+  expect parse(master, "add party\u{1b} a\u{200b}") fails Mistake.invisible_in_name
+  expect parse(master, "dance \u{1b}") fails Mistake.unprintable
+  expect parse(player, "add party a\u{200e}") fails Mistake.unprintable
+  expect parse(master, "split a\u{200e}") fails Mistake.unprintable
+  expect parse(master, "secret add party a\u{200b}") fails Mistake.wrong_operands(:secret)
+  expect parse(master, "add party {too_long} a;") fails Mistake.bad_name
+  expect parse(master, "add who? a? {too_long}") fails Mistake.name_too_long
+  expect parse(master, "event noon [secret]") fails Mistake.misplaced_secret
+  expect parse(master, "start who? 1h [secret]") fails Mistake.misplaced_secret
+  expect parse(player, "event noon [secret]") fails Mistake.bad_time
+  expect parse(player, "start who? soon [secret]") fails Mistake.bad_name
+  expect parse(player, "start ann soon [secret]") fails Mistake.bad_span
+}
+
 test "a slip of the game master's doesn't make a secret public" {
   master = Viewer.master()
   expect parse(master, "secret do party 5m plot") fails Mistake.wrong_operands(:secret)

@@ -910,6 +910,15 @@ test "a saved name is taken as it's shown, and as it was first typed" with scena
   })
 }
 
+test "a saved name that's too long for a line as it's shown works as first typed" with scenarios {
+  with_daemon(process => {
+    (typed, shown) = ("\u{1d160}".repeat(85), "\u{1d158}\u{1d165}\u{1d16e}".repeat(85))
+    reopen_with(process, misnamed_campaign.replace("x<G>", shown))
+    expect as_master("remove {shown}") == "refused: that line is too long\n"
+    expect as_master("remove {typed}").starts_with("{shown} leaves the story.\n")
+  })
+}
+
 test "a path that begins with @ is refused, and works with ./ before it" with scenarios {
   scenarios.run(main, autostart: false, () => {
     answer = run_command(each("serve @z", "master @z add party bo", "play @z status"))
@@ -919,5 +928,41 @@ test "a path that begins with @ is refused, and works with ./ before it" with sc
     expect becomes_true(5s, () => process.stderr() == "ready\n")
     expect run_command("master ./@z add party ann bo").exit_code == 0
     expect run_command("play ./@z status").stdout == opening_status
+  })
+}
+
+test "players hear nothing when a secret effect is handed over, stopped and brought back"
+    with scenarios {
+  with_daemon(_ => {
+    _ = as_master(split_party)
+    listener = start_command("play camp")
+    scenarios.wait(1s)
+    _ = as_master("secret start ann 1h curse")
+    turn = "Next to play is party, at 0:00.\n"
+    expect as_master("secret give ann bo curse") == "ann's curse [secret] passes to bo.\n{turn}"
+    expect as_master("stop bo curse") == "refused: bo carries nothing by that name\n"
+    expect as_master("secret stop bo curse") == "bo's curse [secret] ends early.\n{turn}"
+    expect as_master("undo") == "Taken back: bo's curse [secret] ends early.\n{turn}"
+    scenarios.wait(1s)
+    expect listener.stdout() == ""
+  })
+}
+
+test "players hear neither a dismiss nor its undo, and the reminder is there next week"
+    with scenarios {
+  with_daemon(process => {
+    _ = as_master("{split_party}\nsecret start bo 10m poison\ndo party 30m walk")
+    listener = start_command("play camp")
+    scenarios.wait(1s)
+    _ = as_master("dismiss")
+    expect as_master("undo")
+      == "Taken back: The reminders are cleared.\nNext to play is scouts, at 0:00.\n"
+    scenarios.wait(1s)
+    expect listener.stdout() == ""
+    _ = as_master("close")
+    expect process.wait_for_exit(5s) == 0
+    _ = start_daemon()
+    expect as_master("status").lines().has("Reminder: bo's poison [secret] runs out at 0:10.")
+    expect as_master("undo") == "refused: there's nothing to undo\n"
   })
 }

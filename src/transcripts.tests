@@ -100,6 +100,27 @@ test "a group ends with its last member, unless it's the only one" {
     """)
 }
 
+test "a group that ends takes its held action and effects with it, and undo brings them back" {
+  replay(["split scouts cy", "start cy 1h lamp", "event 0:10 bell", "do scouts 30m climb"], """
+    GM> remove cy
+    cy leaves the story.
+    Next to play is party, at 0:00.
+    GM> resume scouts
+    refused: there's no group called scouts
+    GM> undo
+    Taken back: cy leaves the story.
+    Next to play is party, at 0:00.
+    GM> status
+    party is at 0:00
+      ann
+      bo
+    scouts is at 0:10, waiting for the others, with 20m of "climb" to go
+      cy: lamp (50m left)
+    Coming at 0:10: bell
+    Next to play is party, at 0:00.
+    """)
+}
+
 test "an action is held at an event, which happens when the last group gets there" {
   replay(["split scouts ann"], """
     > event scouts+20m the keg explodes
@@ -156,6 +177,21 @@ test "a long action stops at each event in turn, and those that tie happen toget
     Coming at 2:00: a crow calls
     Every group has reached 2:00: a crow calls
     Next to play is party, at 2:00.
+    """)
+}
+
+test "a time past the first day is shown with its days" {
+  replay(["split scouts cy"], """
+    GM> event 26:00 dawn
+    Coming at 1d02:00: dawn
+    Next to play is party, at 0:00.
+    GM> start ann 1d ward
+    ann's ward lasts until 1d00:00.
+    Next to play is party, at 0:00.
+    GM> do party 2d march
+    party is held at 1d02:00, with 22h of "march" to go.
+    ann's ward runs out at 1d00:00.
+    Next to play is scouts, at 0:00.
     """)
 }
 
@@ -365,6 +401,39 @@ test "a line that can't be read is refused, with a hint" {
     refused: to keep a timer secret, begin the command with secret
     > next
     Next to play is party, at 0:00.
+    """)
+}
+
+test "a name is kept, looked up and measured as it's shown" {
+  replay(["split scouts cy"], """
+    GM> add party Straße
+    party gains strasse.
+    Next to play is party, at 0:00.
+    GM> add scouts STRASSE
+    refused: the name strasse is taken
+    GM> do who; 1m run
+    refused: there's no group called who;
+    GM> do who? 1m run
+    refused: a name is one word of letters, digits, hyphens, underscores and apostrophes
+    GM> add party {"\u{1d160}".repeat(85)}
+    refused: that line would be too long with its new names as they're shown
+    """)
+}
+
+test "a line with several things wrong is refused for the one that ranks first" {
+  replay(["split scouts cy"], """
+    GM> add party a;\u{200b}
+    refused: a new name has an invisible character in it, so type it afresh
+    GM> add party a;\u{1b}
+    refused: a command has to be UTF-8 text, with no control characters
+    > add party a;
+    refused: only the game master can do that
+    > interrupt 1:00 secret ambush
+    refused: only the game master can do that
+    GM> start zed soon secret poison
+    refused: to keep a timer secret, begin the command with secret
+    GM> split who;
+    refused: write it as: split NEW-GROUP CHARACTER...
     """)
 }
 
