@@ -2,6 +2,7 @@
 import unicode
 import ./label { Label, secret_mark }
 import ./minutes { Minute, Span }
+import ./names
 import ./protocol
 import ./secrecy { names_a_secret }
 import ./story { Action, CharacterName, GroupName }
@@ -72,7 +73,7 @@ pub fn Verb.usage(self) -> Text { "{@name} {@operands}".trim_end() }
 pub fn Verb.is_open_to(self, viewer: Viewer) -> Bool { @users is :anyone or viewer.is_master }
 
 pub fn begins_with_secret(line: Str) -> Bool {
-  line.words().first() is some(first) and Verb.from_name(first.lower_ascii()) == :secret
+  line.words().first() is some(first) and parse_verb(first) == :secret
 }
 
 pub fn parse(viewer: Viewer, line: [u8]) -> Command {
@@ -89,21 +90,27 @@ pub fn parse(viewer: Viewer, line: [u8]) -> Command {
 
   words = (line.utf8() else fail Mistake.unprintable).words().list()
 
-  // This comes before the next check, which would call a left-to-right mark a control code.
-  for name in new_names(viewer, words) {
-    if name.char_list().any(char => unicode.is_default_ignorable(char)) {
-      fail Mistake.invisible_in_name
-    }
+  // A control code outranks every other mistake but one. A left-to-right mark in a new name is
+  // better called invisible.
+  command = parse_command(viewer, words) catch mistake {
+    if mistake is not :invisible_in_name { refuse_control_codes(words) }
+    fail mistake
   }
 
-  // What one person types is shown on everyone's terminal, where a control code could do harm.
+  refuse_control_codes(words)
+  command
+}
+
+// What one person types is shown on everyone's terminal, where a control code could do harm.
+fn refuse_control_codes(words: [Str]) {
   if words.any(word => word.char_list().any(char => char.is_unsafe_to_print())) {
     fail Mistake.unprintable
   }
+}
 
-  check_as_shown(new_names(viewer, words), words)
+fn parse_command(viewer: Viewer, words: [Str]) -> Command {
   first = words.first() else return :nothing
-  verb = Verb.from_name(first.lower_ascii()) else fail Mistake.unknown_verb
+  verb = parse_verb(first) else fail Mistake.unknown_verb
   if not verb.is_open_to(viewer) { fail Mistake.masters_only }
   operands = words[1..]
   match (verb, operands) {
@@ -112,79 +119,80 @@ pub fn parse(viewer: Viewer, line: [u8]) -> Command {
     (:help, []) => :help
     (:undo, []) => :undo
     (:close, []) => :close
-    (:secret, [inner, ..]) => {
-      timer_verb = Verb.from_name(inner.lower_ascii()) else fail Mistake.wrong_operands(:secret)
-      if timer_verb is not :start | :stop | :give | :event | :interrupt | :cancel {
-        fail Mistake.wrong_operands(:secret)
-      }
-
-      :change(parse_change(timer_verb, operands[1..], is_secret: true))
-    }
-
-    // Announcing "secret ambush" to the table couldn't be taken back.
-    (:event | :interrupt, [_, name, ..]) | (:start, [_, _, name, ..])
-      if viewer.is_master and (says_secret(name) or says_secret(words[words.size - 1])) =>
-        fail Mistake.misplaced_secret
-    else => :change(parse_change(verb, operands, is_secret: false))
+    (:secret, [inner, ..]) =>
+      :change(parse_change(viewer, parse_timer_verb(inner), operands[1..], is_secret: true))
+    else => :change(parse_change(viewer, verb, operands, is_secret: false))
   }
 }
 
-const punctuation = ascii_set_where(c => c is '!'..='/' | ':'..='@' | '['..='`' | '{'..='~')
+fn parse_verb(word: Str) -> Verb? { Verb.from_name(word.lower_ascii()) }
 
-fn says_secret(word: Str) -> Bool {
-  unicode.equals_no_case(word.trim_chars(punctuation), "secret")
-}
-
-// The words that name a new character or group. Any other name may be a saved campaign's, which
-// earlier versions were less strict about.
-fn new_names(viewer: Viewer, words: [Str]) -> [Str] {
-  [first, _, _, ..] = words else return []
-  match Verb.from_name(first.lower_ascii()) {
-    some(:add) if Verb.add.is_open_to(viewer) => words[2..]
-    some(:split) => words[1..2]
-    else => []
+// Reads the word after `secret`.
+fn parse_timer_verb(word: Str) -> Verb {
+  match parse_verb(word) {
+    some(verb) if verb is :start | :stop | :give | :event | :interrupt | :cancel => verb
+    else => fail Mistake.wrong_operands(:secret)
   }
 }
 
-// People will type a new name as it's shown, so its command has to be acceptable in that form too.
-fn check_as_shown(names: [Str], words: [Str]) {
-  shown = names.map(name => unicode.name_key(name))
-  if shown.any(name => name.find_in(saved_marks) is not none) { fail Mistake.bad_name }
-  growth = shown.sum(name => name.size) - names.sum(name => name.size)
-  if growth > 0 and words.join(" ").size + growth >= protocol.max_line_bytes {
-    fail Mistake.name_too_long
-  }
-}
-
-fn parse_change(verb: Verb, operands: [Str], is_secret: Bool) -> Change {
+// A mistake in a new name comes first, and so does a slip. The rest are found from left to right.
+fn parse_change(viewer: Viewer, verb: Verb, operands: [Str], is_secret: Bool) -> Change {
   match (verb, operands) {
-    (:do | :explore, [group, span, next, ..]) => :act(parse_name(group), Action {
+    (:do | :explore, [group, span, next, ..]) => :act(names.parse(group), Action {
       name: operands[2..].join(" "),
       left: parse_span(span, next),
       is_explore: verb is :explore,
     })
-    (:resume, [group]) => :resume(parse_name(group))
-    (:drop, [group]) => :drop(parse_name(group))
-    (:start, [carrier, span, next, ..]) =>
-      :start(parse_name(carrier), parse_span(span, next), new_label(operands[2..], is_secret))
-    (:stop, [carrier, _, ..]) => :stop(parse_name(carrier), label_of(operands[1..], is_secret))
+    (:resume, [group]) => :resume(names.parse(group))
+    (:drop, [group]) => :drop(names.parse(group))
+    (:start, [carrier, span, next, ..]) => {
+      effect = operands[2..]
+      refuse_slip(viewer, effect, is_secret)
+      :start(names.parse(carrier), parse_span(span, next), new_label(effect, is_secret))
+    }
+    (:stop, [carrier, _, ..]) => :stop(names.parse(carrier), label_of(operands[1..], is_secret))
     (:give, [giver, receiver, _, ..]) =>
-      :give(parse_name(giver), parse_name(receiver), label_of(operands[2..], is_secret))
-    (:event, [time, next, ..]) =>
-      :schedule(parse_when(time, next), new_label(operands[1..], is_secret))
-    (:interrupt, [time, next, ..]) =>
-      :interrupt(parse_when(time, next), new_label(operands[1..], is_secret))
+      :give(names.parse(giver), names.parse(receiver), label_of(operands[2..], is_secret))
+    (:event | :interrupt, [time, next, ..]) => {
+      event = operands[1..]
+      refuse_slip(viewer, event, is_secret)
+      (due, label) = (parse_when(time, next), new_label(event, is_secret))
+      if verb is :event { :schedule(due, label) } else { :interrupt(due, label) }
+    }
     (:cancel, [_, ..]) => :cancel(label_of(operands, is_secret))
-    (:split, [group, _, ..]) => :split(parse_name(group), parse_names(operands[1..]))
-    (:join, [guests, hosts]) => :join(parse_name(guests), parse_name(hosts))
-    (:add, [group, _, ..]) => :add(parse_name(group), parse_names(operands[1..]))
-    (:remove, [character]) => :remove(parse_name(character))
+    (:split, [group, _, ..]) => {
+      names.check_new([group], spare_bytes(verb, operands))
+      :split(names.parse(group), names.parse_all(operands[1..]))
+    }
+    (:join, [guests, hosts]) => :join(names.parse(guests), names.parse(hosts))
+    (:add, [group, _, ..]) => {
+      newcomers = operands[1..]
+      names.check_new(newcomers, spare_bytes(verb, operands))
+      :add(names.parse(group), names.parse_all(newcomers))
+    }
+    (:remove, [character]) => :remove(names.parse(character))
     (:dismiss, []) => :dismiss
     else => fail Mistake.wrong_operands(verb)
   }
 }
 
+// Returns the room that's left on a command's line. Each word has a space or the ending after it.
+fn spare_bytes(verb: Verb, operands: [Str]) -> Int {
+  protocol.max_line_bytes - (verb.name.size + 1) - operands.sum(word => word.size + 1)
+}
+
 fn label_of(words: [Str], is_secret: Bool) -> Label { Label.new(words.join(" "), is_secret) }
+
+// Two rules keep "secret" out of a new public timer's name: `refuse_slip` and `new_label`.
+
+// With that word at either end, the game master probably meant the timer to be secret. Announcing
+// "secret ambush" to the table couldn't be taken back.
+fn refuse_slip(viewer: Viewer, words: [Str], is_secret: Bool) {
+  require words.size > 0
+
+  if is_secret or not viewer.is_master { return }
+  if says_secret(words[0]) or says_secret(words[words.size - 1]) { fail Mistake.misplaced_secret }
+}
 
 // With the mark in its name, a public timer would pass for a secret one on the master's terminal.
 fn new_label(words: [Str], is_secret: Bool) -> Label {
@@ -195,21 +203,10 @@ fn new_label(words: [Str], is_secret: Bool) -> Label {
   label_of(words, is_secret)
 }
 
-fn parse_names(words: [Str]) -> List<Text> { Set.of(words.map(word => parse_name(word))).keys() }
+const punctuation = ascii_set_where(c => c is '!'..='/' | ':'..='@' | '['..='`' | '{'..='~')
 
-// Only a saved campaign's names have these. They're how U+037E and U+1FEF are shown.
-const saved_marks = ascii_set(";`")
-
-// Names are kept in lower case, so that nobody has to remember how one was typed. They have no
-// punctuation that could make a line pass for the end of a reply.
-fn parse_name(word: Str) -> Text {
-  is_valid = word.bytes.all(
-    byte => byte > 127
-      or byte is 'a'..='z' | 'A'..='Z' | '0'..='9' | '-' | '_' | '\''
-      or saved_marks.has(byte)
-  )
-  if not is_valid or unicode.trim(word) != word { fail Mistake.bad_name }
-  unicode.name_key(word)
+fn says_secret(word: Str) -> Bool {
+  unicode.equals_no_case(word.trim_chars(punctuation), "secret")
 }
 
 fn parse_span(word: Str, next_word: Str) -> Span {
@@ -226,7 +223,7 @@ fn refuse_second_time(word: Str) {
 
 fn parse_when(word: Str, next_word: Str) -> When {
   if word.cut('+') is (group, some(time)) and not group.is_empty() {
-    name = parse_name(group)
+    name = names.parse(group)
     delay = minutes.parse_delay(time.lower_ascii()) else fail Mistake.bad_span
     refuse_second_time(next_word)
     return :after(name, delay)
