@@ -7,34 +7,14 @@ import server/scenarios {
   CommandResult, HostProcess, becomes_true, main_host, run_command, start_command,
 }
 import ./folder
-
-fn start_daemon() -> HostProcess {
-  process = start_command("serve camp")
-  expect becomes_true(5s, () => process.stderr().contains("ready"))
-  process
+import ./scenes/helpers {
+  as_master, connect, exchange, expect_nothing_to_have_happened, first_line_of, master_socket,
+  opening_status, read_to_end, seat_the_party, split_party, start_daemon, start_player, story_file,
+  with_daemon,
 }
 
-fn with_daemon(scene: fn(HostProcess)) {
-  scenarios.run(main, autostart: false, () => scene(start_daemon()))
-}
-
-fn connect(socket: Path = "camp/players.sock") -> net.Conn {
-  main_host().run_function(() => net.connect_at(socket) catch e { panic("{e}") })
-}
-
-fn read_to_end(connection: net.Conn) -> Text {
-  var received = List<u8>()
-  while (connection.next() catch e { panic("{e}") }) is some(chunk) { received.append(chunk) }
-  received.utf8_lossy()
-}
-
-// Sends the bytes straight to a socket, and returns all that comes back.
-fn exchange(bytes: [u8], socket: Path = "camp/players.sock") -> Text {
-  connection = connect(socket)
-  connection.add(bytes) catch e { panic("{e}") }
-  Net.shutdown(connection)
-  read_to_end(connection)
-}
+// Runs the scene on a simulated machine, where each command that it starts is the real main.
+pub fn with_machine(scene: fn()) { scenarios.run(main, autostart: false, scene) }
 
 test "each line is answered in turn, and one that was cut short is ignored" with scenarios {
   with_daemon(_ => {
@@ -109,14 +89,13 @@ test "the client's exit code says whether its commands were accepted" with scena
 test "the client carries out a last line that has no ending" with scenarios {
   with_daemon(_ => {
     expect run_command("{each("play", "master")} camp", input: "do party 1m dig").exit_code == 0
-    expect first_line_of_status() == "party is at 0:01"
+    expect first_line_of("play camp status") == "party is at 0:01"
   })
 }
 
 test "an open client ends quietly with the session, and says so if the daemon dies" with scenarios {
   with_daemon(process => {
-    player = start_command("play camp")
-    scenarios.wait(1s)
+    player = start_player()
     is_killed = each(false, true)
     process.signal(if is_killed { :kill } else { :term })
     expect player.wait_for_exit(5s) == if is_killed { 3 } else { 0 }
@@ -137,8 +116,7 @@ test "one terminal too many is told so, until another leaves" with scenarios {
 
 test "an action moves the clock, and the other terminals hear of it" with scenarios {
   with_daemon(_ => {
-    listener = start_command("play camp")
-    scenarios.wait(1s)
+    listener = start_player()
     line = "party spends 1h30m on \"search the crypt\", and is at 1:30.\n"
     expect run_command("play camp do party 90m search the crypt").stdout.starts_with(line)
     expect becomes_true(1s, () => listener.stdout().starts_with("* {line}"))
@@ -152,14 +130,12 @@ test "terminals that act at the same time lose no minutes" with scenarios {
   })
 }
 
-fn first_line_of_status() -> Text { run_command("play camp status").stdout.cut('\n').0 }
-
 test "an accepted action outlasts a power cut" with scenarios {
   with_daemon(_ => {
     expect run_command("play camp do party 10m dig").exit_code == 0
     scenarios.power_loss()
     _ = start_daemon()
-    expect first_line_of_status() == "party is at 0:10"
+    expect first_line_of("play camp status") == "party is at 0:10"
   })
 }
 
@@ -169,8 +145,11 @@ test "whatever fails, an action is kept whole or not at all, and kept if accepte
     answer = simulate(() => run_command("play camp do party 5m dig"))
     if process.exit_code() is none { scenarios.power_loss() }
     _ = start_daemon()
-    if answer.exit_code == 0 { expect first_line_of_status() == "party is at 0:15" }
-    expect first_line_of_status() is "party is at 0:10" | "party is at 0:15"
+    if answer.exit_code == 0 {
+      expect first_line_of("play camp status") == "party is at 0:15"
+    }
+
+    expect first_line_of("play camp status") is "party is at 0:10" | "party is at 0:15"
   })
 }
 
@@ -181,7 +160,7 @@ test "an action that can't be saved is refused, and play goes on" with scenarios
       == "refused: that couldn't be saved, so nothing has changed\n"
     scenarios.set_disk_fault(:ok)
     expect run_command("play camp do party 5m dig").exit_code == 0
-    expect first_line_of_status() == "party is at 0:05"
+    expect first_line_of("play camp status") == "party is at 0:05"
   })
 }
 
@@ -192,9 +171,9 @@ test "an undo that can't be saved is refused, and can be tried again" with scena
     expect run_command("master camp undo").stdout
       == "refused: that couldn't be saved, so nothing has changed\n"
     scenarios.set_disk_fault(:ok)
-    expect first_line_of_status() == "party is at 0:15"
+    expect first_line_of("play camp status") == "party is at 0:15"
     expect run_command("master camp undo").exit_code == 0
-    expect first_line_of_status() == "party is at 0:10"
+    expect first_line_of("play camp status") == "party is at 0:10"
   })
 }
 
@@ -209,10 +188,10 @@ test "a damaged file stops the daemon, and is left as it was" with scenarios {
       `{"groups":{"party":{"now":-1}}}`,
       `{"groups":{"party":{"now":1,"held":{"name":"wait","left":1440000000}}}}`,
     )
-    scenarios.write_file("camp/private/story.json", damaged)
+    scenarios.write_file(story_file, damaged)
     answer = run_command("serve camp")
     expect answer.exit_code == 1 and answer.stderr.contains("is damaged")
-    expect scenarios.read_file("camp/private/story.json") == damaged
+    expect scenarios.read_file(story_file) == damaged
   })
 }
 
@@ -228,10 +207,10 @@ test "a daemon whose folder was moved leaves the campaign in its old place alone
     expect run_command("play camp do party 1h march").exit_code == 0
     forgotten.signal(:term)
     expect forgotten.wait_for_exit(5s) == 0
-    expect first_line_of_status() == "party is at 1:00"
+    expect first_line_of("play camp status") == "party is at 1:00"
     scenarios.power_loss()
     _ = start_daemon()
-    expect first_line_of_status() == "party is at 1:00"
+    expect first_line_of("play camp status") == "party is at 1:00"
   })
 }
 
@@ -242,7 +221,7 @@ test "a daemon goes on saving in its folder, wherever that's moved" with scenari
     expect process.wait_for_exit(5s) == 0
     move_folder("archive", "camp")
     _ = start_daemon()
-    expect first_line_of_status() == "party is at 0:10"
+    expect first_line_of("play camp status") == "party is at 0:10"
   })
 }
 
@@ -253,7 +232,7 @@ test "only the game master can close the session, and it goes on next week" with
     expect process.wait_for_exit(5s) == 0
     scenarios.wait(scenarios.day * 7)
     _ = start_daemon()
-    expect first_line_of_status() == "party is at 0:10"
+    expect first_line_of("play camp status") == "party is at 0:10"
   })
 }
 
@@ -261,8 +240,7 @@ test "another user is turned away from the master's socket" with scenarios {
   with_daemon(_ => {
     stranger = sockets.Credentials { process: 7, user: 4321, group: 4321 }
     Sockets.peer_credentials.answer_next(each(:known(stranger), :unknown))
-    expect exchange("status\n", "camp/private/master.sock")
-      == "refused: this socket is the game master's\n"
+    expect exchange("status\n", master_socket) == "refused: this socket is the game master's\n"
   })
 }
 
@@ -310,19 +288,18 @@ test "a command line can give every command but one that names a secret" (step: 
 test "undo goes back a hundred changes, and is saved as they were" with scenarios {
   with_daemon(_ => {
     _ = exchange("do party 1m dig\n".repeat(103))
-    replies = exchange("undo\n".repeat(101), "camp/private/master.sock")
+    replies = exchange("undo\n".repeat(101), master_socket)
     expect replies.ends_with("at 0:03.\nok\nrefused: there's nothing to undo\n")
     scenarios.power_loss()
     _ = start_daemon()
-    expect first_line_of_status() == "party is at 0:03"
+    expect first_line_of("play camp status") == "party is at 0:03"
   })
 }
 
 test "secret changes can be undone too, and don't count toward the hundred" with scenarios {
   with_daemon(_ => {
-    master: Path = "camp/private/master.sock"
-    _ = exchange("do party 1m dig\nsecret event 9:00 ambush\n".repeat(103), master)
-    replies = exchange("undo\n".repeat(202), master)
+    _ = exchange("do party 1m dig\nsecret event 9:00 ambush\n".repeat(103), master_socket)
+    replies = exchange("undo\n".repeat(202), master_socket)
     expect replies.count("Taken back: party spends") == 100
     expect replies.count("Taken back: Coming at 9:00: ambush [secret]") == 101
     expect replies.ends_with("at 0:03.\nok\nrefused: there's nothing to undo\n")
@@ -333,8 +310,7 @@ test "secret changes can be undone too, and don't count toward the hundred" with
 type Campaign { home: Path, secret_name: Text, listener: net.Conn, heard: Text = "" }
 
 fn Campaign.start(home: Path, secret_name: Str = "poison") -> Campaign {
-  process = start_command("serve {home.display()}")
-  expect becomes_true(5s, () => process.stderr().contains("ready"))
+  _ = start_daemon(home)
   Campaign { home, secret_name, listener: connect(folder.players_socket(home)) }
 }
 
@@ -378,7 +354,7 @@ fn overheard(home: Path, session: [Step], secret_name: Str) -> Text {
 test "players are sent the same, whatever the secret timers are called" (later: List<Step>)
     with scenarios {
   set_time_limit(120s)
-  scenarios.run(main, autostart: false, () => {
+  with_machine(() => {
     interrupted = steps.under_way + [Step.interrupt_at(1, :secret_poison)]
     session = each(steps.opening + later, interrupted + later)
     heard = overheard("one", session, "poison")
@@ -391,7 +367,7 @@ test "players are sent the same, whatever the secret timers are called" (later: 
 
 // One campaign never gets the steps that are about a secret effect, or the undo of one.
 fn expect_secret_effects_to_go_unnoticed(session: [Step]) {
-  scenarios.run(main, autostart: false, () => {
+  with_machine(() => {
     var cursed = Campaign.start("one"), plain = Campaign.start("two"), accepted = List<Step>()
     for step in session {
       was_accepted = cursed.send(step)
@@ -453,22 +429,6 @@ test "the master's client sends nothing to another user's socket" with scenarios
   })
 }
 
-// Gives the party ann and bo, and then returns a player's terminal that has heard nothing yet.
-fn seat_the_party() -> HostProcess {
-  expect run_command("master camp add party ann bo").exit_code == 0
-  listener = start_command("play camp")
-  scenarios.wait(1s)
-  listener
-}
-
-const opening_status = "party is at 0:00\n  ann\n  bo\nNext to play is party, at 0:00.\n"
-
-fn expect_nothing_to_have_happened(listener: HostProcess) {
-  expect run_command("master camp status").stdout == opening_status
-  scenarios.wait(1s)
-  expect listener.stdout() == ""
-}
-
 test "a time that's written with a space is refused, and nobody else hears of it" with scenarios {
   with_daemon(_ => {
     listener = seat_the_party()
@@ -520,43 +480,45 @@ test "a close that can't be saved is refused, and can be tried again" with scena
     scenarios.wait(1s)
     expect listener.stdout() == heard
     scenarios.set_disk_fault(:ok)
-    expect exchange("close\n", "camp/private/master.sock") == "ok\n* The session is over.\n"
+    expect exchange("close\n", master_socket) == "ok\n* The session is over.\n"
     expect process.wait_for_exit(5s) == 0 and listener.wait_for_exit(5s) == 0
     expect listener.stdout() == "{heard}* The session is over.\n"
     _ = start_daemon()
-    expect first_line_of_status() == "party is at 0:10"
+    expect first_line_of("play camp status") == "party is at 0:10"
   })
 }
 
 test "a refused change that reached the disk is gone once close has answered ok" with scenarios {
   with_daemon(process => {
     expect run_command("play camp do party 10m walk").exit_code == 0
-    accepted = scenarios.read_file("camp/private/story.json")
+    accepted = scenarios.read_file(story_file)
     scenarios.set_disk_fault(:error_after(1))  // The file is replaced, but its folder isn't synced.
     expect run_command("play camp do party 5m dig").exit_code == 1
-    expect scenarios.read_file("camp/private/story.json") != accepted
+    expect scenarios.read_file(story_file) != accepted
     expect run_command("master camp close").stdout == unsaved_close
     scenarios.set_disk_fault(:ok)
     expect run_command("master camp close").exit_code == 0
     expect process.wait_for_exit(5s) == 0
-    expect scenarios.read_file("camp/private/story.json") == accepted
+    expect scenarios.read_file(story_file) == accepted
   })
 }
 
 test "whatever fails, close answers ok only if the story is on disk" with scenarios {
   with_daemon(process => {
     expect run_command("play camp do party 10m walk").exit_code == 0
-    scenarios.remove_file("camp/private/story.json")
+    scenarios.remove_file(story_file)
     answer = simulate(() => run_command("master camp close"))
     if process.exit_code() is none { scenarios.power_loss() }
     _ = start_daemon()
-    if answer.exit_code == 0 { expect first_line_of_status() == "party is at 0:10" }
+    if answer.exit_code == 0 {
+      expect first_line_of("play camp status") == "party is at 0:10"
+    }
   })
 }
 
 test "of the actions that race with close, just the accepted ones are kept" with scenarios {
   with_daemon(process => {
-    terminals = [connect("camp/private/master.sock"), connect(), connect()]
+    terminals = [connect(master_socket), connect(), connect()]
     scenarios.wait(1s)
     dig = "do party 1m dig\n"
     replies = simulate(only: [], () => tasks.map_index(3, at => {
@@ -573,14 +535,9 @@ test "of the actions that race with close, just the accepted ones are kept" with
 
     expect replies[0].count("ok\n") == 2 and process.wait_for_exit(5s) == 0
     _ = start_daemon()
-    expect first_line_of_status() == "party is at 0:0{replies.join("").count("ok\n") - 1}"
+    expect first_line_of("play camp status")
+      == "party is at 0:0{replies.join("").count("ok\n") - 1}"
   })
-}
-
-fn first_line_of(arguments: Str) -> Text {
-  answer = run_command(arguments)
-  expect answer.exit_code == 0
-  answer.stdout.cut('\n').0
 }
 
 test "a command's word may begin with a dash" with scenarios {
@@ -664,23 +621,18 @@ test "a new name can't have an invisible character" with scenarios {
   })
 }
 
-fn as_master(lines: Str) -> Text { run_command("master camp", input: "{lines}\n").stdout }
-
 // Closes the session, and starts another from this story file.
 fn reopen_with(process: HostProcess, saved: Str) {
   _ = as_master("close")
   expect process.wait_for_exit(5s) == 0
-  scenarios.write_file("camp/private/story.json", saved)
+  scenarios.write_file(story_file, saved)
   _ = start_daemon()
 }
-
-const split_party = "add party ann bo cy\nsplit scouts cy"
 
 test "players hear a secret interrupt's winding back, and nothing of its secrets" with scenarios {
   with_daemon(_ => {
     _ = as_master(split_party)
-    listener = start_command("play camp")
-    scenarios.wait(1s)
+    listener = start_player()
     is_cursed = each(true, false)
     if is_cursed {
       _ = as_master("secret start ann 5m charm\nsecret start bo 20m poison")
@@ -748,7 +700,7 @@ test "an interrupt that races with an action leaves it held, whichever is first"
     _ = simulate(only: [], () => tasks.map_index(2, at => if at == 0 {
       exchange("do party 30m search\n")
     } else {
-      exchange("interrupt 0:05 roar\n", "camp/private/master.sock")
+      exchange("interrupt 0:05 roar\n", master_socket)
     }))
 
     expect as_master("status").starts_with("""
@@ -840,8 +792,7 @@ test "players hear nothing of a slip that has secret in the wrong place" with sc
   with_daemon(_ => {
     _ = as_master("{split_party}\ndo party 30m search")
     before = as_master("status")
-    listener = start_command("play camp")
-    scenarios.wait(1s)
+    listener = start_player()
     for slip in [
       "event 9:00 secret: ambush",
       "event 9:00 ambush secret",
@@ -867,8 +818,7 @@ test "cancel and secret cancel each take the soonest event of their own kind" wi
     _ = as_master("secret event 3:00 patrol\nsecret event 0:30 patrol\nevent 1:00 patrol")
     expect first_line_of("master camp cancel patrol") == "Called off for 1:00: patrol"
     expect as_master("cancel patrol") == "refused: no such event is coming\n"
-    listener = start_command("play camp")
-    scenarios.wait(1s)
+    listener = start_player()
     expect as_master("secret cancel patrol")
       == "Called off for 0:30: patrol [secret]\nNext to play is party, at 0:00.\n"
     scenarios.wait(1s)
@@ -920,12 +870,11 @@ test "a saved name that's too long for a line as it's shown works as first typed
 }
 
 test "a path that begins with @ is refused, and works with ./ before it" with scenarios {
-  scenarios.run(main, autostart: false, () => {
+  with_machine(() => {
     answer = run_command(each("serve @z", "master @z add party bo", "play @z status"))
     expect answer.exit_code == 2 and answer.stderr.ends_with("so write ./@z\n")
     expect not main_host().run_function(() => io.exists("./@z") catch e { panic("{e}") })
-    process = start_command("serve ./@z")
-    expect becomes_true(5s, () => process.stderr() == "ready\n")
+    _ = start_daemon("./@z")
     expect run_command("master ./@z add party ann bo").exit_code == 0
     expect run_command("play ./@z status").stdout == opening_status
   })
@@ -935,8 +884,7 @@ test "players hear nothing when a secret effect is handed over, stopped and brou
     with scenarios {
   with_daemon(_ => {
     _ = as_master(split_party)
-    listener = start_command("play camp")
-    scenarios.wait(1s)
+    listener = start_player()
     _ = as_master("secret start ann 1h curse")
     turn = "Next to play is party, at 0:00.\n"
     expect as_master("secret give ann bo curse") == "ann's curse [secret] passes to bo.\n{turn}"
@@ -952,8 +900,7 @@ test "players hear neither a dismiss nor its undo, and the reminder is there nex
     with scenarios {
   with_daemon(process => {
     _ = as_master("{split_party}\nsecret start bo 10m poison\ndo party 30m walk")
-    listener = start_command("play camp")
-    scenarios.wait(1s)
+    listener = start_player()
     _ = as_master("dismiss")
     expect as_master("undo")
       == "Taken back: The reminders are cleared.\nNext to play is scouts, at 0:00.\n"
