@@ -1,12 +1,11 @@
 // Compares the story and its news with a slow model, which passes one minute at a time and counts
 // effects down.
-import io
 import system { FakeDisk }
 import ./label { Label }
 import ./play { News }
-import ./session { Session }
 import ./steps { Hero, Length, Step, Team, Time, Timer }
 import ./story { Action, Effect, Ending, Event, Group, Story }
+import ./transcripts/helpers { new_session, open_session }
 import ./viewer { Viewer }
 
 with Fs, Disk, FileInfo, FileControl = FakeDisk.new()
@@ -303,13 +302,8 @@ fn compare(tale: Story, model: Model) {
   expect tale.next_to_play() == oldest_first.sorted_by(team => model.teams[team].clock)[0].name
 }
 
-fn open_session() -> Session {
-  Session.open(io.Folder.open_to_edit(".")) catch e { panic("{e}") }
-}
-
 fn expect_to_agree(session: [Step]) {
-  Fs.files.clear()
-  var evening = open_session(), model = Model {}, past = List<Model>()
+  var evening = new_session(), model = Model {}, past = List<Model>()
   for step in session {
     outcome = evening.carry_out(Viewer.master(), step.line())
     if step is :undo {
@@ -360,8 +354,7 @@ test "they agree when explores are stopped, resumed and interrupted" (
 
 // Returns the story that the game master's steps lead to. Any that's refused changes nothing.
 fn story_after(session: [Step]) -> Story {
-  Fs.files.clear()
-  var evening = open_session()
+  var evening = new_session()
   for step in session { _ = evening.carry_out(Viewer.master(), step.line()) }
   evening.story
 }

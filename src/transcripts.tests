@@ -1,41 +1,12 @@
 // Sessions as the table would see them. A line that begins with > is a player's command, one that
 // begins with GM> is the game master's, and the lines below it are the reply.
-import io
 import system { FakeDisk }
 import ./session { Session }
 import ./viewer { Viewer }
 import ./words
+import ./transcripts/helpers { new_session, replay, reply, session_from }
 
 with Fs, Disk, FileInfo, FileControl = FakeDisk.new()
-
-fn reply(edit evening: Session, viewer: Viewer, command: Str) -> List<Text> {
-  match evening.carry_out(viewer, command) {
-    :refused(reason) => ["refused: {reason}"]
-    :answered(lines) => lines
-    :changed(news) => words.tell(news, evening.story, viewer)
-    :undone(news) => words.take_back(news, evening.story, viewer)
-    :closed => []
-  }
-}
-
-// Plays the transcript with ann, bo and cy in the party, once the game master has given `setup`.
-fn replay(setup: [Str], transcript: Str) {
-  Fs.files.clear()
-  var evening = Session.open(io.Folder.open_to_edit(".")) catch e { panic("{e}") }
-  _ = reply(edit evening, Viewer.master(), "add party ann bo cy")
-  for command in setup {
-    expect evening.carry_out(Viewer.master(), command) is :changed(_)
-  }
-
-  var seen = List<Text>()
-  for line in transcript.lines() {
-    (speaker, some(command)) = line.cut('>') else continue
-    viewer = if speaker == "GM" { Viewer.master() } else { Viewer.player() }
-    seen += [line] + reply(edit evening, viewer, command)
-  }
-
-  expect seen.join("\n") == transcript
-}
 
 test "each group has its own clock, and they reunite only when the clocks agree" {
   replay([], """
@@ -438,7 +409,7 @@ test "a line with several things wrong is refused for the one that ranks first" 
 }
 
 test "help lists the game master's commands only for the game master" {
-  var evening = Session.open(io.Folder.open_to_edit(".")) catch e { panic("{e}") }
+  var evening = new_session()
   for_players = reply(edit evening, Viewer.player(), "help")
   extra = reply(edit evening, Viewer.master(), "help").filter(line => not for_players.has(line))
   expect for_players.has("{"drop GROUP".pad_end(40)} give up the rest of that action")
@@ -516,8 +487,7 @@ fn events_in_status(edit evening: Session) -> List<Text> {
 test "cancel calls off just the first event of that name and kind that status lists" (
   events: List<(Hour, Spelling, Bool)>,
 ) {
-  Fs.files.clear()
-  var evening = Session.open(io.Folder.open_to_edit(".")) catch e { panic("{e}") }
+  var evening = new_session()
   for (hour, name, is_secret) in events {
     line = "{if is_secret { "secret " } else { "" }}event {hour}:00 {name.text}"
     expect evening.carry_out(Viewer.master(), line) is :changed(_)
@@ -580,8 +550,7 @@ table Scrap | text: Str {
 test "the game master sees the secret mark exactly when players are told nothing" (
   name: List<Scrap>,
 ) {
-  Fs.files.clear()
-  var evening = Session.open(io.Folder.open_to_edit(".")) catch e { panic("{e}") }
+  var evening = new_session()
   _ = reply(edit evening, Viewer.master(), "add party ann")
   sender = each(Viewer.master(), Viewer.player())
   line = "{each("", "secret ")}{each("event 1:00", "interrupt 1:00", "start ann 1h")} {name.map(scrap => scrap.text).join("")}"
@@ -612,8 +581,7 @@ test "a name may have a time in it, except straight after a length of time" {
 const earlier_campaign = `{"groups":{"party":{"now":0},"re<Z>ar":{"now":0}},"characters":{"ann":"party","bo":"re<Z>ar","cy<Z>":"party"},"events":[],"effects":[{"label":{"text":"30m torch","is_secret":false},"carrier":"ann","ends":60}],"reminders":[]}`
 
 test "a saved name can still be used, even if it would be refused as a new one" {
-  Fs.files["story.json"] = earlier_campaign.replace("<Z>", "\u{200b}").into_bytes()
-  var evening = Session.open(io.Folder.open_to_edit(".")) catch e { panic("{e}") }
+  var evening = session_from(earlier_campaign.replace("<Z>", "\u{200b}"))
   lines = each(
     """
       give ann cy<Z> 30m torch
@@ -646,8 +614,7 @@ test "a saved name can still be used, even if it would be refused as a new one" 
 const unnumbered_campaign = `{"groups":{"party":{"now":0}},"characters":{"ann":"party"},"events":[],"effects":[{"label":{"text":"torch","is_secret":false},"carrier":"ann","ends":60},{"label":{"text":"curse","is_secret":true},"carrier":"ann","ends":60},{"label":{"text":"torch","is_secret":false},"carrier":"ann","ends":60}],"reminders":[]}`
 
 test "effects that were saved with no serials get them, oldest first" {
-  Fs.files["story.json"] = copy unnumbered_campaign.bytes
-  var evening = Session.open(io.Folder.open_to_edit(".")) catch e { panic("{e}") }
+  var evening = session_from(unnumbered_campaign)
   _ = reply(edit evening, Viewer.player(), "start ann 1h torch")
   expect evening.story.effects.map(effect => (effect.serial.public, effect.serial.secret))
     == [(1, 0), (1, 1), (2, 0), (3, 0)]
