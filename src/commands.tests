@@ -196,7 +196,7 @@ test "every invisible character is refused as one, wherever it is in a new name"
   }
 }
 
-test "a new name may have any other character beyond ASCII that isn't a space or a control" (
+test "a new name may have any visible character beyond ASCII that isn't shown as ; or a backtick" (
   char: Char,
 ) {
   if Int(char) > 127

@@ -296,7 +296,7 @@ test "undo goes back a hundred changes, and is saved as they were" with scenario
   })
 }
 
-test "secret changes can be undone too, and don't count toward the hundred" with scenarios {
+test "secret changes can be undone, and don't count toward undo's limit" with scenarios {
   with_daemon(_ => {
     _ = exchange("do party 1m dig\nsecret event 9:00 ambush\n".repeat(103), master_socket)
     replies = exchange("undo\n".repeat(202), master_socket)
@@ -390,15 +390,19 @@ test "players are sent the same, whether or not there are secret effects" (later
   expect_secret_effects_to_go_unnoticed(steps.opening + later)
 }
 
-test "nor does an interrupt show them one" (minute: Time, timer: Timer, later: List<Step>)
-    with scenarios {
+test "an interrupt doesn't show players whether there are secret effects" (
+  minute: Time,
+  timer: Timer,
+  later: List<Step>,
+) with scenarios {
   set_time_limit(120s)
   expect_secret_effects_to_go_unnoticed(
     steps.under_way + [Step.interrupt_at(minute, timer)] + later
   )
 }
 
-test "nor does an explore" (later: List<Step>) with scenarios {
+test "an explore doesn't show players whether there are secret effects" (later: List<Step>)
+    with scenarios {
   set_time_limit(120s)
   expect_secret_effects_to_go_unnoticed(steps.exploring + [Step.resume(:scouts)] + later)
 }
@@ -550,7 +554,7 @@ test "a command's word may begin with a dash" with scenarios {
   })
 }
 
-test "options still work before the command's first word" with scenarios {
+test "options work before the command's first word" with scenarios {
   with_daemon(_ => {
     listener = seat_the_party()
     mode = each("play", "master")
@@ -763,7 +767,8 @@ test "an action that an earlier version saved never stops for an effect" with sc
   })
 }
 
-test "nor does it once it's wound back" with scenarios {
+test "an earlier version's action never stops for an effect, even once it's wound back"
+    with scenarios {
   with_daemon(process => {
     reopen_with(process, waiting_campaign)
     _ = as_master("cancel bell\ninterrupt 0:05 roar\ndo scouts 5m run")

@@ -333,7 +333,7 @@ test "the story and its news agree with the model, and so does its file" (later:
   expect_to_agree(steps.opening + later)
 }
 
-test "they agree when actions under way are interrupted" (
+test "the story agrees with the model when actions under way are interrupted" (
   before: List<Step>,
   minute: Time,
   timer: Timer,
@@ -342,7 +342,7 @@ test "they agree when actions under way are interrupted" (
   expect_to_agree(steps.under_way + before + [Step.interrupt_at(minute, timer)] + later)
 }
 
-test "they agree when explores are stopped, resumed and interrupted" (
+test "the story agrees with the model when explores are stopped, resumed and interrupted" (
   before: List<Step>,
   minute: Time,
   timer: Timer,
@@ -400,7 +400,7 @@ test "a group that's wound back is as if the event had been set before its actio
   expect wound.events == foreseen.events and wound.reminders == foreseen.reminders
 }
 
-// Nor does this. Each stop takes a minute at least, so three resumes finish any explore.
+// This needs no model. Each stop takes a minute at least, so three resumes finish any explore.
 test "an explore that's resumed to its end comes to the same as a do" (
   before: List<Handling>,
   length: Length,
