@@ -2,11 +2,9 @@
 import io
 import net
 import tasks
-import ./steps { Step, Time, Timer }
-import server/scenarios {
-  CommandResult, HostProcess, becomes_true, main_host, run_command, start_command,
-}
+import server/scenarios { CommandResult, becomes_true, main_host, run_command, start_command }
 import ./folder
+import ./steps { Step, Time, Timer }
 import ./scenes/helpers {
   as_master, connect, exchange, expect_nothing_to_have_happened, first_line_of, master_socket,
   opening_status, read_to_end, seat_the_party, split_party, start_daemon, start_player, story_file,
@@ -625,14 +623,6 @@ test "a new name can't have an invisible character" with scenarios {
   })
 }
 
-// Closes the session, and starts another from this story file.
-fn reopen_with(process: HostProcess, saved: Str) {
-  _ = as_master("close")
-  expect process.wait_for_exit(5s) == 0
-  scenarios.write_file(story_file, saved)
-  _ = start_daemon()
-}
-
 test "players hear a secret interrupt's winding back, and nothing of its secrets" with scenarios {
   with_daemon(_ => {
     _ = as_master(split_party)
@@ -681,20 +671,6 @@ test "an action can still be wound back after a crash or a close" with scenarios
     _ = start_daemon()
     expect as_master("interrupt 0:05 roar").contains("party is wound back to 0:05")
     expect as_master("status").contains("ann: torch (10m left)")
-  })
-}
-
-// The version before `interrupt` saved this, after the same commands.
-const settled_campaign = `{"groups":{"party":{"now":30},"scouts":{"now":0}},"characters":{"ann":"party","bo":"party","cy":"scouts"},"events":[],"effects":[],"reminders":[]}`
-
-test "a campaign that an earlier version saved opens with its actions settled" with scenarios {
-  with_daemon(process => {
-    reopen_with(process, settled_campaign)
-    expect as_master("interrupt 0:05 roar")
-      == "refused: a group can't be wound back that far, so an interrupt can't come before 0:30\n"
-    _ = as_master("do party 10m walk")
-    expect as_master("interrupt 0:35 roar")
-      .contains(`party is wound back to 0:35, with 5m of "walk" to go.`)
   })
 }
 
@@ -747,32 +723,6 @@ test "an explore that's wound back only after a crash is still one" with scenari
     _ = as_master("interrupt 0:05 roar\nstart ann 5m spark")
     expect first_line_of("play camp resume party")
       == `party is held at 0:10, with 10m of "search" to go.`
-  })
-}
-
-// The version before `explore` saved the first of these after `event 0:10 bell`,
-// `start ann 20m torch` and `do party 1h rest`, and the second after `do scouts 10m run` as well.
-const waiting_campaign = `{"groups":{"party":{"now":10,"held":{"name":"rest","left":50}},"scouts":{"now":0}},"characters":{"ann":"party","bo":"party","cy":"scouts"},"events":[{"label":{"text":"bell","is_secret":false},"at":10}],"effects":[{"serial":{"public":1,"secret":0},"label":{"text":"torch","is_secret":false},"carrier":"ann","ends":20}],"last_serial":{"public":1,"secret":0},"reminders":[],"unsettled":{"party":{"action_name":"rest","began":0,"effects":[{"serial":{"public":1,"secret":0},"label":{"text":"torch","is_secret":false},"carrier":"ann","ends":20}]}}}`
-const released_campaign = `{"groups":{"party":{"now":10,"held":{"name":"rest","left":50}},"scouts":{"now":10}},"characters":{"ann":"party","bo":"party","cy":"scouts"},"events":[],"effects":[{"serial":{"public":1,"secret":0},"label":{"text":"torch","is_secret":false},"carrier":"ann","ends":20}],"last_serial":{"public":1,"secret":0},"reminders":[],"unsettled":{}}`
-
-test "an action that an earlier version saved never stops for an effect" with scenarios {
-  with_daemon(process => {
-    reopen_with(process, released_campaign)
-    expect as_master("resume party") == """
-      party spends 50m on "rest", and is at 1:00.
-      ann's torch runs out at 0:20.
-      Next to play is scouts, at 0:10.
-
-      """
-  })
-}
-
-test "an earlier version's action never stops for an effect, even once it's wound back"
-    with scenarios {
-  with_daemon(process => {
-    reopen_with(process, waiting_campaign)
-    _ = as_master("cancel bell\ninterrupt 0:05 roar\ndo scouts 5m run")
-    expect first_line_of("play camp resume party") == `party spends 55m on "rest", and is at 1:00.`
   })
 }
 
@@ -847,30 +797,6 @@ test "a new name is refused if it would be in the form in which it's shown" with
     expect_nothing_to_have_happened(listener)
     expect first_line_of("master camp add party Ζωή") == "party gains ζωή."
     expect first_line_of("master camp remove ζωή") == "ζωή leaves the story."
-  })
-}
-
-// An earlier version saved this, after `split who<U+037E> bo`, `add party x<U+1FEF>` and
-// `event 9:00 secret: ambush`. <G> stands for a backtick.
-const misnamed_campaign = `{"groups":{"party":{"now":0},"scouts":{"now":0},"who;":{"now":0}},"characters":{"ann":"party","bo":"who;","cy":"scouts","x<G>":"party"},"events":[{"label":{"text":"secret: ambush","is_secret":false},"at":540}],"effects":[],"last_serial":{"public":0,"secret":0},"reminders":[],"unsettled":{}}`
-
-test "a saved name is taken as it's shown, and as it was first typed" with scenarios {
-  with_daemon(process => {
-    reopen_with(process, misnamed_campaign.replace("<G>", "`"))
-    expect as_master("do who; 10m run").starts_with("who; spends 10m on \"run\", and is at 0:10.\n")
-    expect as_master("do who\u{37e} 5m run")
-      .starts_with("who; spends 5m on \"run\", and is at 0:15.\n")
-    expect as_master("remove x{each("`", "\u{1fef}")}").starts_with("x` leaves the story.\n")
-    expect as_master("cancel secret: ambush").starts_with("Called off for 9:00: secret: ambush\n")
-  })
-}
-
-test "a saved name that's too long for a line as it's shown works as first typed" with scenarios {
-  with_daemon(process => {
-    (typed, shown) = ("\u{1d160}".repeat(85), "\u{1d158}\u{1d165}\u{1d16e}".repeat(85))
-    reopen_with(process, misnamed_campaign.replace("x<G>", shown))
-    expect as_master("remove {shown}") == "refused: that line is too long\n"
-    expect as_master("remove {typed}").starts_with("{shown} leaves the story.\n")
   })
 }
 

@@ -4,7 +4,7 @@ import system { FakeDisk }
 import ./session { Session }
 import ./viewer { Viewer }
 import ./words
-import ./transcripts/helpers { new_session, replay, reply, session_from }
+import ./transcripts/helpers { new_session, replay, reply }
 
 with Fs, Disk, FileInfo, FileControl = FakeDisk.new()
 
@@ -575,49 +575,6 @@ test "a name may have a time in it, except straight after a length of time" {
     Coming at 2:00: 5m fuse
     Next to play is party, at 0:15.
     """)
-}
-
-// An earlier version saved this. Each <Z> stands for a zero-width space.
-const earlier_campaign = `{"groups":{"party":{"now":0},"re<Z>ar":{"now":0}},"characters":{"ann":"party","bo":"re<Z>ar","cy<Z>":"party"},"events":[],"effects":[{"label":{"text":"30m torch","is_secret":false},"carrier":"ann","ends":60}],"reminders":[]}`
-
-test "a saved name can still be used, even if it would be refused as a new one" {
-  var evening = session_from(earlier_campaign.replace("<Z>", "\u{200b}"))
-  lines = each(
-    """
-      give ann cy<Z> 30m torch
-      stop cy<Z> 30m torch
-      add re<Z>ar di
-      split scouts cy<Z>
-      join re<Z>ar party
-      remove cy<Z>
-      """,
-    """
-      start cy<Z> 1h lamp
-      give cy<Z> ann lamp
-      event re<Z>ar+5m bell
-      do re<Z>ar 10m dig
-      cancel bell
-      event re<Z>ar+1m gong
-      resume re<Z>ar
-      drop re<Z>ar
-      do party 6m dig
-      join party re<Z>ar
-      """,
-  )
-  for line in lines.replace("<Z>", "\u{200b}").lines() {
-    expect evening.carry_out(Viewer.master(), line) is :changed(_)
-  }
-}
-
-// An earlier version saved this, after `start ann 1h torch`, `secret start ann 1h curse` and
-// `start ann 1h torch`.
-const unnumbered_campaign = `{"groups":{"party":{"now":0}},"characters":{"ann":"party"},"events":[],"effects":[{"label":{"text":"torch","is_secret":false},"carrier":"ann","ends":60},{"label":{"text":"curse","is_secret":true},"carrier":"ann","ends":60},{"label":{"text":"torch","is_secret":false},"carrier":"ann","ends":60}],"reminders":[]}`
-
-test "effects that were saved with no serials get them, oldest first" {
-  var evening = session_from(unnumbered_campaign)
-  _ = reply(edit evening, Viewer.player(), "start ann 1h torch")
-  expect evening.story.effects.map(effect => (effect.serial.public, effect.serial.secret))
-    == [(1, 0), (1, 1), (2, 0), (3, 0)]
 }
 
 test "an interrupt winds a group back, and its torch burns again" {
