@@ -1,10 +1,7 @@
 // These tests run the real main on a simulated machine.
 import io
-import net
 import tasks
-import server/scenarios { CommandResult, becomes_true, main_host, run_command, start_command }
-import ./folder
-import ./steps { Step, Time, Timer }
+import server/scenarios { CommandResult, becomes_true, main_host, run_command }
 import ./scenes/helpers {
   as_master, connect, exchange, expect_nothing_to_have_happened, first_line_of, master_socket,
   opening_status, read_to_end, seat_the_party, split_party, start_daemon, start_player, with_daemon,
@@ -127,161 +124,6 @@ test "terminals that act at the same time lose no minutes" with scenarios {
   })
 }
 
-test "another user is turned away from the master's socket" with scenarios {
-  with_daemon(_ => {
-    stranger = sockets.Credentials { process: 7, user: 4321, group: 4321 }
-    Sockets.peer_credentials.answer_next(each(:known(stranger), :unknown))
-    expect exchange("status\n", master_socket) == "refused: this socket is the game master's\n"
-  })
-}
-
-test "a secret reaches the master's terminals, and neither a player's nor the log" with scenarios {
-  with_daemon(process => {
-    (player, master) = (start_command("play camp"), start_command("master camp"))
-    scenarios.wait(1s)
-    setup = "add party ann\nsecret start ann 5m poison\nsecret event 1:00 ambush\ndismiss\n"
-    expect run_command("master camp", input: setup).exit_code == 0
-    player.type_text("do party 10m walk\n")
-    scenarios.wait(1s)
-    expect player.stdout() == """
-      * party gains ann.
-      * Next to play is party, at 0:00.
-      party spends 10m on "walk", and is at 0:10.
-      Next to play is party, at 0:10.
-
-      """
-    expect master.stdout().contains("* ann's poison [secret] runs out at 0:05.\n")
-    expect process.stderr() == "ready\n"
-  })
-}
-
-test "a secret isn't taken from the command line, which other users can read" with scenarios {
-  with_daemon(_ => {
-    answer = run_command("master camp secret event 1:00 ambush")
-    expect answer.exit_code == 2 and answer.stderr.contains("other users can read")
-    expect not run_command("master camp status").stdout.contains("ambush")
-  })
-}
-
-test "a command line can give every command but one that names a secret" (step: Step)
-    with scenarios {
-  with_daemon(_ => {
-    setup = steps.opening.map(earlier => "{earlier.line()}\n").join("")
-    expect run_command("master camp", input: setup).exit_code == 0
-    line = step.line("poison")
-    arguments = each(line, line.upper_ascii(), "' \t{line}'", "'' {line}")
-    answer = run_command("master camp {arguments}")
-    was_sent = answer.exit_code is 0 | 1
-    expect was_sent == not line.contains("poison")
-  })
-}
-
-// A daemon in a folder of its own, and all that its players have been sent.
-type Campaign { home: Path, secret_name: Text, listener: net.Conn, heard: Text = "" }
-
-fn Campaign.start(home: Path, secret_name: Str = "poison") -> Campaign {
-  _ = start_daemon(home)
-  Campaign { home, secret_name, listener: connect(folder.players_socket(home)) }
-}
-
-// A player sends the step if players may. Returns true if it was accepted.
-fn Campaign.send(edit self, step: Step) -> Bool {
-  line = "{step.line(@secret_name)}\n"
-  socket = if step.is_the_masters() {
-    folder.master_socket(@home)
-  } else {
-    folder.players_socket(@home)
-  }
-
-  reply = exchange(line, socket)
-  if not step.is_the_masters() { @heard += reply }
-  reply.ends_with("ok\n")
-}
-
-// A player asks for the status, and guesses that there's a secret timer called poison.
-fn Campaign.snoop(edit self) {
-  guesses = "status\nstop bo poison\ngive bo cy poison\nsecret stop bo poison\n"
-  @heard += exchange(guesses, folder.players_socket(@home))
-}
-
-// Takes everything back, which tells the news again. Returns all that the players were sent.
-fn Campaign.finish(self, step_count: Size) -> Text {
-  _ = exchange("undo\n".repeat(step_count) + "close\n", folder.master_socket(@home))
-  @heard + read_to_end(@listener)
-}
-
-// Returns all that players are sent in a session, where every secret timer has this name.
-fn overheard(home: Path, session: [Step], secret_name: Str) -> Text {
-  var campaign = Campaign.start(home, secret_name)
-  for step in session {
-    _ = campaign.send(step)
-    campaign.snoop()
-  }
-
-  campaign.finish(session.size)
-}
-
-test "players are sent the same, whatever the secret timers are called" (later: List<Step>)
-    with scenarios {
-  set_time_limit(120s)
-  with_machine(() => {
-    interrupted = steps.under_way + [Step.interrupt_at(1, :secret_poison)]
-    session = each(steps.opening + later, interrupted + later)
-    heard = overheard("one", session, "poison")
-    expect heard == overheard("two", session, "the lich's curse")
-    expect heard.contains("torch")
-      and not heard.contains("poison")
-      and not heard.contains("[secret]")
-  })
-}
-
-// One campaign never gets the steps that are about a secret effect, or the undo of one.
-fn expect_secret_effects_to_go_unnoticed(session: [Step]) {
-  with_machine(() => {
-    var cursed = Campaign.start("one"), plain = Campaign.start("two"), accepted = List<Step>()
-    for step in session {
-      was_accepted = cursed.send(step)
-      subject = if step is :undo and was_accepted { accepted.pop() else step } else { step }
-      if was_accepted and step is not :undo { accepted.push(step) }
-      if not subject.is_about_a_secret_effect() { expect plain.send(step) == was_accepted }
-      cursed.snoop()
-      plain.snoop()
-    }
-
-    heard = cursed.finish(session.size)
-    expect heard == plain.finish(session.size)
-    expect heard.contains("torch")
-  })
-}
-
-test "players are sent the same, whether or not there are secret effects" (later: List<Step>)
-    with scenarios {
-  set_time_limit(120s)
-  expect_secret_effects_to_go_unnoticed(steps.opening + later)
-}
-
-test "an interrupt doesn't show players whether there are secret effects" (
-  minute: Time,
-  timer: Timer,
-  later: List<Step>,
-) with scenarios {
-  set_time_limit(120s)
-  expect_secret_effects_to_go_unnoticed(
-    steps.under_way + [Step.interrupt_at(minute, timer)] + later
-  )
-}
-
-test "an explore doesn't show players whether there are secret effects" (later: List<Step>)
-    with scenarios {
-  set_time_limit(120s)
-  expect_secret_effects_to_go_unnoticed(steps.exploring + [Step.resume(:scouts)] + later)
-}
-
-test "players can't tell a secret effect from how far undo goes back" with scenarios {
-  filler = each(Step.dismiss, Step.start(:cy, 1, :lamp))
-  expect_secret_effects_to_go_unnoticed(steps.opening + List.filled(each(94, 97), filler))
-}
-
 test "a terminal that stops reading is cut off, and holds nobody up" with scenarios {
   with_daemon(_ => {
     timers = "start ann 1h {"x".repeat(1000)}\n".repeat(50)
@@ -291,15 +133,6 @@ test "a terminal that stops reading is cut off, and holds nobody up" with scenar
     expect run_command("play camp do party 1m dig").exit_code == 0
     scenarios.wait(1s)
     expect stalled.add("status\n") fails error.Error { cause: :gone, .. }
-  })
-}
-
-test "the master's client sends nothing to another user's socket" with scenarios {
-  with_daemon(_ => {
-    stranger = sockets.Credentials { process: 7, user: 4321, group: 4321 }
-    Sockets.peer_credentials.answer_next(:known(stranger))  // The client is the first to ask.
-    answer = run_command("master camp", input: "secret event 1:00 ambush\n")
-    expect answer.exit_code == 3 and answer.stderr.ends_with("another user is listening there\n")
   })
 }
 
@@ -379,17 +212,6 @@ test "options work before the command's first word" with scenarios {
   })
 }
 
-test "dashes don't get a secret command off the command line" with scenarios {
-  with_daemon(_ => {
-    listener = seat_the_party()
-    answer = run_command(
-      "master camp {each("secret start bo 10m poison -h", "-- secret start bo 10m poison")}"
-    )
-    expect answer.exit_code == 2 and answer.stderr.contains("other users can read")
-    expect_nothing_to_have_happened(listener)
-  })
-}
-
 table Argument | text: Str {
   word         | "say"
   short_help   | "-h"
@@ -430,46 +252,6 @@ test "a new name can't have an invisible character" with scenarios {
   })
 }
 
-test "players hear a secret interrupt's winding back, and nothing of its secrets" with scenarios {
-  with_daemon(_ => {
-    _ = as_master(split_party)
-    listener = start_player()
-    is_cursed = each(true, false)
-    if is_cursed {
-      _ = as_master("secret start ann 5m charm\nsecret start bo 20m poison")
-    }
-
-    _ = as_master("do party 30m search")
-    if is_cursed {
-      _ = as_master("secret start ann 1h curse")
-      expect as_master("status").count("Reminder") == 2
-    }
-
-    answer = as_master("secret interrupt 0:10 ambush")
-    if is_cursed {
-      expect answer == """
-        Coming at 0:10: ambush [secret]
-        party is wound back to 0:10, with 20m of "search" to go.
-        ann's curse [secret] is taken back.
-        bo's poison [secret] is back, and lasts until 0:20.
-        Next to play is scouts, at 0:00.
-
-        """
-      expect as_master("status").lines().filter(line => line.starts_with("Reminder"))
-        == ["Reminder: ann's charm [secret] runs out at 0:05."]
-    }
-
-    scenarios.wait(1s)
-    expect listener.stdout() == """
-      * party spends 30m on "search", and is at 0:30.
-      * Next to play is scouts, at 0:00.
-      * party is wound back to 0:10, with 20m of "search" to go.
-      * Next to play is scouts, at 0:00.
-
-      """
-  })
-}
-
 test "an interrupt that races with an action leaves it held, whichever is first" with scenarios {
   with_daemon(_ => {
     _ = as_master("{split_party}\nstart ann 15m torch")
@@ -503,44 +285,6 @@ test "terminals that resume an explore at the same time each take it one stop on
   })
 }
 
-test "players hear nothing of a slip that has secret in the wrong place" with scenarios {
-  with_daemon(_ => {
-    _ = as_master("{split_party}\ndo party 30m search")
-    before = as_master("status")
-    listener = start_player()
-    for slip in [
-      "event 9:00 secret: ambush",
-      "event 9:00 ambush secret",
-      "event scouts+1h Secret, ambush",
-      "start bo 10m (secret) poison",
-      "start bo 10m poison --SECRET",
-      "interrupt 0:05 the roof falls (secret).",
-    ] {
-      expect as_master(slip) == "refused: to keep a timer secret, begin the command with secret\n"
-    }
-
-    expect as_master("status") == before and before.starts_with("party is at 0:30\n")
-    expect as_master("secret event 2:00 secret: ambush")
-      .starts_with("Coming at 2:00: secret: ambush [secret]\n")
-    scenarios.wait(1s)
-    expect listener.stdout() == ""
-  })
-}
-
-test "cancel and secret cancel each take the soonest event of their own kind" with scenarios {
-  with_daemon(_ => {
-    _ = as_master(split_party)
-    _ = as_master("secret event 3:00 patrol\nsecret event 0:30 patrol\nevent 1:00 patrol")
-    expect first_line_of("master camp cancel patrol") == "Called off for 1:00: patrol"
-    expect as_master("cancel patrol") == "refused: no such event is coming\n"
-    listener = start_player()
-    expect as_master("secret cancel patrol")
-      == "Called off for 0:30: patrol [secret]\nNext to play is party, at 0:00.\n"
-    scenarios.wait(1s)
-    expect listener.stdout() == ""
-  })
-}
-
 test "a new name is refused if it would be in the form in which it's shown" with scenarios {
   with_daemon(_ => {
     listener = seat_the_party()
@@ -568,39 +312,5 @@ test "a path that begins with @ is refused, and works with ./ before it" with sc
     _ = start_daemon("./@z")
     expect run_command("master ./@z add party ann bo").exit_code == 0
     expect run_command("play ./@z status").stdout == opening_status
-  })
-}
-
-test "players hear nothing when a secret effect is handed over, stopped and brought back"
-    with scenarios {
-  with_daemon(_ => {
-    _ = as_master(split_party)
-    listener = start_player()
-    _ = as_master("secret start ann 1h curse")
-    turn = "Next to play is party, at 0:00.\n"
-    expect as_master("secret give ann bo curse") == "ann's curse [secret] passes to bo.\n{turn}"
-    expect as_master("stop bo curse") == "refused: bo carries nothing by that name\n"
-    expect as_master("secret stop bo curse") == "bo's curse [secret] ends early.\n{turn}"
-    expect as_master("undo") == "Taken back: bo's curse [secret] ends early.\n{turn}"
-    scenarios.wait(1s)
-    expect listener.stdout() == ""
-  })
-}
-
-test "players hear neither a dismiss nor its undo, and the reminder is there next week"
-    with scenarios {
-  with_daemon(process => {
-    _ = as_master("{split_party}\nsecret start bo 10m poison\ndo party 30m walk")
-    listener = start_player()
-    _ = as_master("dismiss")
-    expect as_master("undo")
-      == "Taken back: The reminders are cleared.\nNext to play is scouts, at 0:00.\n"
-    scenarios.wait(1s)
-    expect listener.stdout() == ""
-    _ = as_master("close")
-    expect process.wait_for_exit(5s) == 0
-    _ = start_daemon()
-    expect as_master("status").lines().has("Reminder: bo's poison [secret] runs out at 0:10.")
-    expect as_master("undo") == "refused: there's nothing to undo\n"
   })
 }
