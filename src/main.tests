@@ -1,4 +1,4 @@
-// These tests run the real main on a simulated machine.
+// The command line and the client. The other tests that run the real main are in scenes/.
 import io
 import server/scenarios { CommandResult, main_host, run_command }
 import ./scenes/helpers {
@@ -8,6 +8,72 @@ import ./scenes/helpers {
 
 // Runs the scene on a simulated machine, where each command that it starts is the real main.
 pub fn with_machine(scene: fn()) { scenarios.run(main, autostart: false, scene) }
+
+table Argument | text: Str {
+  word         | "say"
+  short_help   | "-h"
+  long_help    | "--help"
+  dash         | "-"
+  dashes       | "--"
+  letters      | "-str"
+  setting      | "--dc=15"
+  number       | "-2"
+}
+
+test "options work before the command's first word" with scenarios {
+  with_daemon(_ => {
+    listener = seat_the_party()
+    mode = each("play", "master")
+    for arguments in ["-h", "camp -h", "camp --help", "-h camp next", "camp -h do party 1m dig"] {
+      expect first_line_of("{mode} {arguments}") == "usage: timekeeper {mode} FOLDER [COMMAND...]"
+    }
+
+    expect run_command("{mode} camp -x do party 1m dig")
+      == CommandResult { exit_code: 2, stderr: "timekeeper: unknown option -x (see --help)\n" }
+    for arguments in ["camp -- -h", "-- camp -h", "camp -- -- next", "-- camp -- next"] {
+      expect run_command("{mode} {arguments}").stdout
+        == "refused: there's no such command. Try help\n"
+    }
+
+    expect run_command("{mode} camp --", input: "status\n").stdout == opening_status
+    expect_nothing_to_have_happened(listener)
+  })
+}
+
+test "a command's word may begin with a dash" with scenarios {
+  with_daemon(_ => {
+    _ = seat_the_party()
+    expect first_line_of("play camp do party 10m say -h")
+      == `party spends 10m on "say -h", and is at 0:10.`
+    expect first_line_of("play camp start ann 10m curse -- -str")
+      == "ann's curse -- -str lasts until 0:20."
+  })
+}
+
+test "a command line does just what the same words do when they're typed in" (
+  last_words: List<Argument>,
+) with scenarios {
+  with_daemon(_ => {
+    mode = each("play", "master")
+    command = "{each("do party 1m", "-")} {last_words.map(word => word.text).join(" ")}"
+    typed = run_command("{mode} camp", input: "{command}\n")
+    for place in ["camp", "camp --", "-- camp"] {
+      _ = run_command("master camp undo")
+      expect run_command("{mode} {place} {command}") == typed
+    }
+  })
+}
+
+test "a path that begins with @ is refused, and works with ./ before it" with scenarios {
+  with_machine(() => {
+    answer = run_command(each("serve @z", "master @z add party bo", "play @z status"))
+    expect answer.exit_code == 2 and answer.stderr.ends_with("so write ./@z\n")
+    expect not main_host().run_function(() => io.exists("./@z") catch e { panic("{e}") })
+    _ = start_daemon("./@z")
+    expect run_command("master ./@z add party ann bo").exit_code == 0
+    expect run_command("play ./@z status").stdout == opening_status
+  })
+}
 
 test "the client's exit code says whether its commands were accepted" with scenarios {
   with_daemon(_ => {
@@ -34,127 +100,5 @@ test "an open client ends quietly with the session, and says so if the daemon di
     process.signal(if is_killed { :kill } else { :term })
     expect player.wait_for_exit(5s) == if is_killed { 3 } else { 0 }
     expect player.stderr() == if is_killed { "timekeeper: the daemon hung up\n" } else { "" }
-  })
-}
-
-test "a time that's written with a space is refused, and nobody else hears of it" with scenarios {
-  with_daemon(_ => {
-    listener = seat_the_party()
-    for (sender, line) in [
-      ("play", "start ann 1h 30m torch"),
-      ("play", "do party 1h 30m search"),
-      ("play", "do party 1d 2H march"),
-      ("play", "do party 1h 30m"),
-      ("play", "event party+1h 30m ambush"),
-      ("master", "secret start bo 1h 30m poison"),
-      ("master", "secret event party+1h 30m ambush"),
-    ] {
-      expect run_command("{sender} camp", input: "{line}\n") == CommandResult {
-        exit_code: 1,
-        stdout: "refused: write a time without spaces, as 1h30m, or else begin the name with another word\n",
-      }
-    }
-
-    expect_nothing_to_have_happened(listener)
-  })
-}
-
-test "a command's word may begin with a dash" with scenarios {
-  with_daemon(_ => {
-    _ = seat_the_party()
-    expect first_line_of("play camp do party 10m say -h")
-      == `party spends 10m on "say -h", and is at 0:10.`
-    expect first_line_of("play camp start ann 10m curse -- -str")
-      == "ann's curse -- -str lasts until 0:20."
-  })
-}
-
-test "options work before the command's first word" with scenarios {
-  with_daemon(_ => {
-    listener = seat_the_party()
-    mode = each("play", "master")
-    for arguments in ["-h", "camp -h", "camp --help", "-h camp next", "camp -h do party 1m dig"] {
-      expect first_line_of("{mode} {arguments}") == "usage: timekeeper {mode} FOLDER [COMMAND...]"
-    }
-
-    expect run_command("{mode} camp -x do party 1m dig")
-      == CommandResult { exit_code: 2, stderr: "timekeeper: unknown option -x (see --help)\n" }
-    for arguments in ["camp -- -h", "-- camp -h", "camp -- -- next", "-- camp -- next"] {
-      expect run_command("{mode} {arguments}").stdout
-        == "refused: there's no such command. Try help\n"
-    }
-
-    expect run_command("{mode} camp --", input: "status\n").stdout == opening_status
-    expect_nothing_to_have_happened(listener)
-  })
-}
-
-table Argument | text: Str {
-  word         | "say"
-  short_help   | "-h"
-  long_help    | "--help"
-  dash         | "-"
-  dashes       | "--"
-  letters      | "-str"
-  setting      | "--dc=15"
-  number       | "-2"
-}
-
-test "a command line does just what the same words do when they're typed in" (
-  last_words: List<Argument>,
-) with scenarios {
-  with_daemon(_ => {
-    mode = each("play", "master")
-    command = "{each("do party 1m", "-")} {last_words.map(word => word.text).join(" ")}"
-    typed = run_command("{mode} camp", input: "{command}\n")
-    for place in ["camp", "camp --", "-- camp"] {
-      _ = run_command("master camp undo")
-      expect run_command("{mode} {place} {command}") == typed
-    }
-  })
-}
-
-test "a new name can't have an invisible character" with scenarios {
-  with_daemon(_ => {
-    listener = seat_the_party()
-    for line in ["add party \u{200b}", "add party cy di\u{200b}", "split re\u{200b}ar bo"] {
-      expect run_command("master camp {line}") == CommandResult {
-        exit_code: 1,
-        stdout: "refused: a new name has an invisible character in it, so type it afresh\n",
-      }
-    }
-
-    expect_nothing_to_have_happened(listener)
-    expect first_line_of("master camp add party zoë 李") == "party gains zoë, 李."
-  })
-}
-
-test "a new name is refused if it would be in the form in which it's shown" with scenarios {
-  with_daemon(_ => {
-    listener = seat_the_party()
-    for (sender, line) in [
-      ("play", "split who\u{37e} bo"),
-      ("master", "split who; bo"),
-      ("master", "add party x\u{1fef}"),
-      ("master", "add party cy x`"),
-    ] {
-      expect run_command("{sender} camp", input: "{line}\n").stdout
-        == "refused: a name is one word of letters, digits, hyphens, underscores and apostrophes\n"
-    }
-
-    expect_nothing_to_have_happened(listener)
-    expect first_line_of("master camp add party Ζωή") == "party gains ζωή."
-    expect first_line_of("master camp remove ζωή") == "ζωή leaves the story."
-  })
-}
-
-test "a path that begins with @ is refused, and works with ./ before it" with scenarios {
-  with_machine(() => {
-    answer = run_command(each("serve @z", "master @z add party bo", "play @z status"))
-    expect answer.exit_code == 2 and answer.stderr.ends_with("so write ./@z\n")
-    expect not main_host().run_function(() => io.exists("./@z") catch e { panic("{e}") })
-    _ = start_daemon("./@z")
-    expect run_command("master ./@z add party ann bo").exit_code == 0
-    expect run_command("play ./@z status").stdout == opening_status
   })
 }
