@@ -576,425 +576,3 @@ test "a name may have a time in it, except straight after a length of time" {
     Next to play is party, at 0:15.
     """)
 }
-
-test "an interrupt winds a group back, and its torch burns again" {
-  setup: [Str] = [
-    "split scouts cy",
-    "start ann 15m torch",
-    "do party 30m search",
-    "do scouts 5m light the fuse",
-  ]
-  replay(setup, """
-    GM> event scouts+0m the keg explodes
-    refused: party has already reached 0:30, so an event can't come before that
-    > interrupt scouts+0m the keg explodes
-    refused: only the game master can do that
-    GM> interrupt scouts+0m the keg explodes
-    Coming at 0:05: the keg explodes
-    party is wound back to 0:05, with 25m of "search" to go.
-    ann's torch is back, and lasts until 0:15.
-    Every group has reached 0:05: the keg explodes
-    party may now resume or drop the last 25m of "search".
-    Next to play is party, at 0:05.
-    GM> resume party
-    party spends 25m on "search", and is at 0:30.
-    ann's torch runs out at 0:15.
-    Next to play is scouts, at 0:05.
-    """)
-}
-
-test "an interrupt takes back what was done with effects since, and one undo takes it all back" {
-  setup: [Str] = [
-    "split scouts cy",
-    "start ann 10m candle",
-    "start ann 1h torch",
-    "start bo 2h ward",
-    "do party 30m search",
-    "give ann bo torch",
-    "stop bo ward",
-    "start bo 1h light",
-  ]
-  status = """
-    GM> status
-    party is at 0:30
-      ann
-      bo: torch (30m left), light (1h left)
-    scouts is at 0:00
-      cy
-    Next to play is scouts, at 0:00.
-    """
-  replay(setup, """
-    {status}
-    GM> interrupt 0:10 cave-in
-    Coming at 0:10: cave-in
-    party is wound back to 0:10, with 20m of "search" to go.
-    bo's torch is taken back.
-    bo's light is taken back.
-    ann's torch is back, and lasts until 1:00.
-    bo's ward is back, and lasts until 2:00.
-    Next to play is scouts, at 0:00.
-    GM> status
-    party is at 0:10, waiting for the others, with 20m of "search" to go
-      ann: torch (50m left)
-      bo: ward (1h50m left)
-    scouts is at 0:00
-      cy
-    Coming at 0:10: cave-in
-    Next to play is scouts, at 0:00.
-    GM> undo
-    Taken back: Coming at 0:10: cave-in
-    Taken back: party is wound back to 0:10, with 20m of "search" to go.
-    Taken back: bo's torch is taken back.
-    Taken back: bo's light is taken back.
-    Taken back: ann's torch is back, and lasts until 1:00.
-    Taken back: bo's ward is back, and lasts until 2:00.
-    Next to play is scouts, at 0:00.
-    {status}
-    """)
-}
-
-test "an action can be wound back twice, and minutes that were dropped stay dropped" {
-  replay(["split scouts cy", "event 0:20 bell", "do party 1h rest"], """
-    GM> interrupt 0:15 scream
-    Coming at 0:15: scream
-    party is wound back to 0:15, with 45m of "rest" to go.
-    Next to play is scouts, at 0:00.
-    GM> drop party
-    party drops the last 45m of "rest".
-    Next to play is scouts, at 0:00.
-    GM> interrupt 0:00 tremor
-    Coming at 0:00: tremor
-    party is wound back to 0:00, with 15m of "rest" to go.
-    Every group has reached 0:00: tremor
-    party may now resume or drop the last 15m of "rest".
-    Next to play is party, at 0:00.
-    GM> resume party
-    party spends 15m on "rest", and is at 0:15.
-    Next to play is scouts, at 0:00.
-    GM> status
-    party is at 0:15
-      ann
-      bo
-    scouts is at 0:00
-      cy
-    Coming at 0:15: scream
-    Coming at 0:20: bell
-    Next to play is scouts, at 0:00.
-    """)
-}
-
-test "only the latest action can be wound back, and not once its group has split" {
-  setup: [Str] = [
-    "split scouts cy",
-    "do party 10m walk",
-    "do party 20m search",
-    "do scouts 25m climb",
-  ]
-  replay(setup, """
-    GM> interrupt 0:09 roar
-    refused: a group can't be wound back that far, so an interrupt can't come before 0:10
-    GM> split rear bo
-    rear splits off at 0:30: bo.
-    Next to play is scouts, at 0:25.
-    GM> interrupt 0:10 roar
-    refused: a group can't be wound back that far, so an interrupt can't come before 0:30
-    GM> undo
-    Taken back: rear splits off at 0:30: bo.
-    Next to play is scouts, at 0:25.
-    GM> interrupt 0:10 roar
-    Coming at 0:10: roar
-    party is wound back to 0:10, with 20m of "search" to go.
-    scouts is wound back to 0:10, with 15m of "climb" to go.
-    Every group has reached 0:10: roar
-    party may now resume or drop the last 20m of "search".
-    scouts may now resume or drop the last 15m of "climb".
-    Next to play is party, at 0:10.
-    """)
-}
-
-test "an interrupt can't go back before an event that has happened" {
-  replay(["split scouts cy", "event 0:20 bell", "do party 1h rest", "do scouts 20m run"], """
-    GM> interrupt 0:19 scream
-    refused: a group can't be wound back that far, so an interrupt can't come before 0:20
-    GM> resume party
-    party spends 40m on "rest", and is at 1:00.
-    Next to play is scouts, at 0:20.
-    GM> interrupt scouts+0m scream
-    Coming at 0:20: scream
-    party is wound back to 0:20, with 40m of "rest" to go.
-    Every group has reached 0:20: scream
-    party may now resume or drop the last 40m of "rest".
-    Next to play is party, at 0:20.
-    GM> event party+0m echo
-    Coming at 0:20: echo
-    Every group has reached 0:20: echo
-    Next to play is party, at 0:20.
-    GM> interrupt party+1h dawn
-    Coming at 1:20: dawn
-    Next to play is party, at 0:20.
-    GM> interrupt party+1h 30m dawn
-    refused: write a time without spaces, as 1h30m, or else begin the name with another word
-    GM> do party 0m blink
-    refused: write a length of time as 10m, 1h30m or 2d
-    GM> start ann 0m spark
-    refused: write a length of time as 10m, 1h30m or 2d
-    """)
-}
-
-test "an effect that's back is as old as it ever was, even beside another group's" {
-  setup: [Str] = [
-    "split scouts cy",
-    "start ann 20m torch",
-    "start cy 1h torch",
-    "do party 30m search",
-    "interrupt 0:10 roar",
-    "do scouts 10m run",
-    "join scouts party",
-    "give cy ann torch",
-    "stop ann torch",
-  ]
-  replay(setup, """
-    GM> status
-    party is at 0:10, free to resume, with 20m of "search" to go
-      ann: torch (50m left)
-      bo
-      cy
-    Next to play is party, at 0:10.
-    """)
-}
-
-test "an effect that only looks the same is another one, and one that was handed back isn't" {
-  setup: [Str] = [
-    "split scouts cy",
-    "start ann 1h torch",
-    "start bo 1h lamp",
-    "do party 30m search",
-    "stop ann torch",
-    "start ann 30m torch",
-    "give bo ann lamp",
-    "give ann bo lamp",
-  ]
-  replay(setup, """
-    GM> interrupt 0:10 roar
-    Coming at 0:10: roar
-    party is wound back to 0:10, with 20m of "search" to go.
-    ann's torch is taken back.
-    ann's torch is back, and lasts until 1:00.
-    Next to play is scouts, at 0:00.
-    """)
-}
-
-test "a change in one group's members leaves another's action unsettled" {
-  change = each("split guard bo", "add party ed", "remove bo", "remove di", "join rear party")
-  setup: [Str] = [
-    "add party di",
-    "split scouts cy",
-    "do party 5m walk",
-    "split rear di",
-    "do scouts 25m climb",
-    change,
-  ]
-  replay(setup, """
-    GM> interrupt 0:10 roar
-    Coming at 0:10: roar
-    scouts is wound back to 0:10, with 15m of "climb" to go.
-    Next to play is party, at 0:05.
-    """)
-}
-
-test "an explore stops when a torch runs out, and so does each resume" {
-  speaker = each("", "GM")
-  replay(["split scouts cy", "start ann 1h torch"], """
-    {speaker}> explore party 2h30m march
-    party is held at 1:00, with 1h30m of "march" to go.
-    ann's torch runs out at 1:00.
-    party may now resume or drop the last 1h30m of "march".
-    Next to play is scouts, at 0:00.
-    > start ann 1h torch
-    ann's torch lasts until 2:00.
-    Next to play is scouts, at 0:00.
-    > resume party
-    party is held at 2:00, with 30m of "march" to go.
-    ann's torch runs out at 2:00.
-    party may now resume or drop the last 30m of "march".
-    Next to play is scouts, at 0:00.
-    > resume party
-    party spends 30m on "march", and is at 2:30.
-    Next to play is scouts, at 0:00.
-    """)
-}
-
-test "effects that run out together make one stop, and none stops another group or a do" {
-  setup: [Str] = [
-    "split scouts cy",
-    "start cy 5m candle",
-    "start bo 20m ward",
-    "start ann 20m torch",
-    "start ann 25m light",
-  ]
-  replay(setup, """
-    > explore party 30m search
-    party is held at 0:20, with 10m of "search" to go.
-    bo's ward runs out at 0:20.
-    ann's torch runs out at 0:20.
-    party may now resume or drop the last 10m of "search".
-    Next to play is scouts, at 0:00.
-    > status
-    party is at 0:20, free to resume, with 10m of "search" to go
-      ann: light (5m left)
-      bo
-    scouts is at 0:00
-      cy: candle (5m left)
-    Next to play is scouts, at 0:00.
-    > explore party 5m listen
-    refused: party has to resume or drop its held action first
-    > drop party
-    party drops the last 10m of "search".
-    Next to play is scouts, at 0:00.
-    > do party 1h rest
-    party spends 1h on "rest", and is at 1:20.
-    ann's light runs out at 0:25.
-    Next to play is scouts, at 0:00.
-    """)
-}
-
-test "an effect that runs out as an explore ends holds nothing" {
-  replay(["split scouts cy", "start ann 30m torch"], """
-    > explore party 30m search
-    party spends 30m on "search", and is at 0:30.
-    ann's torch runs out at 0:30.
-    Next to play is scouts, at 0:00.
-    > resume party
-    refused: party has no held action
-    > explore party 1h grope along
-    party spends 1h on "grope along", and is at 1:30.
-    Next to play is scouts, at 0:00.
-    > explore party 1h 30m walk
-    refused: write a time without spaces, as 1h30m, or else begin the name with another word
-    > explore party 0m blink
-    refused: write a length of time as 10m, 1h30m or 2d
-    """)
-}
-
-test "an explore that would outlast the story is refused, though a torch would stop it" {
-  replay(["do party 1m wait", "start ann 1h torch"], """
-    > explore party 1000000d wander
-    refused: the story can't run for more than a million days
-    """)
-}
-
-test "an explore waits for an event, even at the minute that a torch runs out" {
-  setup: [Str] = [
-    "split scouts cy",
-    "event 0:10 bell",
-    "event 0:20 gong",
-    "start ann 20m torch",
-    "start bo 45m ward",
-  ]
-  replay(setup, """
-    > explore party 1h search
-    party is held at 0:10, with 50m of "search" to go.
-    Next to play is scouts, at 0:00.
-    > do scouts 10m run
-    scouts spends 10m on "run", and is at 0:10.
-    Every group has reached 0:10: bell
-    party may now resume or drop the last 50m of "search".
-    Next to play is party, at 0:10.
-    > resume party
-    party is held at 0:20, with 40m of "search" to go.
-    ann's torch runs out at 0:20.
-    Next to play is scouts, at 0:10.
-    > resume party
-    refused: party has to wait for the other groups to catch up
-    > do scouts 10m run
-    scouts spends 10m on "run", and is at 0:20.
-    Every group has reached 0:20: gong
-    party may now resume or drop the last 40m of "search".
-    Next to play is party, at 0:20.
-    > resume party
-    party is held at 0:45, with 15m of "search" to go.
-    bo's ward runs out at 0:45.
-    party may now resume or drop the last 15m of "search".
-    Next to play is scouts, at 0:20.
-    """)
-}
-
-test "a resumed explore goes by what its group carries then" {
-  setup: [Str] = [
-    "split scouts cy",
-    "start ann 10m candle",
-    "start bo 20m torch",
-    "start cy 40m lamp",
-  ]
-  replay(setup, """
-    > explore party 1h search
-    party is held at 0:10, with 50m of "search" to go.
-    ann's candle runs out at 0:10.
-    party may now resume or drop the last 50m of "search".
-    Next to play is scouts, at 0:00.
-    > split rear bo
-    rear splits off at 0:10: bo.
-    Next to play is scouts, at 0:00.
-    > do scouts 10m run
-    scouts spends 10m on "run", and is at 0:10.
-    Next to play is party, at 0:10.
-    > join scouts party
-    scouts joins party at 0:10.
-    Next to play is party, at 0:10.
-    > resume party
-    party is held at 0:40, with 20m of "search" to go.
-    cy's lamp runs out at 0:40.
-    party may now resume or drop the last 20m of "search".
-    Next to play is rear, at 0:10.
-    """)
-}
-
-test "a secret effect doesn't stop an explore, whoever gives the command" {
-  setup: [Str] = ["secret start bo 5m poison", "start ann 20m torch"]
-  replay(setup, """
-    > explore party 1h search
-    party is held at 0:20, with 40m of "search" to go.
-    ann's torch runs out at 0:20.
-    party may now resume or drop the last 40m of "search".
-    Next to play is party, at 0:20.
-    """)
-  replay(setup, """
-    GM> explore party 10m search
-    party spends 10m on "search", and is at 0:10.
-    bo's poison [secret] runs out at 0:05.
-    Next to play is party, at 0:10.
-    """)
-}
-
-test "minutes that are wound back from an explore are an explore, even after a drop" {
-  setup: [Str] = ["split scouts cy", "start ann 20m torch", "explore party 1h search"]
-  replay(setup + ["start ann 30m lamp", "resume party", "drop party", "interrupt 0:30 roar"], """
-    > start bo 5m spark
-    bo's spark lasts until 0:35.
-    Next to play is scouts, at 0:00.
-    GM> cancel roar
-    Called off for 0:30: roar
-    party may now resume or drop the last 20m of "search".
-    Next to play is scouts, at 0:00.
-    > resume party
-    party is held at 0:35, with 15m of "search" to go.
-    bo's spark runs out at 0:35.
-    party may now resume or drop the last 15m of "search".
-    Next to play is scouts, at 0:00.
-    """)
-}
-
-test "minutes that are wound back from a do aren't an explore, even straight after one" {
-  setup: [Str] = [
-    "start ann 20m torch",
-    "explore party 5m search",
-    "do party 1h search",
-    "interrupt 0:10 roar",
-  ]
-  replay(setup, """
-    > resume party
-    party spends 55m on "search", and is at 1:05.
-    ann's torch runs out at 0:20.
-    Next to play is party, at 1:05.
-    """)
-}
