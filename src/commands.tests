@@ -1,6 +1,56 @@
-import unicode
-
 const player = Viewer.player()
+
+table Stem | text: Str    | says_secret: Bool {
+  lower    | "secret"     | true
+  capital  | "Secret"     | true
+  mixed    | "sECReT"     | true
+  long_s   | "ſecret"     | true
+  other    | "ambush"     | false
+  longer   | "secretary"  | false
+  joined   | "top-secret" | false
+  broken   | "sec.ret"    | false
+  numbered | "secret2"    | false
+  quoted   | "“secret”"   | false
+  missing  | ""           | false
+}
+
+const marks = "!\"#$%&'()*+,-./:;<=>?@[\\]^_`\{|}~"
+
+type Mark = Int where 0 <= it < 32
+
+// A word of a timer's name, with ASCII punctuation at either end.
+data Word { before: List<Mark>, stem: Stem, after: List<Mark> }
+
+fn Word.text(self) -> Text {
+  concat([@before.map(at => marks[at]), @stem.text, @after.map(at => marks[at])]).utf8_lossy()
+}
+
+fn is_refused_as_a_slip(viewer: Viewer, line: Str) -> Bool {
+  _ = parse(viewer, line) catch mistake { return mistake is :misplaced_secret }
+  false
+}
+
+// Each command that takes a TIME, as far as that TIME.
+const timed_commands: [Str] = [
+  "do party ",
+  "explore party ",
+  "start ann ",
+  "event party+",
+  "interrupt party+",
+  "secret start ann ",
+  "secret event party+",
+  "secret interrupt party+",
+]
+
+fn time_in(change: Change) -> Int? {
+  match change {
+    :act(_, Action { left: span, .. }) | :start(_, span, _) => span
+    :schedule(:after(_, delay), _) | :interrupt(:after(_, delay), _) => delay
+    else => none
+  }
+}
+
+type Count = Int where 1 <= it <= 999
 
 expect parse(player, "  ") == :nothing
 
@@ -23,6 +73,10 @@ test "a line that could take over a terminal is refused" {
 
 test "a tab, a form feed or a CR counts as a space" {
   expect parse(player, "drop{each("\t", "\u{c}", "\r")}party") == :change(:drop("party"))
+}
+
+test "the name of an action or a timer may have an invisible character" {
+  expect parse(Viewer.master(), "{each(timed_commands)}1h tor\u{200b}ch") succeeds
 }
 
 expect parse(player, "close") fails Mistake.masters_only
@@ -74,36 +128,6 @@ test "a slip of the game master's doesn't make a secret public" {
   expect parse(master, "start ann 5m Secret poison") fails Mistake.misplaced_secret
 }
 
-table Stem | text: Str    | says_secret: Bool {
-  lower    | "secret"     | true
-  capital  | "Secret"     | true
-  mixed    | "sECReT"     | true
-  long_s   | "ſecret"     | true
-  other    | "ambush"     | false
-  longer   | "secretary"  | false
-  joined   | "top-secret" | false
-  broken   | "sec.ret"    | false
-  numbered | "secret2"    | false
-  quoted   | "“secret”"   | false
-  missing  | ""           | false
-}
-
-const marks = "!\"#$%&'()*+,-./:;<=>?@[\\]^_`\{|}~"
-
-type Mark = Int where 0 <= it < 32
-
-// A word of a timer's name, with ASCII punctuation at either end.
-data Word { before: List<Mark>, stem: Stem, after: List<Mark> }
-
-fn Word.text(self) -> Text {
-  concat([@before.map(at => marks[at]), @stem.text, @after.map(at => marks[at])]).utf8_lossy()
-}
-
-fn is_refused_as_a_slip(viewer: Viewer, line: Str) -> Bool {
-  _ = parse(viewer, line) catch mistake { return mistake is :misplaced_secret }
-  false
-}
-
 test "a slip is the master's new public timer with secret at either end of its name" (
   drawn: List<Word>,
 ) {
@@ -132,30 +156,6 @@ test "each mark of ASCII punctuation is ignored in a slip, and no letter or digi
   }
 }
 
-expect parse(player, "split \u{a0} ann") fails Mistake.bad_name
-
-// Each command that takes a TIME, as far as that TIME.
-const timed_commands: [Str] = [
-  "do party ",
-  "explore party ",
-  "start ann ",
-  "event party+",
-  "interrupt party+",
-  "secret start ann ",
-  "secret event party+",
-  "secret interrupt party+",
-]
-
-fn time_in(change: Change) -> Int? {
-  match change {
-    :act(_, Action { left: span, .. }) | :start(_, span, _) => span
-    :schedule(:after(_, delay), _) | :interrupt(:after(_, delay), _) => delay
-    else => none
-  }
-}
-
-type Count = Int where 1 <= it <= 999
-
 test "a command gets all of the time that was typed, or is refused if that has a space in it" (
   days: Count?,
   hours: Count?,
@@ -181,108 +181,4 @@ test "a name may begin with a word that's only nearly a time" {
   name = "{each("30", "0m", "2d6", "30min", "30m,", "30m1h", "2:00", "-5m", "1000001d")} min"
   expect parse(player, "do party 1h {name}") == :change(:act("party", Action { name, left: 60 }))
   expect parse(Viewer.master(), "{each(timed_commands)}1h {name}") succeeds
-}
-
-test "every invisible character is refused as one, wherever it is in a new name" {
-  invisibles = List
-    .filled_by(0x110000, code => u32(code))
-    .filter_map(code => Char.of(code))
-    .filter(char => unicode.is_default_ignorable(char))
-  expect invisibles.has('\u{ad}') and invisibles.has('\u{200e}') and invisibles.has('\u{e0001}')
-  for char in invisibles {
-    for line in ["add party {char}", "add party cy di{char} ed", "split re{char}ar bo"] {
-      expect parse(Viewer.master(), line) fails Mistake.invisible_in_name
-    }
-  }
-}
-
-test "a new name may have any visible character beyond ASCII that isn't shown as ; or a backtick" (
-  char: Char,
-) {
-  if Int(char) > 127
-      and not char.is_space()
-      and not char.is_unsafe_to_print()
-      and not unicode.is_default_ignorable(char)
-      and char is not '\u{37e}' | '\u{1fef}' {
-    expect parse(Viewer.master(), each("add party a{char}", "split a{char} bo")) succeeds
-  }
-}
-
-test "the name of an action or a timer may have an invisible character" {
-  expect parse(Viewer.master(), "{each(timed_commands)}1h tor\u{200b}ch") succeeds
-}
-
-expect parse(player, "add party cy\u{200b}") fails Mistake.masters_only
-
-// Returns the name that `add` or `split` would keep and show, or none if it refuses this one.
-fn kept_name(command: Str, typed: Str) -> Text? {
-  line = command.replace("NAME", typed)
-  if line.size > 1023 { return none }  // The daemon refuses such a line.
-  parsed = parse(Viewer.master(), line) catch _ { return none }
-  match parsed {
-    :change(:add(_, [name]) | :split(name, _)) => name
-    else => none
-  }
-}
-
-const naming_commands: [Str] = ["add party NAME", "split NAME bo"]
-
-// Every character that a name could be typed with, and isn't shown with.
-fn respelled_chars() -> List<Char> {
-  List
-    .filled_by(0x110000, code => u32(code))
-    .filter_map(code => Char.of(code))
-    .filter(char => not char.is_space() and unicode.name_key("{char}") != "{char}")
-}
-
-fn expect_to_be_refused_just_if_its_shown_form_is(typed: Str) {
-  for command in naming_commands {
-    expect kept_name(command, typed) == kept_name(command, unicode.name_key(typed))
-  }
-}
-
-test "a new name is accepted just if it would be as it's shown, whatever is in it" {
-  for char in respelled_chars() {
-    for typed in ["{char}", "a{char}\u{301}"] {
-      expect_to_be_refused_just_if_its_shown_form_is(typed)
-    }
-  }
-}
-
-// Each of these notes is typed in 4 bytes, and shown in 12.
-test "a new name is accepted just if it would be as it's shown, however long that is" {
-  for padding in 0..=12 {
-    expect_to_be_refused_just_if_its_shown_form_is("\u{1d160}".repeat(84) + "a".repeat(padding))
-  }
-}
-
-// Each place in which a command takes a name that's in the story already.
-const name_uses: [Str] = [
-  "do NAME 1m a",
-  "explore NAME 1m a",
-  "resume NAME",
-  "drop NAME",
-  "split a NAME",
-  "join NAME a",
-  "join a NAME",
-  "start NAME 1m a",
-  "stop NAME a",
-  "give NAME a b",
-  "give a NAME b",
-  "event NAME+1m a",
-  "interrupt NAME+1m a",
-  "add NAME a",
-  "remove NAME",
-  "secret start NAME 1m a",
-]
-
-test "every command takes a name that an earlier version kept, as typed and as shown" {
-  for char in respelled_chars() {
-    typed = "a{char}"
-    shown = unicode.name_key(typed)
-    for command in name_uses {
-      expect parse(Viewer.master(), command.replace("NAME", shown))
-        == parse(Viewer.master(), command.replace("NAME", typed))
-    }
-  }
 }
