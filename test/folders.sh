@@ -1,30 +1,11 @@
 #!/bin/sh
 # Serves a campaign with the built program, $PROGRAM, by each way of writing its folder's path.
-set -eu
+. "$(dirname "$0")/helpers.sh"
 
-daemon=
-trap '[ -z "$daemon" ] || kill "$daemon"' EXIT
-
-expect_same() {
-  [ "$1" = "$2" ] || { printf 'expected:\n%s\nbut got:\n%s\n' "$2" "$1"; exit 1; }
-}
-
-# Each of these takes the folder to work in, and then the campaign's path from there.
-serve() {
-  : > daemon.err
-  (cd "$1" && exec "$PROGRAM" serve "$2") 2> daemon.err &
-  daemon=$!
-  for _ in $(seq 200); do
-    if [ -s daemon.err ]; then break; fi
-    sleep 0.05
-  done
-  expect_same "serve $2 in $1: $(cat daemon.err)" "serve $2 in $1: ready"
-}
-
+# Like `serve`, each of these takes the folder to work in, and then the campaign's path from there.
 close() {
   (cd "$1" && "$PROGRAM" master "$2" close)
-  wait "$daemon"
-  daemon=
+  expect_clean_exit
 }
 
 members() { (cd "$1" && "$PROGRAM" play "$2" status) | sed -n 's/^  //p'; }

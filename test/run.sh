@@ -1,31 +1,12 @@
 #!/bin/sh
 # Runs the built program, $PROGRAM, with real sockets, permissions and signals.
-set -eu
-
-daemon=
-trap '[ -z "$daemon" ] || kill "$daemon"' EXIT
-
-expect_same() {
-  [ "$1" = "$2" ] || { printf 'expected:\n%s\nbut got:\n%s\n' "$2" "$1"; exit 1; }
-}
-
-start_daemon() {
-  : > daemon.err
-  "$PROGRAM" serve camp 2> daemon.err &
-  daemon=$!
-  for _ in $(seq 200); do
-    if grep -q ready daemon.err; then return; fi
-    sleep 0.05
-  done
-  echo "the daemon didn't start: $(cat daemon.err)"
-  exit 1
-}
+. "$(dirname "$0")/helpers.sh"
 
 play() { "$PROGRAM" play camp "$@"; }
 master() { "$PROGRAM" master camp "$@"; }
 
 umask 022
-start_daemon
+serve . camp
 master add party ann bo > /dev/null
 echo "secret start ann 2h poison" | master > /dev/null
 expect_same "$(stat -c %a camp camp/players.sock camp/private camp/private/story.json | xargs)" \
@@ -41,7 +22,7 @@ for player in $players; do wait "$player"; done
 kill -KILL "$daemon"
 wait "$daemon" 2> /dev/null || true
 chmod 644 camp/private/story.json  # as a restored backup might be
-start_daemon
+serve . camp
 expect_same "$(stat -c %a camp/private/story.json)" 600
 expect_same "$(play status | head -n 2)" "party is at 1:00
   ann"
@@ -77,6 +58,5 @@ expect_same "$(grep -c 'is held at' news) $(grep -c 'runs out at' news)" "1000 1
 expect_same "$(play status | head -n 1)" "party is at 999999d03:00"
 
 kill -TERM "$daemon"
-wait "$daemon"
-daemon=
+expect_clean_exit
 expect_same "$(ls camp)" private
