@@ -1,6 +1,6 @@
 // The state of the story, and the rules for changing it. Nothing here reads, writes or words
 // anything.
-part proofs/story
+part proofs/story, proofs/turns, proofs/winding
 
 import json { Json }
 import ./label { Label }
@@ -305,21 +305,6 @@ pub fn Story.next_to_play(self) -> GroupName {
   @groups.keys().min_by(name => @groups[name].now) else panic("a story always has a group")
 }
 
-// The table is never stuck: the group that's named can resume its held action, or else start any
-// that fits in the story, and its clock then moves on. Nothing calls this. It's here to be proved.
-pub fn named_group_can_move(edit tale: Story, action: Action) -> Bool fails nothing {
-  claim result
-
-  name = tale.next_to_play()
-  start = copy tale.groups[name]
-  if start.held is none and start.now + action.left > last_minute { return true }
-  _ = (if start.held is none { tale.act(name, action) } else { tale.resume(name) }) catch _ {
-    return false
-  }
-
-  tale.groups[name].now > start.now
-}
-
 // Returns the minute that comes `delay` after `start`.
 pub fn after(start: Minute, delay: Minute) -> Minute {
   Minute.of(start + delay) else fail Refusal.past_the_last_minute
@@ -618,62 +603,6 @@ spec fn Story.count_at(self, effect: Effect, minute: Int) -> Int {
   if @groups[name].now <= minute { return @effects.count_of(effect) }
   stint = @unsettled.get(name) else return 0
   if effect.ends > minute { stint.effects.count_of(effect) } else { 0 }
-}
-
-// A group that's wound back is as if the event had been waiting when its action began. `later` is
-// any story in which it has the same clock, members and action, whatever became of its effects
-// since. Nothing calls this. It's here to be proved.
-pub fn winding_back_is_like_waiting(
-  tale: Story,
-  name: Str,
-  action: Action,
-  later: Story,
-  event: Event,
-) -> ProofOnly<Bool> fails nothing {
-  claim result
-
-  var acted = copy tale, wound = copy later, warned = copy tale
-  _ = acted.act(name, action) catch _ { return proof_only(true) }
-  _ = warned.schedule(event) catch _ { return proof_only(true) }
-  wound.wind_back(event.at) catch _ { return proof_only(true) }
-  is_comparable = warned.events.has(event)
-    and acted.groups[name].now > event.at
-    and later.groups.get(name) == acted.groups.get(name)
-    and later.unsettled.get(name) == acted.unsettled.get(name)
-    and later.characters == acted.characters
-  if not is_comparable { return proof_only(true) }
-
-  var waited = copy warned
-  _ = waited.act(name, action) catch _ { return proof_only(false) }
-  prove every other in tale.events { other.at > event.at }
-  prove every other in warned.events { other.at >= event.at }
-  prove warned.groups.get(name) == tale.groups.get(name)
-  prove waited.groups[name].now == event.at
-  prove later.unsettled.has(name)
-  prove has_wound_back(later, name, wound.groups[name], event.at)
-  prove wound.groups.get(name) == waited.groups.get(name)
-  prove later.unsettled[name].effects == tale.load_of(name)
-  prove waited.effects == still_running(tale.effects, tale.characters, waited.groups)
-  prove every effect: Effect {
-    if tale.characters.get(effect.carrier) == name {
-      wound.effects.count_of(effect)
-        == if effect.ends > event.at { tale.effects.count_of(effect) } else { 0 }
-    }
-  }
-
-  prove every effect: Effect {
-    if tale.characters.get(effect.carrier) == name {
-      waited.effects.count_of(effect)
-        == if effect.ends > event.at { tale.effects.count_of(effect) } else { 0 }
-    }
-  }
-
-  proof_only(
-    wound.groups.get(name) == waited.groups.get(name) and every effect: Effect {
-      tale.characters.get(effect.carrier) != name
-        or wound.effects.count_of(effect) == waited.effects.count_of(effect)
-    }
-  )
 }
 
 fn Story.groups_at(self, minute: Minute) -> Map<GroupName, Group> {

@@ -99,18 +99,6 @@ pub proof fn count_in_one_piece<T: Exact>(
   claim names.flat_map(piece).count_of(item) == names.count_of(name) * piece(name).count_of(item)
 }
 
-proof fn loads_are_counted(tale: Story, minute: Int, effect: Effect) {
-  claim tale.loads_at(minute).count_of(effect) == tale.count_at(effect, minute)
-
-  name = tale.characters.get(effect.carrier) else ""
-  prove tale.groups.keys().count_of(name) == Int(tale.groups.has(name))
-  prove if tale.groups.has(name) {
-    tale.load_at(name, minute).count_of(effect) == tale.count_at(effect, minute)
-  }
-
-  count_in_one_piece(tale.groups.keys(), other => tale.load_at(other, minute), name, effect)
-}
-
 // Puts the serials' order in one number.
 spec fn rank(effect: Effect) -> Int { effect.serial.public * (1 << 57) + effect.serial.secret }
 
