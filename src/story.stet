@@ -1,5 +1,6 @@
 // The state of the story, and the rules for changing it. Nothing here reads, writes or words
 // anything.
+part story/groups, story/winding
 part proofs/story, proofs/turns, proofs/winding
 
 import json { Json }
@@ -36,11 +37,6 @@ pub fn Ending.is_secret(self) -> Bool {
     :happened(event) => event.label.is_secret
     :expired(effect) => effect.label.is_secret
   }
-}
-
-// Returns the stint's action, with this much to go.
-fn Stint.action(self, left: Span) -> Action {
-  Action { name: @action_name, left, is_explore: @is_explore }
 }
 
 pub type Story {
@@ -259,28 +255,6 @@ pub fn Story.waiting_groups(self) -> List<GroupName> {
 
 pub fn Story.carried_in(self, group: Str) -> List<Effect> {
   @effects.filter(effect => @characters.get(effect.carrier) == group)
-}
-
-// Returns the earliest minute that a group can be wound back to, which may be its own.
-fn Story.floor_of(self, name: Str) -> Minute { @unsettled.get(name)?.began else @groups[name].now }
-
-// Every group has reached this minute, and none can be wound back to before it.
-spec fn Story.is_settled_up_to(self, minute: Int) -> Bool {
-  (every _, group in @groups { minute <= group.now })
-    and every _, stint in @unsettled { minute <= stint.began }
-}
-
-// Each group that's past this minute got there by an action that's unsettled.
-pub spec fn Story.can_wind_back_to(self, minute: Int) -> Bool {
-  every name, group in @groups {
-    group.now <= minute or @unsettled.get(name) is some(stint) and stint.began <= minute
-  }
-}
-
-pub fn Story.earliest_interrupt(self) -> Minute {
-  claim every minute: Int { @can_wind_back_to(minute) == (minute >= result) }
-
-  @groups.keys().map(name => @floor_of(name)).max() else panic("a story always has a group")
 }
 
 // Returns the story without what's hidden from this viewer.
@@ -554,125 +528,6 @@ pub fn Story.schedule(edit self, event: Event) -> List<Ending> {
   take_reached(edit @events, edit @unsettled, @groups)
 }
 
-// Takes each group that's past this minute back to it, as if an event there had held its action.
-pub fn Story.wind_back(edit self, minute: Minute) {
-  claim succeeds == (old self).can_wind_back_to(minute)
-  claim if fails {
-    fails Refusal.too_far_back(named) and named == (old self).earliest_interrupt()
-  }
-
-  claim if succeeds { have_wound_back(old self, @groups, minute) }
-  claim if succeeds { carry_as_at(old self, @effects, minute) }
-  claim @events == old @events and identical(@unsettled, old @unsettled)
-  claim if succeeds { @reminders == still_over(old @reminders, @effects) }
-  claim if succeeds { has_gone_back(old self, self, minute) }
-
-  earliest = @earliest_interrupt()
-  if minute < earliest { fail Refusal.too_far_back(earliest) }
-  effects = @effects_at(minute)
-  @groups = @groups_at(minute)
-  @effects = effects
-  @reminders.retain(ending => not is_running_again(ending, effects))
-}
-
-pub spec fn have_wound_back(was: Story, groups: Map<GroupName, Group>, minute: Int) -> Bool {
-  groups.keys() == was.groups.keys()
-    and every name, group in groups { has_wound_back(was, name, group, minute) }
-}
-
-// If the group was past the minute, it's now there, and holds the time that it lost as well as any
-// that it held. Otherwise it's as it was.
-spec fn has_wound_back(was: Story, name: Str, end: Group, minute: Int) -> Bool {
-  start = was.groups.get(name) else return false
-  if start.now <= minute { return end == start }
-  end.now == minute
-    and end.held is some(rest)
-    and minute + rest.left == start.now + (start.held?.left else 0)
-    and was.unsettled.get(name)?.action_name == rest.name
-    and was.unsettled.get(name)?.is_explore == rest.is_explore
-}
-
-// A character who was past the minute has just the effects that they began the action with, and
-// that last beyond that minute. Any other has just what they had.
-pub spec fn carry_as_at(was: Story, effects: [Effect], minute: Int) -> Bool {
-  every effect: Effect { effects.count_of(effect) == was.count_at(effect, minute) }
-}
-
-spec fn Story.count_at(self, effect: Effect, minute: Int) -> Int {
-  name = @characters.get(effect.carrier) else return 0
-  if @groups[name].now <= minute { return @effects.count_of(effect) }
-  stint = @unsettled.get(name) else return 0
-  if effect.ends > minute { stint.effects.count_of(effect) } else { 0 }
-}
-
-fn Story.groups_at(self, minute: Minute) -> Map<GroupName, Group> {
-  proved require @can_wind_back_to(minute)
-  claim have_wound_back(self, result, minute)
-  claim identical(result, @wound_groups(@groups.keys(), minute))
-
-  names = @groups.keys()
-  var groups = copy @groups
-  for at, name in names {
-    invariant identical(groups, @wound_groups(names[..at], minute))
-    invariant groups.keys() == names
-    invariant every other, start in @groups {
-      groups.get(other) is some(end)
-        and if names[..at].has(other) {
-          has_wound_back(self, other, end, minute)
-        } else {
-          end == start
-        }
-    }
-
-    group = @groups[name]
-    if group.now <= minute { continue }
-    left = group.now - minute + (group.held?.left else 0)
-    groups[name] = Group { now: minute, held: @unsettled[name].action(left) }
-  }
-
-  groups
-}
-
-fn Story.effects_at(self, minute: Minute) -> List<Effect> {
-  proved require @can_wind_back_to(minute)
-  claim carry_as_at(self, result, minute)
-  claim result == insertion_sorted(@loads_at(minute), effect => rank(effect))
-
-  carried = @groups.keys().flat_map(name => @carried_at(name, minute))
-  prove every effect: Effect { carried.count_of(effect) == @count_at(effect, minute) } by {
-    loads_are_counted(self, minute, effect)
-  }
-
-  oldest_first(carried)
-}
-
-// Returns what a group carried at this minute of its action, or what it has now if it isn't past
-// it.
-fn Story.carried_at(self, name: Str, minute: Minute) -> List<Effect> {
-  claim result == @load_at(name, minute)
-
-  if @groups[name].now <= minute { return @carried_in(name) }
-  @unsettled[name].effects.filter(effect => effect.ends > minute)
-}
-
-fn oldest_first(effects: [Effect]) -> List<Effect> {
-  claim result == insertion_sorted(effects, effect => rank(effect))
-  claim is_permutation(result, effects)
-
-  sorted = effects.sorted_by(effect => effect.serial)
-  proof only_stable_order(sorted, effects, effect => rank(effect))
-  sorted
-}
-
-// The reminders of all but those effects that are running again.
-pub spec fn still_over(reminders: [Ending], effects: [Effect]) -> [Ending] {
-  reminders.filter(ending => not (ending is :expired(effect) and effects.has(effect)))
-}
-
-fn is_running_again(ending: Ending, effects: [Effect]) -> Bool {
-  ending is :expired(effect) and effects.has(effect)
-}
-
 // The event has this name, and none of the others that have it comes sooner.
 spec fn is_soonest(event: Event, events: [Event], label: Label) -> Bool {
   event.label.matches(label)
@@ -755,134 +610,3 @@ fn Story.find_effect(self, carrier: Str, label: Label) -> Size {
 
 pub fn Story.add_reminder(edit self, ending: Ending) { @reminders.push(ending) }
 pub fn Story.dismiss_reminders(edit self) { @reminders.clear() }
-
-pub fn Story.add_characters(edit self, newcomers: [CharacterName], group: Str) {
-  claim succeeds
-    == old (@groups.has(group) and every newcomer in newcomers { not @characters.has(newcomer) })
-  claim if succeeds { have_moved(old @characters, @characters, newcomers, group) }
-
-  if not @groups.has(group) { fail Refusal.no_such_group(group) }
-  if newcomers.first_where(newcomer => @characters.has(newcomer)) is some(taken) {
-    fail Refusal.name_is_taken(taken)
-  }
-
-  regroup(edit @characters, newcomers, group)
-  @unsettled.swap_remove(group)
-}
-
-// A group ends with its last member, unless it's the only one. It could never catch up otherwise.
-pub fn Story.remove_character(edit self, character: Str) -> List<Ending> {
-  claim succeeds == (old @characters).has(character)
-  claim @effects == (old @effects).filter(effect => effect.carrier != character)
-  claim every other: Text {
-    @characters.get(other) == if other == character { none } else { (old @characters).get(other) }
-  }
-
-  // Only the character's own group can end, and the others are as they were.
-  claim every name: Text {
-    has_ended = (old @characters).get(character) == name
-      and old @groups.size > 1
-      and every _, other in @characters { other != name }
-    @groups.get(name) == if has_ended { none } else { (old @groups).get(name) }
-  }
-
-  group = copy @group_of(character)
-  @effects.retain(effect => effect.carrier != character)
-  @characters.retain((other, _) => other != character)
-  prove every effect in @effects { has_time_left(effect, @characters, @groups) }
-  if @groups.size > 1 and @characters.all((_, other) => other != group) {
-    prove every effect in @effects { @characters.get(effect.carrier) != group }
-    @groups.retain((other, _) => other != group)
-  }
-
-  @unsettled.swap_remove(group)
-  take_reached(edit @events, edit @unsettled, @groups)
-}
-
-// Starts a group with some of the members of another, at that one's minute.
-pub fn Story.split(edit self, name: Str, leavers: [CharacterName]) {
-  require leavers.size > 0
-  spec origin = (old @characters).get(leavers[0])
-  claim succeeds
-    == old (not @groups.has(name)
-      and (every leaver in leavers { @characters.get(leaver) == origin })
-      and any stayer, group in @characters { origin == group and not leavers.has(stayer) })
-  claim if succeeds { have_moved(old @characters, @characters, leavers, name) }
-  claim if succeeds { @groups.has(name) }
-  claim every other: Text {
-    other == name or @groups.get(other) == (old @groups).get(other)
-  }
-
-  claim every character, _ in old @characters {
-    @clock_of(character) == (old self).clock_of(character)
-  }
-
-  claim @effects == old @effects
-
-  if @groups.has(name) { fail Refusal.name_is_taken(name) }
-  parent = copy @group_of(leavers[0])
-  if leavers.first_where(leaver => @characters.get(leaver) != parent) is some(stray) {
-    if not @characters.has(stray) { fail Refusal.no_such_character(stray) }
-    fail Refusal.not_together(leavers[0], stray)
-  }
-
-  if @members(parent).all(member => leavers.has(member)) { fail Refusal.nobody_stays(parent) }
-  @groups[name] = Group { now: @groups[parent].now }
-  regroup(edit @characters, leavers, name)
-  @unsettled.swap_remove(parent)
-}
-
-// Moves everyone in `guests` into `hosts`, whose name the reunited group keeps.
-pub fn Story.join(edit self, guests: Str, hosts: Str) {
-  claim succeeds
-    == old (guests != hosts
-      and @groups.get(guests) is some(arriving)
-      and @groups.get(hosts) is some(staying)
-      and arriving.now == staying.now
-      and arriving.held is none)
-  claim if succeeds {
-    have_moved(old @characters, @characters, (old self).members(guests), hosts)
-  }
-
-  claim if succeeds { not @groups.has(guests) }
-  claim every other: Text {
-    other == guests or @groups.get(other) == (old @groups).get(other)
-  }
-
-  claim every character, _ in old @characters {
-    @clock_of(character) == (old self).clock_of(character)
-  }
-
-  claim @effects == old @effects
-
-  lead = @group(guests).now - @group(hosts).now
-  if guests == hosts { fail Refusal.joins_itself }
-  if lead < 0 { fail Refusal.different_minutes(guests, hosts, -lead) }
-  if lead > 0 { fail Refusal.different_minutes(hosts, guests, lead) }
-  if @groups[guests].held is not none { fail Refusal.has_held_action(guests) }
-  regroup(edit @characters, @members(guests), hosts)
-  @groups.retain((other, _) => other != guests)
-  @unsettled.retain((other, _) => other != guests and other != hosts)
-}
-
-// The movers are in this group, and everyone else is where they were.
-spec fn have_moved(
-  was: Map<CharacterName, GroupName>,
-  is_now: Map<CharacterName, GroupName>,
-  movers: [CharacterName],
-  group: Str,
-) -> Bool {
-  every character: Text {
-    if movers.has(character) {
-      is_now.get(character) == group
-    } else {
-      is_now.get(character) == was.get(character)
-    }
-  }
-}
-
-fn regroup(edit characters: Map<CharacterName, GroupName>, movers: [CharacterName], group: Str) {
-  claim have_moved(old characters, characters, movers, group)
-
-  for mover in movers { characters[mover] = group }
-}
