@@ -3,6 +3,7 @@ part proofs/play
 
 import ./commands { Change, When }
 import ./minutes { Minute }
+import ./proofs/lists
 import ./secrecy {
   look_alike, names_a_secret, public_effects, public_endings, public_events, public_news,
 }

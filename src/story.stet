@@ -10,11 +10,12 @@
 //
 // The parts in proofs/ never run.
 part story/actions, story/events, story/effects, story/groups, story/winding
-part proofs/story, proofs/turns, proofs/winding
+part proofs/sorting, proofs/story, proofs/turns, proofs/winding
 
 import json { Json }
 import ./label { Label }
 import ./minutes { Minute, Span, last_minute }
+import ./proofs/lists
 import ./secrecy { have_same_minutes, public_effects, public_endings, public_events }
 import ./serial { Serial }
 import ./viewer { Viewer }

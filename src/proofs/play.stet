@@ -183,8 +183,8 @@ proof fn windings_are_counted(was: Story, is_now: Story, minute: Minute, effect:
     is_accounted_for(effect, winding_of(was, is_now, name), was.effects, is_now.effects)
   }
 
-  story.count_in_one_piece(names, other => winding_of(was, is_now, other), name, News.lost(effect))
-  story.count_in_one_piece(
+  lists.count_in_one_piece(names, other => winding_of(was, is_now, other), name, News.lost(effect))
+  lists.count_in_one_piece(
     names,
     other => winding_of(was, is_now, other),
     name,
@@ -270,7 +270,7 @@ proof fn lacking_ignores_secrets(these: [Effect], those: [Effect]) {
   claim public_effects(these.filter(effect => not those.has(effect)))
     == public_effects(these).filter(effect => not public_effects(those).has(effect))
 
-  story.filters_commute(
+  lists.filters_commute(
     these,
     effect => not those.has(effect),
     effect => not effect.label.is_secret,
@@ -340,7 +340,7 @@ proof fn interruptions_agree(one: Run, other: Run, event: Event) {
     winding_news_agrees(one, other, name)
   }
 
-  story.pieces_agree(
+  lists.pieces_agree(
     names,
     name => winding_of(one.before, one.after, name),
     name => winding_of(other.before, other.after, name),
@@ -381,12 +381,12 @@ proof fn remove_agrees(one: Run, other: Run, change: Change) {
     story.happenings_ignore_secrets(one.before.events, other.before.events, groups)
     news_of_endings(:removed(character), story.happenings(one.before.events, groups))
     news_of_endings(:removed(character), story.happenings(other.before.events, groups))
-    story.filters_commute(
+    lists.filters_commute(
       one.before.effects,
       effect => effect.carrier != character,
       effect => not effect.label.is_secret,
     )
-    story.filters_commute(
+    lists.filters_commute(
       other.before.effects,
       effect => effect.carrier != character,
       effect => not effect.label.is_secret,

@@ -89,109 +89,6 @@ spec fn Story.loads_at(self, minute: Int) -> [Effect] {
   @groups.keys().flat_map(name => @load_at(name, minute))
 }
 
-pub proof fn count_in_one_piece<T: Exact>(
-  names: [Text],
-  piece: fn(Text) -> [T],
-  name: Text,
-  item: T,
-) {
-  require every other in names { other == name or piece(other).count_of(item) == 0 }
-  claim names.flat_map(piece).count_of(item) == names.count_of(name) * piece(name).count_of(item)
-}
-
-// Puts the serials' order in one number.
-spec fn rank(effect: Effect) -> Int { effect.serial.public * (1 << 57) + effect.serial.secret }
-
-// `soonest_first` and `oldest_first` are stable sorts, so leaving out the secret effects doesn't
-// reorder the others. That's shown for this insertion sort, which gives the same list as they do.
-pub spec fn insertion_sorted(effects: [Effect], key: fn(Effect) -> Int) -> [Effect] {
-  claim result.size == effects.size
-  claim result.sorted((a, b) => key(a) < key(b))
-
-  last = effects.last() else return []
-  earlier = insertion_sorted(effects[..effects.size - 1], key)
-  inserted(earlier, place_for(earlier, key, key(last)), last)
-}
-
-// The place after every effect whose key is within this bound.
-spec fn place_for(sorted: [Effect], key: fn(Effect) -> Int, bound: Int) -> Int {
-  claim 0 <= result <= sorted.size
-  claim every at in result..sorted.size { key(sorted[at]) > bound }
-  claim result == 0 or key(sorted[result - 1]) <= bound
-
-  last = sorted.last() else return 0
-  if key(last) <= bound { sorted.size } else { place_for(sorted[..sorted.size - 1], key, bound) }
-}
-
-spec fn inserted<T: Exact>(items: [T], place: Int, item: T) -> [T] {
-  require 0 <= place <= items.size
-  claim result.size == items.size + 1
-  claim every at in 0..result.size {
-    identical(
-      result[at],
-      if at < place { items[at] } else if at == place { item } else { items[at - 1] },
-    )
-  }
-
-  items[..place] + [item] + items[place..]
-}
-
-// Where each of the sorted effects came from.
-spec fn sources(effects: [Effect], key: fn(Effect) -> Int) -> [Int] {
-  spec sorted = insertion_sorted(effects, key)
-  claim result.size == effects.size
-  claim every at, source in result { 0 <= source < effects.size and sorted[at] == effects[source] }
-  claim every source: Int { result.count_of(source) == Int(0 <= source < effects.size) }
-  claim every later in 0..result.size {
-    every at in 0..later {
-      result[at] < result[later] or key(sorted[at]) < key(sorted[later])
-    }
-  }
-
-  last = effects.last() else return []
-  rest = effects[..effects.size - 1]
-  inserted(sources(rest, key), place_for(insertion_sorted(rest, key), key, key(last)), rest.size)
-}
-
-proof fn only_stable_order(sorted: [Effect], effects: [Effect], key: fn(Effect) -> Int) {
-  require sorted.sorted((a, b) => key(a) < key(b))
-  require keeps_ties(sorted, effects, (a, b) => key(a) < key(b))
-  claim sorted == insertion_sorted(effects, key)
-
-  keeps_ties_by_indexes(
-    insertion_sorted(effects, key),
-    effects,
-    sources(effects, key),
-    (a, b) => key(a) < key(b),
-  )
-  stable_sorts_agree(sorted, insertion_sorted(effects, key), effects, (a, b) => key(a) < key(b))
-}
-
-proof fn place_is_between(early: [Effect], late: [Effect], key: fn(Effect) -> Int, bound: Int) {
-  require every effect in early { key(effect) <= bound }
-  require every effect in late { key(effect) > bound }
-  claim place_for(early + late, key, bound) == early.size
-}
-
-proof fn sorting_ignores_secrets(effects: [Effect], key: fn(Effect) -> Int) {
-  claim public_effects(insertion_sorted(effects, key))
-    == insertion_sorted(public_effects(effects), key)
-
-  if effects.last() is some(last) {
-    rest = effects[..effects.size - 1]
-    sorting_ignores_secrets(rest, key)
-    earlier = insertion_sorted(rest, key)
-    place = place_for(earlier, key, key(last))
-    (early, late) = (public_effects(earlier[..place]), public_effects(earlier[place..]))
-    prove public_effects(insertion_sorted(effects, key)) == early + public_effects([last]) + late
-    place_is_between(early, late, key, key(last))
-  }
-}
-
-pub proof fn filters_commute<T: Exact>(items: [T], first: fn(T) -> Bool, second: fn(T) -> Bool) {
-  claim identical(items.filter(first).filter(second), items.filter(second).filter(first))
-}
-
 proof fn expiry_ignores_secrets(
   effects: [Effect],
   characters: Map<CharacterName, GroupName>,
@@ -202,12 +99,12 @@ proof fn expiry_ignores_secrets(
   claim public_endings(expiries(effects, characters, groups))
     == expiries(public_effects(effects), characters, groups)
 
-  filters_commute(
+  lists.filters_commute(
     effects,
     effect => has_time_left(effect, characters, groups),
     effect => not effect.label.is_secret,
   )
-  filters_commute(
+  lists.filters_commute(
     effects,
     effect => not has_time_left(effect, characters, groups),
     effect => not effect.label.is_secret,
@@ -263,39 +160,17 @@ proof fn reaching_ignores_secrets(events: [Event], groups: Map<GroupName, Group>
   claim public_events(still_coming(events, groups)) == still_coming(public_events(events), groups)
   claim public_endings(happenings(events, groups)) == happenings(public_events(events), groups)
 
-  filters_commute(
+  lists.filters_commute(
     events,
     event => any _, group in groups { group.now < event.at },
     event => not event.label.is_secret,
   )
-  filters_commute(
+  lists.filters_commute(
     events,
     event => every _, group in groups { group.now >= event.at },
     event => not event.label.is_secret,
   )
   public_happenings(events.filter(event => every _, group in groups { group.now >= event.at }))
-}
-
-// If only items that a filter keeps can match, then the first match is the same with or without it.
-proof fn first_match_is_kept<T: Exact>(
-  items: [T],
-  is_kept: fn(T) -> Bool,
-  matches: fn(T) -> Bool,
-  at: Int,
-  other: T,
-) {
-  spec kept = items.filter(is_kept)
-  spec place = items[..at].filter(is_kept).size
-
-  require items.find_where(matches) == at and is_kept(items[at]) and is_kept(other)
-
-  claim kept.find_where(matches) == place and identical(kept[place], items[at])
-  claim identical(items.without(at).filter(is_kept), kept.without(place))
-  claim identical(items.with_item_at(at, other).filter(is_kept), kept.with_item_at(place, other))
-
-  (before, after) = (items[..at], items[at + 1..])
-  prove identical(kept, before.filter(is_kept) + [items[at]] + after.filter(is_kept))
-  prove identical(items.with_item_at(at, other), before + [other] + after)
 }
 
 pub proof fn actions_agree(
@@ -334,14 +209,14 @@ pub proof fn loads_agree(one: Story, other: Story, name: Str) {
   claim public_effects(one.load_of(name)) == public_effects(other.load_of(name))
 
   characters = one.characters
-  filters_commute(
+  lists.filters_commute(
     one.effects,
     effect => characters.get(effect.carrier) == name,
     effect => not effect.label.is_secret,
   )
 
   // The other story has the same public effects.
-  filters_commute(
+  lists.filters_commute(
     other.effects,
     effect => characters.get(effect.carrier) == name,
     effect => not effect.label.is_secret,
@@ -354,33 +229,17 @@ proof fn loads_at_agree(one: Story, other: Story, name: Str, minute: Minute) {
 
   loads_agree(one, other, name)
   if one.unsettled.get(name) is some(stint) and other.unsettled.get(name) is some(twin) {
-    filters_commute(
+    lists.filters_commute(
       stint.effects,
       effect => effect.ends > minute,
       effect => not effect.label.is_secret,
     )
-    filters_commute(
+    lists.filters_commute(
       twin.effects,
       effect => effect.ends > minute,
       effect => not effect.label.is_secret,
     )
   }
-}
-
-// If a filter keeps the same of each piece, it keeps the same of the whole.
-pub proof fn pieces_agree<T: Exact>(
-  names: [Text],
-  piece: fn(Text) -> [T],
-  twin: fn(Text) -> [T],
-  is_kept: fn(T) -> Bool,
-) {
-  require every name in names {
-    identical(piece(name).filter(is_kept), twin(name).filter(is_kept))
-  }
-
-  claim identical(names.flat_map(piece).filter(is_kept), names.flat_map(twin).filter(is_kept))
-
-  if names.size > 0 { pieces_agree(names[..names.size - 1], piece, twin, is_kept) }
 }
 
 proof fn wound_groups_agree(one: Story, other: Story, names: [GroupName], minute: Minute) {
@@ -419,7 +278,7 @@ pub proof fn windings_agree(
     loads_at_agree(one, other, name, minute)
   }
 
-  pieces_agree(
+  lists.pieces_agree(
     names,
     name => one.load_at(name, minute),
     name => other.load_at(name, minute),
@@ -458,7 +317,7 @@ pub proof fn finds_public_effect(effects: [Effect], carrier: Str, label: Label, 
 
   if effects.find_where(effect => effect.carrier == carrier and effect.label.matches(label))
       is some(at) {
-    first_match_is_kept(
+    lists.first_match_is_kept(
       effects,
       effect => not effect.label.is_secret,
       effect => effect.carrier == carrier and effect.label.matches(label),
@@ -486,7 +345,7 @@ pub proof fn finds_public_event(events: [Event], label: Label) {
       is_soonest(event, events, label) == is_soonest(event, public, label)
     }
 
-    first_match_is_kept(
+    lists.first_match_is_kept(
       events,
       event => not event.label.is_secret,
       event => is_soonest(event, public, label),

@@ -10,7 +10,7 @@ proof fn loads_are_counted(tale: Story, minute: Int, effect: Effect) {
     tale.load_at(name, minute).count_of(effect) == tale.count_at(effect, minute)
   }
 
-  count_in_one_piece(tale.groups.keys(), other => tale.load_at(other, minute), name, effect)
+  lists.count_in_one_piece(tale.groups.keys(), other => tale.load_at(other, minute), name, effect)
 }
 
 // A group that's wound back is as if the event had been waiting when its action began. `later` is
