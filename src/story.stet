@@ -10,7 +10,7 @@
 //
 // The parts in proofs/ never run.
 part story/actions, story/events, story/effects, story/groups, story/winding
-part proofs/sorting, proofs/story, proofs/turns, proofs/winding
+part proofs/changes, proofs/secrets/story, proofs/sorting, proofs/turns, proofs/winding
 
 import json { Json }
 import ./label { Label }

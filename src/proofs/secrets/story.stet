@@ -1,93 +1,6 @@
-// Lemmas that secret timers make no difference to what the story does with the public ones, and
-// that winding back neither drops an effect nor doubles one.
+// Lemmas that secret timers make no difference to what the story does with the public ones. They go
+// from timers running out to actions, winding back, and finding a timer by its name.
 part of story
-
-// These spec functions only name what the code works out, so that the lemmas can compare two runs.
-// The story's own rules are stated without them.
-
-// All that an action does to the story.
-pub spec fn has_passed_time(was: Story, is_now: Story, name: Str, action: Action) -> Bool {
-  start = was.groups.get(name) else return false
-  goal = Minute.of(start.now + action.left) else return false
-  name.size <= Size.max_items()
-    and identical(is_now.groups, with_group(was.groups, name, was.outcome(name, action, goal)))
-    and identical(is_now.characters, was.characters)
-    and is_now.reminders == was.reminders
-    and is_now.last_serial == was.last_serial
-    and has_kept(was, is_now, name, action)
-    and is_now.effects == still_running(was.effects, was.characters, is_now.groups)
-    and is_now.events == still_coming(was.events, is_now.groups)
-}
-
-// What ends, and in which order, when the clocks move on to those of these groups.
-pub spec fn Story.endings_by(self, groups: Map<GroupName, Group>) -> [Ending] {
-  expiries(@effects, @characters, groups) + happenings(@events, groups)
-}
-
-spec fn still_running(
-  effects: [Effect],
-  characters: Map<CharacterName, GroupName>,
-  groups: Map<GroupName, Group>,
-) -> [Effect] {
-  effects.filter(effect => has_time_left(effect, characters, groups))
-}
-
-spec fn expiries(
-  effects: [Effect],
-  characters: Map<CharacterName, GroupName>,
-  groups: Map<GroupName, Group>,
-) -> [Ending] {
-  expired = effects.filter(effect => not has_time_left(effect, characters, groups))
-  insertion_sorted(expired, effect => effect.ends).map(effect => Ending.expired(effect))
-}
-
-spec fn still_coming(events: [Event], groups: Map<GroupName, Group>) -> [Event] {
-  events.filter(event => any _, group in groups { group.now < event.at })
-}
-
-pub spec fn happenings(events: [Event], groups: Map<GroupName, Group>) -> [Ending] {
-  events
-    .filter(event => every _, group in groups { group.now >= event.at })
-    .map(event => Ending.happened(event))
-}
-
-// All that winding back does to the story. It leaves the events and the unsettled actions alone.
-pub spec fn has_gone_back(was: Story, is_now: Story, minute: Minute) -> Bool {
-  identical(is_now.groups, was.wound_groups(was.groups.keys(), minute))
-    and identical(is_now.characters, was.characters)
-    and is_now.effects == insertion_sorted(was.loads_at(minute), effect => rank(effect))
-    and is_now.last_serial == was.last_serial
-    and is_now.reminders == still_over(was.reminders, is_now.effects)
-}
-
-// The groups, once those with these names have been wound back.
-spec fn Story.wound_groups(self, names: [GroupName], minute: Minute) -> Map<GroupName, Group> {
-  name = names.last() else return @groups
-  earlier = @wound_groups(names[..names.size - 1], minute)
-  group = @wound_group(name, minute) else return earlier
-  with_group(earlier, name, group)
-}
-
-spec fn Story.wound_group(self, name: Str, minute: Minute) -> Group? {
-  group = try @groups.get(name)
-  if group.now <= minute { return none }
-  left = try Span.of(group.now - minute + (group.held?.left else 0))
-  Group { now: minute, held: (try @unsettled.get(name)).action(left) }
-}
-
-pub spec fn Story.load_of(self, name: Str) -> [Effect] {
-  @effects.filter(effect => @characters.get(effect.carrier) == name)
-}
-
-spec fn Story.load_at(self, name: Str, minute: Int) -> [Effect] {
-  if (@groups.get(name)?.now else 0) <= minute { return @load_of(name) }
-  stint = @unsettled.get(name) else return []
-  stint.effects.filter(effect => effect.ends > minute)
-}
-
-spec fn Story.loads_at(self, minute: Int) -> [Effect] {
-  @groups.keys().flat_map(name => @load_at(name, minute))
-}
 
 proof fn expiry_ignores_secrets(
   effects: [Effect],
@@ -117,11 +30,6 @@ proof fn expiry_ignores_secrets(
 proof fn public_expiries(effects: [Effect]) {
   claim public_endings(effects.map(effect => Ending.expired(effect)))
     == public_effects(effects).map(effect => Ending.expired(effect))
-}
-
-proof fn public_happenings(events: [Event]) {
-  claim public_endings(events.map(event => Ending.happened(event)))
-    == public_events(events).map(event => Ending.happened(event))
 }
 
 pub proof fn happenings_ignore_secrets(
@@ -171,6 +79,26 @@ proof fn reaching_ignores_secrets(events: [Event], groups: Map<GroupName, Group>
     event => not event.label.is_secret,
   )
   public_happenings(events.filter(event => every _, group in groups { group.now >= event.at }))
+}
+
+proof fn public_happenings(events: [Event]) {
+  claim public_endings(events.map(event => Ending.happened(event)))
+    == public_events(events).map(event => Ending.happened(event))
+}
+
+pub proof fn same_groups_wait(one: Story, other: Story) {
+  require secrecy.look_alike(one, other)
+  claim every _, group in one.groups { one.is_waiting(group) == other.is_waiting(group) }
+  claim if one.waiting_groups() returns these and other.waiting_groups() returns those {
+    identical(these, those)
+  }
+
+  names = one.groups.keys()
+  filter_same(
+    names,
+    name => one.is_waiting(one.groups[name]),
+    name => other.is_waiting(other.groups[name]),
+  )
 }
 
 pub proof fn actions_agree(
@@ -223,38 +151,15 @@ pub proof fn loads_agree(one: Story, other: Story, name: Str) {
   )
 }
 
-proof fn loads_at_agree(one: Story, other: Story, name: Str, minute: Minute) {
+pub proof fn same_minutes_are_open(one: Story, other: Story) {
   require secrecy.look_alike(one, other)
-  claim public_effects(one.load_at(name, minute)) == public_effects(other.load_at(name, minute))
-
-  loads_agree(one, other, name)
-  if one.unsettled.get(name) is some(stint) and other.unsettled.get(name) is some(twin) {
-    lists.filters_commute(
-      stint.effects,
-      effect => effect.ends > minute,
-      effect => not effect.label.is_secret,
-    )
-    lists.filters_commute(
-      twin.effects,
-      effect => effect.ends > minute,
-      effect => not effect.label.is_secret,
-    )
+  claim every minute: Int {
+    one.can_wind_back_to(minute) == other.can_wind_back_to(minute)
   }
-}
 
-proof fn wound_groups_agree(one: Story, other: Story, names: [GroupName], minute: Minute) {
-  require identical(one.groups, other.groups)
-    and secrecy.have_same_stints(one.unsettled, other.unsettled)
-  claim identical(one.wound_groups(names, minute), other.wound_groups(names, minute))
-
-  if names.last() is some(name) {
-    wound_groups_agree(one, other, names[..names.size - 1], minute)
+  claim if one.earliest_interrupt() returns this and other.earliest_interrupt() returns that {
+    this == that
   }
-}
-
-proof fn reminders_ignore_secrets(reminders: [Ending], effects: [Effect]) {
-  claim public_endings(still_over(reminders, effects))
-    == still_over(public_endings(reminders), public_effects(effects))
 }
 
 pub proof fn windings_agree(
@@ -290,14 +195,38 @@ pub proof fn windings_agree(
   reminders_ignore_secrets(other.reminders, other_after.effects)
 }
 
-// All that setting an event does to the events and the unsettled actions.
-pub spec fn has_set(was: Story, is_now: Story, event: Event) -> Bool {
-  is_now.events == still_coming(was.events + [event], is_now.groups)
-    and if is_now.events.size <= was.events.size {
-      is_now.unsettled.size == 0
-    } else {
-      identical(is_now.unsettled, was.unsettled)
-    }
+proof fn wound_groups_agree(one: Story, other: Story, names: [GroupName], minute: Minute) {
+  require identical(one.groups, other.groups)
+    and secrecy.have_same_stints(one.unsettled, other.unsettled)
+  claim identical(one.wound_groups(names, minute), other.wound_groups(names, minute))
+
+  if names.last() is some(name) {
+    wound_groups_agree(one, other, names[..names.size - 1], minute)
+  }
+}
+
+proof fn loads_at_agree(one: Story, other: Story, name: Str, minute: Minute) {
+  require secrecy.look_alike(one, other)
+  claim public_effects(one.load_at(name, minute)) == public_effects(other.load_at(name, minute))
+
+  loads_agree(one, other, name)
+  if one.unsettled.get(name) is some(stint) and other.unsettled.get(name) is some(twin) {
+    lists.filters_commute(
+      stint.effects,
+      effect => effect.ends > minute,
+      effect => not effect.label.is_secret,
+    )
+    lists.filters_commute(
+      twin.effects,
+      effect => effect.ends > minute,
+      effect => not effect.label.is_secret,
+    )
+  }
+}
+
+proof fn reminders_ignore_secrets(reminders: [Ending], effects: [Effect]) {
+  claim public_endings(still_over(reminders, effects))
+    == still_over(public_endings(reminders), public_effects(effects))
 }
 
 pub proof fn finds_public_effect(effects: [Effect], carrier: Str, label: Label, receiver: Text) {
@@ -352,31 +281,5 @@ pub proof fn finds_public_event(events: [Event], label: Label) {
       at,
       events[at],
     )
-  }
-}
-
-pub proof fn same_groups_wait(one: Story, other: Story) {
-  require secrecy.look_alike(one, other)
-  claim every _, group in one.groups { one.is_waiting(group) == other.is_waiting(group) }
-  claim if one.waiting_groups() returns these and other.waiting_groups() returns those {
-    identical(these, those)
-  }
-
-  names = one.groups.keys()
-  filter_same(
-    names,
-    name => one.is_waiting(one.groups[name]),
-    name => other.is_waiting(other.groups[name]),
-  )
-}
-
-pub proof fn same_minutes_are_open(one: Story, other: Story) {
-  require secrecy.look_alike(one, other)
-  claim every minute: Int {
-    one.can_wind_back_to(minute) == other.can_wind_back_to(minute)
-  }
-
-  claim if one.earliest_interrupt() returns this and other.earliest_interrupt() returns that {
-    this == that
   }
 }
