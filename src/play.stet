@@ -1,5 +1,5 @@
 // Applies a command to the story, and lists what came of it.
-part proofs/play
+part proofs/interrupt_news, proofs/secrets/play
 
 import ./commands { Change, When }
 import ./minutes { Minute }

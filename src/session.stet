@@ -1,5 +1,5 @@
 // An evening's play. Every command, from any terminal, is carried out here.
-part proofs/session
+part proofs/secrets/session
 
 import io
 import ./commands { Change }

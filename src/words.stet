@@ -1,6 +1,6 @@
 // Everything that the daemon says about the story. Each line is worded for one viewer, and a line
 // about a timer that they may not see is left out whole.
-part proofs/words
+part proofs/secrets/words
 
 import ./commands { Mistake, Verb }
 import ./label { secret_mark }
