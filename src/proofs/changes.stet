@@ -31,7 +31,7 @@ pub spec fn has_set(was: Story, is_now: Story, event: Event) -> Bool {
 pub spec fn has_gone_back(was: Story, is_now: Story, minute: Minute) -> Bool {
   identical(is_now.groups, was.wound_groups(was.groups.keys(), minute))
     and identical(is_now.characters, was.characters)
-    and is_now.effects == insertion_sorted(was.loads_at(minute), effect => rank(effect))
+    and is_now.effects == insertion_sorted(was.all_carried_at(minute), effect => rank(effect))
     and is_now.last_serial == was.last_serial
     and is_now.reminders == still_over(was.reminders, is_now.effects)
 }
@@ -83,16 +83,17 @@ spec fn Story.wound_group(self, name: Str, minute: Minute) -> Group? {
   Group { now: minute, held: (try @unsettled.get(name)).action(left) }
 }
 
-pub spec fn Story.load_of(self, name: Str) -> [Effect] {
+// These two say what `carried_in` and `carried_at` return, without calling them.
+pub spec fn Story.spec_carried_in(self, name: Str) -> [Effect] {
   @effects.filter(effect => @characters.get(effect.carrier) == name)
 }
 
-spec fn Story.load_at(self, name: Str, minute: Int) -> [Effect] {
-  if (@groups.get(name)?.now else 0) <= minute { return @load_of(name) }
+spec fn Story.spec_carried_at(self, name: Str, minute: Int) -> [Effect] {
+  if (@groups.get(name)?.now else 0) <= minute { return @spec_carried_in(name) }
   stint = @unsettled.get(name) else return []
   stint.effects.filter(effect => effect.ends > minute)
 }
 
-spec fn Story.loads_at(self, minute: Int) -> [Effect] {
-  @groups.keys().flat_map(name => @load_at(name, minute))
+spec fn Story.all_carried_at(self, minute: Int) -> [Effect] {
+  @groups.keys().flat_map(name => @spec_carried_at(name, minute))
 }

@@ -16,7 +16,8 @@ spec fn winding_of(was: Story, is_now: Story, name: GroupName) -> [News] {
   group = is_now.groups.get(name) else return []
   if was.groups.get(name)?.now == group.now { return [] }
   rest = group.held else return []
-  [News.wound_back(name, group.now, rest)] + differences(was.load_of(name), is_now.load_of(name))
+  [News.wound_back(name, group.now, rest)]
+    + differences(was.spec_carried_in(name), is_now.spec_carried_in(name))
 }
 
 spec fn differences(before: [Effect], after: [Effect]) -> [News] {
@@ -41,12 +42,12 @@ proof fn windings_are_counted(was: Story, is_now: Story, minute: Minute, effect:
   prove every other in names {
     is_accounted_for(
       effect,
-      differences(was.load_of(other), is_now.load_of(other)),
-      was.load_of(other),
-      is_now.load_of(other),
+      differences(was.spec_carried_in(other), is_now.spec_carried_in(other)),
+      was.spec_carried_in(other),
+      is_now.spec_carried_in(other),
     )
   } by {
-    differences_are_counted(was.load_of(other), is_now.load_of(other), effect)
+    differences_are_counted(was.spec_carried_in(other), is_now.spec_carried_in(other), effect)
   }
 
   prove if was.groups.has(name) {

@@ -1,16 +1,21 @@
 // Proves that winding back neither drops an effect nor doubles one, and is just like waiting.
 part of story
 
-proof fn loads_are_counted(tale: Story, minute: Int, effect: Effect) {
-  claim tale.loads_at(minute).count_of(effect) == tale.count_at(effect, minute)
+proof fn carried_effects_are_counted(tale: Story, minute: Int, effect: Effect) {
+  claim tale.all_carried_at(minute).count_of(effect) == tale.count_at(effect, minute)
 
   name = tale.characters.get(effect.carrier) else ""
   prove tale.groups.keys().count_of(name) == Int(tale.groups.has(name))
   prove if tale.groups.has(name) {
-    tale.load_at(name, minute).count_of(effect) == tale.count_at(effect, minute)
+    tale.spec_carried_at(name, minute).count_of(effect) == tale.count_at(effect, minute)
   }
 
-  lists.count_in_one_piece(tale.groups.keys(), other => tale.load_at(other, minute), name, effect)
+  lists.count_in_one_piece(
+    tale.groups.keys(),
+    other => tale.spec_carried_at(other, minute),
+    name,
+    effect,
+  )
 }
 
 // A group that's wound back is as if the event had been waiting when its action began. `later` is
@@ -45,7 +50,7 @@ pub fn winding_back_is_like_waiting(
   prove later.unsettled.has(name)
   prove has_wound_back(later, name, wound.groups[name], event.at)
   prove wound.groups.get(name) == waited.groups.get(name)
-  prove later.unsettled[name].effects == tale.load_of(name)
+  prove later.unsettled[name].effects == tale.spec_carried_in(name)
   prove waited.effects == still_running(tale.effects, tale.characters, waited.groups)
   prove every effect: Effect {
     if tale.characters.get(effect.carrier) == name {

@@ -115,11 +115,11 @@ fn Stint.action(self, left: Span) -> Action {
 fn Story.effects_at(self, minute: Minute) -> List<Effect> {
   proved require @can_wind_back_to(minute)
   claim carry_as_at(self, result, minute)
-  claim result == insertion_sorted(@loads_at(minute), effect => rank(effect))
+  claim result == insertion_sorted(@all_carried_at(minute), effect => rank(effect))
 
   carried = @groups.keys().flat_map(name => @carried_at(name, minute))
   prove every effect: Effect { carried.count_of(effect) == @count_at(effect, minute) } by {
-    loads_are_counted(self, minute, effect)
+    carried_effects_are_counted(self, minute, effect)
   }
 
   oldest_first(carried)
@@ -128,7 +128,7 @@ fn Story.effects_at(self, minute: Minute) -> List<Effect> {
 // Returns what a group carried at this minute of its action, or what it has now if it isn't past
 // it.
 fn Story.carried_at(self, name: Str, minute: Minute) -> List<Effect> {
-  claim result == @load_at(name, minute)
+  claim result == @spec_carried_at(name, minute)
 
   if @groups[name].now <= minute { return @carried_in(name) }
   @unsettled[name].effects.filter(effect => effect.ends > minute)

@@ -222,10 +222,10 @@ proof fn winding_news_agrees(one: Run, other: Run, name: GroupName) {
   claim public_news(winding_of(one.before, one.after, name))
     == public_news(winding_of(other.before, other.after, name))
 
-  story.loads_agree(one.before, other.before, name)
-  story.loads_agree(one.after, other.after, name)
-  differences_ignore_secrets(one.before.load_of(name), one.after.load_of(name))
-  differences_ignore_secrets(other.before.load_of(name), other.after.load_of(name))
+  story.same_public_effects_are_carried(one.before, other.before, name)
+  story.same_public_effects_are_carried(one.after, other.after, name)
+  differences_ignore_secrets(one.before.spec_carried_in(name), one.after.spec_carried_in(name))
+  differences_ignore_secrets(other.before.spec_carried_in(name), other.after.spec_carried_in(name))
 }
 
 proof fn public_interrupt_news(event: Event, windings: [News], endings: [Ending]) {

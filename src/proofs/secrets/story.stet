@@ -120,7 +120,7 @@ pub proof fn actions_agree(
   prove every goal: Minute { one.first_stop(goal) == other.first_stop(goal) }
 
   // A secret effect stops it in neither.
-  loads_agree(one, other, name)
+  same_public_effects_are_carried(one, other, name)
   prove every goal: Minute {
     one.first_expiry(name, goal) == other.first_expiry(name, goal)
   }
@@ -131,10 +131,10 @@ pub proof fn actions_agree(
   happenings_ignore_secrets(one.events, other.events, groups)
 }
 
-pub proof fn loads_agree(one: Story, other: Story, name: Str) {
+pub proof fn same_public_effects_are_carried(one: Story, other: Story, name: Str) {
   require identical(one.characters, other.characters)
   require public_effects(one.effects) == public_effects(other.effects)
-  claim public_effects(one.load_of(name)) == public_effects(other.load_of(name))
+  claim public_effects(one.spec_carried_in(name)) == public_effects(other.spec_carried_in(name))
 
   characters = one.characters
   lists.filters_commute(
@@ -178,19 +178,20 @@ pub proof fn windings_agree(
   names = one.groups.keys()
   wound_groups_agree(one, other, names, minute)
   prove every name in names {
-    public_effects(one.load_at(name, minute)) == public_effects(other.load_at(name, minute))
+    public_effects(one.spec_carried_at(name, minute))
+      == public_effects(other.spec_carried_at(name, minute))
   } by {
-    loads_at_agree(one, other, name, minute)
+    same_public_effects_were_carried(one, other, name, minute)
   }
 
   lists.pieces_agree(
     names,
-    name => one.load_at(name, minute),
-    name => other.load_at(name, minute),
+    name => one.spec_carried_at(name, minute),
+    name => other.spec_carried_at(name, minute),
     effect => not effect.label.is_secret,
   )
-  sorting_ignores_secrets(one.loads_at(minute), effect => rank(effect))
-  sorting_ignores_secrets(other.loads_at(minute), effect => rank(effect))
+  sorting_ignores_secrets(one.all_carried_at(minute), effect => rank(effect))
+  sorting_ignores_secrets(other.all_carried_at(minute), effect => rank(effect))
   reminders_ignore_secrets(one.reminders, one_after.effects)
   reminders_ignore_secrets(other.reminders, other_after.effects)
 }
@@ -205,11 +206,12 @@ proof fn wound_groups_agree(one: Story, other: Story, names: [GroupName], minute
   }
 }
 
-proof fn loads_at_agree(one: Story, other: Story, name: Str, minute: Minute) {
+proof fn same_public_effects_were_carried(one: Story, other: Story, name: Str, minute: Minute) {
   require secrecy.look_alike(one, other)
-  claim public_effects(one.load_at(name, minute)) == public_effects(other.load_at(name, minute))
+  claim public_effects(one.spec_carried_at(name, minute))
+    == public_effects(other.spec_carried_at(name, minute))
 
-  loads_agree(one, other, name)
+  same_public_effects_are_carried(one, other, name)
   if one.unsettled.get(name) is some(stint) and other.unsettled.get(name) is some(twin) {
     lists.filters_commute(
       stint.effects,
