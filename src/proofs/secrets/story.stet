@@ -101,7 +101,8 @@ pub proof fn same_groups_wait(one: Story, other: Story) {
   )
 }
 
-pub proof fn actions_agree(
+// Two stories that look alike still do after the same action, and the same public timers end.
+pub proof fn passing_time_keeps_secrets(
   one: Story,
   other: Story,
   one_after: Story,
@@ -162,7 +163,8 @@ pub proof fn same_minutes_are_open(one: Story, other: Story) {
   }
 }
 
-pub proof fn windings_agree(
+// Wound back to one minute, two stories that look alike have the same groups and public effects.
+pub proof fn going_back_keeps_secrets(
   one: Story,
   other: Story,
   one_after: Story,
