@@ -7,8 +7,7 @@ part of story
 pub spec fn has_passed_time(was: Story, is_now: Story, name: Str, action: Action) -> Bool {
   start = was.groups.get(name) else return false
   goal = Minute.of(start.now + action.left) else return false
-  name.size <= Size.max_items()
-    and identical(is_now.groups, with_group(was.groups, name, was.outcome(name, action, goal)))
+  identical(is_now.groups, with_group(was.groups, name, was.outcome(name, action, goal)))
     and identical(is_now.characters, was.characters)
     and is_now.reminders == was.reminders
     and is_now.last_serial == was.last_serial
