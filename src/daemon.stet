@@ -75,7 +75,7 @@ pub fn run(campaign_folder: Path, signals: sockets.SignalQueue) {
   }
 
   daemon.say_goodbye()
-  if not daemon.is_closing { daemon.session.finish() }  // `close` saves before it's answered.
+  if not daemon.is_closing { daemon.session.save_again() }  // `close` saves before it's answered.
   folder.remove_sockets(home.top)
 }
 

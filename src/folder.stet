@@ -5,12 +5,17 @@ import io
 import net
 import unix
 
+// As a Str, each would go into a path with a ./ before it, and a socket's has no bytes to spare.
+const players_socket_name: Literal = "players.sock"
+const private_name: Literal = "private"
+const master_socket_name: Literal = "master.sock"  // in the private folder
+
 pub const story_name = "story.json"  // in the private folder
 
-pub fn players_socket(folder: Path) -> Path { "{folder}/players.sock" }
-pub fn master_socket(folder: Path) -> Path { "{private_folder(folder)}/master.sock" }
+pub fn players_socket(folder: Path) -> Path { "{folder}/{players_socket_name}" }
+pub fn master_socket(folder: Path) -> Path { "{private_folder(folder)}/{master_socket_name}" }
 
-fn private_folder(folder: Path) -> Path { "{folder}/private" }
+fn private_folder(folder: Path) -> Path { "{folder}/{private_name}" }
 
 // A campaign's folders, which stay the same ones even if they're moved. The lock keeps other
 // daemons out. The system releases it however this process ends, so it's never left stale.
@@ -49,6 +54,6 @@ pub fn peer_is_this_user(connection: net.Conn) -> Bool {
 }
 
 pub fn remove_sockets(top: io.Folder) {
-  top.remove("players.sock")
-  top.remove("private/master.sock")
+  top.remove(players_socket_name)
+  top.remove("{private_name}/{master_socket_name}")
 }

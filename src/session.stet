@@ -41,7 +41,7 @@ pub fn Session.open(take folder: io.Folder) -> Session {
 
 // Each change is saved as it's made. But a save that failed may still have reached the disk, and
 // this one replaces it.
-pub fn Session.finish(self) { save.write(@folder, @story) }
+pub fn Session.save_again(self) { save.write(@folder, @story) }
 
 pub fn Session.carry_out(edit self, viewer: Viewer, line: [u8]) -> Outcome {
   claim if save.write never failed and plan((old self).story, viewer, line) returns planned {
@@ -122,7 +122,7 @@ fn Session.follow(edit self, take planned: Plan) -> Outcome {
     }
     :undo => if @undo() is some(news) { :undone(news) } else { :refused("there's nothing to undo") }
     :close => {
-      @finish()
+      @save_again()
       :closed
     }
   }
