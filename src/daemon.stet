@@ -76,7 +76,7 @@ pub fn run(campaign_folder: Path, signals: sockets.SignalQueue) {
 
   daemon.say_goodbye()
   if not daemon.is_closing { daemon.session.save_again() }  // `close` saves before it's answered.
-  folder.remove_sockets(home.top)
+  folder.remove_sockets(home.top, campaign_folder)
 }
 
 fn Daemon.handle(edit self, take event: conns.Event<TerminalId>, master_listener: net.ConnId) {

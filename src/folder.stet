@@ -5,17 +5,13 @@ import io
 import net
 import unix
 
-// As a Str, each would go into a path with a ./ before it, and a socket's has no bytes to spare.
-const players_socket_name: Literal = "players.sock"
-const private_name: Literal = "private"
-const master_socket_name: Literal = "master.sock"  // in the private folder
-
 pub const story_name = "story.json"  // in the private folder
 
-pub fn players_socket(folder: Path) -> Path { "{folder}/{players_socket_name}" }
-pub fn master_socket(folder: Path) -> Path { "{private_folder(folder)}/{master_socket_name}" }
+// These names are written in place, so that the compiler can check each path against the limits.
+pub fn players_socket(folder: Path) -> Path { "{folder}/players.sock" }
+pub fn master_socket(folder: Path) -> Path { "{private_folder(folder)}/master.sock" }
 
-fn private_folder(folder: Path) -> Path { "{folder}/{private_name}" }
+fn private_folder(folder: Path) -> Path { "{folder}/private" }
 
 // A campaign's folders, which stay the same ones even if they're moved. The lock keeps other
 // daemons out. The system releases it however this process ends, so it's never left stale.
@@ -53,7 +49,10 @@ pub fn peer_is_this_user(connection: net.Conn) -> Bool {
   Sockets.peer_credentials(connection) is :known(peer) and peer.user == Process.user()
 }
 
-pub fn remove_sockets(top: io.Folder) {
-  top.remove(players_socket_name)
-  top.remove("{private_name}/{master_socket_name}")
+// `top` was opened at `folder`. That path may lead elsewhere by now, so it only gives the names.
+pub fn remove_sockets(top: io.Folder, folder: Path) {
+  top.remove(name_of(players_socket(folder)))
+  top.remove("{name_of(private_folder(folder))}/{name_of(master_socket(folder))}")
 }
+
+fn name_of(path: Path) -> Text { path.name()?.text() else panic("these paths end in a name") }

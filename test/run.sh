@@ -60,3 +60,4 @@ expect_same "$(play status | head -n 1)" "party is at 999999d03:00"
 kill -TERM "$daemon"
 expect_clean_exit
 expect_same "$(ls camp)" private
+expect_same "$(echo camp/private/*)" "camp/private/lock camp/private/story.json"
