@@ -5,7 +5,7 @@ daemon=
 trap '[ -z "$daemon" ] || kill "$daemon"' EXIT
 
 expect_same() {
-  [ "$1" = "$2" ] || { printf 'expected:\n%s\nbut got:\n%s\n' "$2" "$1"; exit 1; }
+  [ "$1" = "$2" ] || { printf 'expected:\n%s\nbut got:\n%s\n' "$2" "$1" >&2; exit 1; }
 }
 
 # Starts a daemon, and waits until it's ready. It takes the folder to work in, and then the
