@@ -152,6 +152,8 @@ There are limits to how far back it goes:
 If any group can't get back to WHEN, the whole command is refused, and the refusal names the earliest minute that would do. It's also refused if it would leave more than 1,000 public timers running.
 
 ## Limits and rare cases
+Up to 1,000 public timers may run at once, and a story ends at a million days.
+
 ### Ending a session
 If the story can't be saved, `close` is refused and every terminal stays connected, so you can read `status`, or put the disk right and close again. SIGTERM, SIGHUP and Ctrl-C end the session whether or not it can be saved, and the daemon exits with 1 if it can't.
 
