@@ -77,7 +77,7 @@ Anyone who can enter the campaign's folder can use `players.sock`. A new folder 
 | `close` | Save, and end the session |
 
 ## Keeping a timer secret
-To keep a timer secret, begin the command with `secret`. A secret event still holds groups, so players may notice that something is coming at that minute. They're sent no sign of a secret effect.
+To keep a timer secret, the game master begins the command with `secret`. A secret event still holds groups, so players may notice that something is coming at that minute. They're sent no sign of a secret effect.
 
 Every user of the machine can read a running program's command line, so a `secret` command is refused there. Type it into a connected `master`, or pipe it in from the shell's own `echo`. A player who watches the machine itself, by `ps` or the time on `private/`, may still gather that something secret was done, though not its name.
 
@@ -106,7 +106,7 @@ Then give these commands in another terminal:
 
 The group can light another and `resume` at once, unless an event is waiting at that minute. The rest of an explore is still an explore, also after an interrupt or a restart. So each `resume` stops again in the same way, going by what the group carries then. An effect that runs out just as the action ends holds nothing.
 
-**A secret effect never stops an explore,** whoever gives the command, since players would see that it was there. It runs out on the way, and the game master is told as usual. To stop a group at its end, set a secret event at that minute, or use `secret interrupt` afterward.
+**A secret effect never stops an explore,** whoever gives the command, since players would see that it was there. It runs out on the way, and the game master is told as usual. To stop a group where one ends, the game master can set a secret event at that minute, or use `secret interrupt` afterward.
 
 ## Interrupting an action
 `event` refuses a minute that any group has passed, but the game master's `interrupt` winds those groups back to it. To try it, start a new campaign:
